@@ -1,0 +1,37 @@
+fn parsed(source: Str) -> Pattern { Pattern.parse(source.words().list()) }
+
+fn matched(source: Str, line: Str) -> Match? { parsed(source).match_line(line.words().list()) }
+
+test "words, choices and placeholders each match one word" {
+  expect matched("speed <rate> half|full", each("speed 10 half", "speed x full")) is not none
+  line = each("speed 10", "speed 10 half x", "Speed 10 half", "speed 10 half|full")
+  expect matched("speed <rate> half|full", line) is none
+}
+
+test "dots match one or more words" {
+  expect matched("description <text>...", each("description a", "description a b c")) is not none
+  expect matched("description <text>...", "description") is none
+  expect matched("allow ssh|telnet...", "allow ssh ftp") is none
+}
+
+test "the key is the words before the =" {
+  expect matched("neighbor <ip> as = <number>", "neighbor 10.0.0.1 as 7")?.key
+    == "neighbor 10.0.0.1 as"
+  expect matched("permit <what>", "permit any")?.key == ""
+}
+
+test "a match gives the names that a line defines and uses" {
+  expect matched("group +group of @vlan...", "group G of 1 2") == Match {
+    key: "",
+    defines: Object { kind: "group", name: "G" },
+    needs: [Object { kind: "vlan", name: "1" }, Object { kind: "vlan", name: "2" }],
+  }
+}
+
+test "a malformed pattern is refused" {
+  expect parsed(each("", "=")) fails :empty
+  expect parsed("a = b = c") fails :two_equals
+  expect parsed(each("<a>... b", "<a>... =")) fails :early_dots
+  expect parsed(each("+a +b", "+a...")) fails :two_definitions
+  expect parsed(each("<a", "@", "+", "a|", "a ...")) fails :bad_word
+}
