@@ -1,0 +1,87 @@
+// The rule file, which says what lines each section takes, and what happens when one is added.
+import ./outline { Node, Problem }
+import ./pattern { Object, Pattern }
+
+type Kind = section | accumulate | replace | ordered
+
+type Rule { kind: Kind, pattern: Pattern, inner: Rules }
+
+// The rules for one section, or for the top of a configuration.
+pub type Rules { list: List<Rule> }
+
+// Where the router keeps a line within its section. The order of slots never matters.
+pub type Slot =
+  | section(header: Text)
+  | member(line: Text)                  // A line that accumulates.
+  | value(key: Text, defines: Object?)  // A new line replaces the one that's here.
+  | list(key: Text)                     // Holds any number of lines, in order.
+
+// A line and what the rules say about it. Its words have one space between them.
+pub data Line { text: Text, slot: Slot, defines: Object?, needs: List<Object> }
+
+// `inner` is the rules for the lines below it, if it's a section.
+pub data Classified { line: Frozen<Line>, inner: read Rules }
+
+pub table LineError | message: Str {
+  unknown           | "no rule allows this line here"
+  command_word      | "a setting can't begin with no, exit, insert or delete"
+  control_char      | "this line has a control character"
+}
+
+// The router would take a line that began with one of these for a command.
+const command_words = ["no", "exit", "insert", "delete"]
+
+pub fn Rules.parse(text: Str) -> Rules { parse_rules(outline.parse(text)) }
+
+fn parse_rules(nodes: [Node]) -> Rules fails Problem { Rules { list: nodes.map(parse_rule) } }
+
+fn parse_rule(node: Node) -> Rule fails Problem {
+  number = node.number
+  words = node.text.words().list()
+  kind = Kind.from_name(words[0]) else fail Problem {
+    number,
+    message: "a rule begins with section, replace, accumulate or ordered",
+  }
+
+  shape = Pattern.parse(words[1..]) catch e { fail Problem { number, message: e.message } }
+  if rule_fault(kind, shape, has_children: not node.children.is_empty()) is some(message) {
+    fail Problem { number, message }
+  }
+
+  Rule { kind, pattern: shape, inner: parse_rules(node.children) }
+}
+
+fn rule_fault(kind: Kind, shape: Pattern, has_children: Bool) -> Text? {
+  has_key = shape.key_size is not none
+  match kind {
+    :accumulate | :replace | :ordered if has_children => "only a section can have rules below it"
+    :section | :accumulate if has_key => "only replace and ordered rules can have an ="
+    :replace if not has_key => "a replace rule needs an = before the part that's replaced"
+    // One command would then remove an object and create another, with no time to move its users.
+    :replace if shape.defines_in_value() => "a replace rule has to define its name before the ="
+    else => none
+  }
+}
+
+// Applies the first rule that matches the line.
+pub fn Rules.classify(self, source: Str) -> Classified {
+  words = source.words().list()
+  text = words.join(" ")
+  if text.chars.any(char => char.is_unsafe_to_print()) { fail LineError.control_char }
+  if words.first() is some(first) and command_words.has(first) { fail LineError.command_word }
+
+  for rule in @list {
+    found = rule.pattern.match_line(words) else continue
+    slot: Slot = match rule.kind {
+      :section => :section(text)
+      :accumulate => :member(text)
+      :replace => :value(found.key, found.defines)
+      :ordered => :list(found.key)
+    }
+
+    line = Line { text, slot, defines: found.defines, needs: found.needs }
+    return Classified { line: Frozen.of(line), inner: rule.inner }
+  }
+
+  fail LineError.unknown
+}

@@ -1,0 +1,50 @@
+const sample = """
+  replace hostname = <name>
+  accumulate ntp <server>
+  section acl +acl
+    replace default = permit|deny
+    ordered <anything>...
+  ordered prefix <list> = <prefix>
+  """
+
+fn slot_of(source: Str) -> Slot { Rules.parse(sample).classify(source).line.slot }
+
+test "each kind of rule gives its own kind of slot" {
+  expect slot_of("hostname edge") == :value("hostname", none)
+  expect slot_of("ntp \t 10.0.0.1") == :member("ntp 10.0.0.1")
+  expect slot_of("acl WEB") == :section("acl WEB")
+  expect slot_of("prefix OURS 10.0.0.0/8") == :list("prefix OURS")
+}
+
+test "a section has its own rules, and the first that matches wins" {
+  rules = Rules.parse(sample)
+  acl = rules.classify("acl WEB").inner
+  expect acl.classify("default deny").line.slot == :value("default", none)
+  expect acl.classify("hostname edge").line.slot == :list("")
+  expect slot_of("default deny") fails LineError.unknown
+}
+
+test "even a rule that matches anything takes no command or control character" {
+  rules = Rules.parse("accumulate <anything>...")
+  expect rules.classify(each("no ntp", "exit", "insert 1 x", "delete 1 x")) fails :command_word
+  expect rules.classify("banner \x03") fails :control_char
+  expect rules.classify("") fails :unknown
+  expect rules.classify("notify me").line.text == "notify me"
+}
+
+test "a mistake in the rules is reported with its line" {
+  (rule, hint) = each(
+    ("swap a = <b>", "begins with"),
+    ("replace a <b>", "needs an ="),
+    ("replace a = +b", "before the ="),
+    ("section a = <b>", "only replace and ordered"),
+    ("ordered a\n  ordered b", "only a section"),
+    ("accumulate", "needs a pattern"),
+  )
+  _ = Rules.parse("! first\n{rule}") catch problem {
+    expect problem.number == 2 and problem.message.contains(hint)
+    return
+  }
+
+  panic("the rule was accepted")
+}
