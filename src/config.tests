@@ -1,0 +1,40 @@
+import ./samples
+
+fn problems_in(text: Str) -> List<Text> {
+  _ = samples.parsed(text) catch Invalid(invalid) {
+    return invalid.problems.map(problem => "{problem.number}: {problem.message}")
+  }
+
+  []
+}
+
+test "the example and an empty file are valid" {
+  expect problems_in(each(samples.edge, "")).is_empty()
+  expect samples.parsed(samples.edge).objects.has(Object { kind: "group", name: "TRANSIT" })
+}
+
+test "every line needs a rule in its own section" {
+  expect problems_in("mtu 1500\ninterface a\n hostname b")
+    == ["1: no rule allows this line here", "3: no rule allows this line here"]
+}
+
+test "only a section has lines below it" {
+  expect problems_in("hostname a\n mtu 1")
+    == ["2: this is indented below line 1, which isn't a section"]
+}
+
+test "only an ordered line can be repeated" {
+  text = each("hostname a\nhostname b", "ntp server a\nntp  server a", "vlan 1\nvlan 1")
+  expect problems_in(text) == ["2: line 1 already sets this"]
+  expect problems_in("acl A\n remark --\n remark --").is_empty()
+}
+
+test "a name has to be defined, above or below, as the right kind" {
+  expect problems_in("interface a\n filter in A\nacl A").is_empty()
+  expect problems_in("interface a\n filter in A\npolicy A") == ["2: acl A isn't defined"]
+}
+
+test "a mistyped definition is reported once, and not at each use" {
+  expect problems_in("ac A\n remark x\ninterface a\n filter in A")
+    == ["1: no rule allows this line here"]
+}

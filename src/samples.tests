@@ -1,0 +1,19 @@
+// What the other tests share.
+import ./config { Config }
+import ./rules { Rules }
+
+pub const edge: Str = embed "../examples/edge.conf"
+pub const router_rules: Str = embed "../examples/router.rules"
+
+// Lines and headers that both define and use names, which the example doesn't have.
+const tangled_rules = """
+  replace alias +address = @address
+  accumulate pool +pool
+  accumulate pool +pool includes @pool
+  section zone +zone
+  section zone +zone within @zone
+  """
+
+pub fn dialect() -> Rules { Rules.parse(router_rules + tangled_rules) }
+
+pub fn parsed(text: Str) -> Config { Config.parse(text, dialect()) }
