@@ -1,0 +1,140 @@
+// A simulated router, which takes one command at a time. It's the judge of every script, so it
+// knows nothing about how they're planned.
+import ./command { Command }
+import ./config { Config, Entry }
+import ./outline { LineNumber }
+import ./pattern { Object }
+import ./rules { Line, Rules, Slot }
+
+// A header is in `lines` too. No slot is left empty, so `==` compares just the settings.
+type Section { lines: Map<Slot, List<Frozen<Line>>> = Map(), sections: Map<Text, Section> = Map() }
+
+// How many lines define each object, and how many use it.
+type Names { definitions: Map<Object, Int> = Map(), users: Map<Object, Int> = Map() }
+
+pub type Router { top: Section, names: Names }
+
+pub type Reason = bad_command | no_such_line | undefined(Object) | in_use(Object) | unbalanced_exit
+pub data Refused { number: LineNumber, reason: Reason }
+
+type Input { lines: List<Str>, taken: Size = 0 }
+
+pub fn Router.new(settings: Config) -> Router {
+  var names = Names {}
+  for top in settings.entries { top.walk(entry => names.count(entry.line, 1)) }
+  Router { top: Section.of(settings.entries), names }
+}
+
+fn Section.of(entries: [Entry]) -> Section {
+  var section = Section {}
+  for entry in entries {
+    section.lines.get_or_insert(entry.line.slot, []).push(entry.line)
+    if entry.line.slot is :section(header) { section.sections[header] = Section.of(entry.children) }
+  }
+
+  section
+}
+
+pub fn Router.holds(self, settings: Config) -> Bool { @top == Section.of(settings.entries) }
+
+// Returns the router as the script leaves it. A script has to leave every section that it enters.
+pub fn Router.after(take self, script: Str, dialect: Rules) -> Router {
+  var input = Input { lines: script.lines() }
+  has_exited = @top.run(dialect, edit @names, edit input) catch reason {
+    fail Refused { number: input.taken, reason }
+  }
+
+  if has_exited {
+    fail Refused { number: input.taken, reason: :unbalanced_exit }
+  }
+
+  self
+}
+
+// Runs commands in this section. Returns true at its `exit`, and false at the end of the input.
+fn Section.run(edit self, dialect: Rules, edit names: Names, edit input: Input) -> Bool
+    fails Reason {
+  while input.lines.get(input.taken) is some(text) {
+    input.taken += 1
+    given = Command.parse(text) else fail Reason.bad_command
+    :set(source) | :no(source) | :insert(_, source) | :delete(_, source) = given else return true
+    found = dialect.classify(source) catch _ { fail Reason.bad_command }
+    line = found.line
+
+    match (given, line.slot) {
+      (:set(_), :section(header)) => {
+        @set(line, edit names)
+        edit inner = @sections.get_or_insert(header, Section {})
+        if not inner.run(found.inner, edit names, edit input) { fail Reason.unbalanced_exit }
+      }
+      (:set(_), :list(_)) => @insert(@count(line.slot), line, edit names)
+      (:insert(position, _), :list(_)) => @insert(position - 1, line, edit names)
+      (:delete(position, _), :list(_)) => @remove(position - 1, line, edit names)
+      (:set(_), :member(_) | :value(..)) => @set(line, edit names)
+      (:no(_), :section(_) | :member(_) | :value(..)) => @remove(0, line, edit names)
+      else => fail Reason.bad_command
+    }
+  }
+
+  false
+}
+
+fn Section.count(self, slot: Slot) -> Size { @lines.get(slot)?.size else 0 }
+
+// Makes this the only line in its slot.
+fn Section.set(edit self, line: Frozen<Line>, edit names: Names) {
+  names.admit(line)
+  if @lines.get(line.slot) is some([replaced]) { names.count(replaced, -1) }
+  @lines[line.slot] = [line]
+}
+
+fn Section.insert(edit self, index: Int, line: Frozen<Line>, edit names: Names) {
+  if index > @count(line.slot) { fail Reason.no_such_line }
+  names.admit(line)
+  @lines.get_or_insert(line.slot, []).insert(index, line)
+}
+
+// Removes a line, and all that's in it if it's a section.
+fn Section.remove(edit self, index: Int, line: Frozen<Line>, edit names: Names) {
+  edit held = @lines.get(line.slot) else fail Reason.no_such_line
+  if index >= held.size or held[index].text != line.text { fail Reason.no_such_line }
+
+  var removed: List<Frozen<Line>> = [held.remove(index)]
+  if held.is_empty() { @lines.swap_remove(line.slot) }
+  if @sections.swap_remove(line.text) is some(inner) { inner.collect_lines(edit removed) }
+  names.release(removed)
+}
+
+fn Section.collect_lines(self, edit found: List<Frozen<Line>>) {
+  for _, held in @lines { found.extend(held) }
+  for _, inner in @sections { inner.collect_lines(edit found) }
+}
+
+fn Names.is_defined(self, object: Object) -> Bool { (@definitions.get(object) else 0) > 0 }
+
+fn Names.is_used(self, object: Object) -> Bool { (@users.get(object) else 0) > 0 }
+
+fn Names.count(edit self, line: Frozen<Line>, change: Int) {
+  if line.defines is some(object) { @definitions.get_or_insert(object, 0) += change }
+  for object in line.needs { @users.get_or_insert(object, 0) += change }
+}
+
+fn Names.admit(edit self, line: Frozen<Line>) {
+  // A line is accepted just when all that it names was there before it.
+  claim succeeds == every object in line.needs { (old self).is_defined(object) }
+
+  for object in line.needs {
+    if not @is_defined(object) { fail Reason.undefined(object) }
+  }
+
+  @count(line, 1)
+}
+
+fn Names.release(edit self, removed: [Frozen<Line>]) {
+  for line in removed { @count(line, -1) }
+  for line in removed {
+    if line.defines is some(object) and @is_used(object) and not @is_defined(object) {
+      fail Reason.in_use(object)
+    }
+  }
+}
