@@ -1,6 +1,7 @@
 // Finds what differs between two configurations.
 import diff
 import ./config { Config, Entry }
+import ./positions { Positions }
 import ./rules { Slot }
 
 pub type Action = add | replace | remove
@@ -10,22 +11,23 @@ pub type Action = add | replace | remove
 pub data Edit { action: Action, path: List<Text>, entry: read Entry }
 
 // In each section, additions come before removals, so that a route or a permit that's being
-// changed is never missing.
-pub fn between(before: Config, after: Config) -> List<Edit> {
-  compare([], before.entries, after.entries)
+// changed is never missing. Every ordered list is tracked in `lists`.
+pub fn between(before: Config, after: Config, edit lists: Positions) -> List<Edit> {
+  compare([], before.entries, after.entries, edit lists)
 }
 
-fn compare(path: [Text], before: [Entry], after: [Entry]) -> List<Edit> {
-  partners = find_partners(before, after)
+fn compare(path: [Text], before: [Entry], after: [Entry], edit lists: Positions) -> List<Edit> {
+  partners = find_partners(before, after, edit lists)
   var found = List<Edit>()
   for index, entry in after {
     partner = partners.get(index) else {
+      entry.walk(inner => _ = find_partners([], inner.children, edit lists))
       found.push(Edit { action: :add, path, entry })
       continue
     }
 
     if entry.line.slot is :section(header) {
-      found.append(compare(path + [header], before[partner].children, entry.children))
+      found.append(compare(path + [header], before[partner].children, entry.children, edit lists))
     } else if entry.line.text != before[partner].line.text {
       found.push(Edit { action: :replace, path, entry })
     }
@@ -33,24 +35,27 @@ fn compare(path: [Text], before: [Entry], after: [Entry]) -> List<Edit> {
 
   kept = Set.of(partners.values())
   for index, entry in before {
-    if not kept.has(index) { found.push(Edit { action: :remove, path, entry }) }
+    if kept.has(index) { continue }
+    entry.walk(inner => _ = find_partners(inner.children, [], edit lists))
+    found.push(Edit { action: :remove, path, entry })
   }
 
   found
 }
 
-// Maps the index of each entry in `after` that isn't new to its index in `before`.
-fn find_partners(before: [Entry], after: [Entry]) -> Map<Int, Int> {
-  old_slots = by_slot(before)
+// Maps the index of each entry in `after` that isn't new to its index in `before`, and tracks the
+// ordered lists among them.
+fn find_partners(before: [Entry], after: [Entry], edit lists: Positions) -> Map<Int, Int> {
   var partners = Map<Int, Int>()
-  for slot, now in by_slot(after) {
-    was = old_slots.get(slot) else continue
+  for slot, (was, now) in by_slot(before, after) {
     if slot is not :list(_) {
-      partners[now[0]] = was[0]
+      if (was, now) is ([old_index], [new_index]) { partners[new_index] = old_index }
       continue
     }
 
-    for change in diff.items(texts(before, was), texts(after, now)) {
+    changes = diff.items(texts(before, was), texts(after, now))
+    lists.track(was.map(at => before[at].number), now.map(at => after[at].number), changes)
+    for change in changes {
       if change is :same(old_at, new_at) { partners[now[new_at]] = was[old_at] }
     }
   }
@@ -58,10 +63,12 @@ fn find_partners(before: [Entry], after: [Entry]) -> Map<Int, Int> {
   partners
 }
 
-fn by_slot(entries: [Entry]) -> Map<Slot, List<Int>> {
-  var indexes = Map<Slot, List<Int>>()
-  for index, entry in entries { indexes.get_or_insert(entry.line.slot, []).push(index) }
-  indexes
+// The indexes of each slot's entries, in `before` and in `after`.
+fn by_slot(before: [Entry], after: [Entry]) -> Map<Slot, (List<Int>, List<Int>)> {
+  var slots = Map<Slot, (List<Int>, List<Int>)>()
+  for index, entry in before { slots.get_or_insert(entry.line.slot, ([], [])).0.push(index) }
+  for index, entry in after { slots.get_or_insert(entry.line.slot, ([], [])).1.push(index) }
+  slots
 }
 
 fn texts(entries: [Entry], indexes: [Int]) -> List<Str> {

@@ -2,7 +2,8 @@ import ./samples
 
 fn edits_between(before: Str, after: Str) -> List<Text> {
   (was, now) = (samples.parsed(before), samples.parsed(after))
-  between(was, now).map(found => {
+  var lists = Positions.new()
+  between(was, now, edit lists).map(found => {
     place = (found.path + [found.entry.line.text]).join("/")
     "{found.action.name} {place}"
   })

@@ -1,0 +1,79 @@
+// Writes the commands that turn one configuration into another.
+import ./command { Command }
+import ./config { Config, Entry }
+import ./edits { Action, Edit }
+import ./outline { LineNumber }
+import ./positions { Positions }
+
+// `action` is none if the command only enters or leaves a section. `source` is the line of the new
+// configuration that it adds.
+pub data Row { depth: Size, command: Command, action: Action? = none, source: LineNumber? = none }
+
+pub type Script { pub readonly rows: List<Row> }
+
+// `open` is the headers of the sections that the router is in.
+type Writer { lists: Positions, open: List<Text> = [], rows: List<Row> = [] }
+
+pub fn Script.between(before: Config, after: Config) -> Script {
+  var writer = Writer { lists: Positions.new() }
+  found = edits.between(before, after, edit writer.lists)
+  for step in found { writer.write(step) }
+  writer.move_to([])
+  Script { rows: writer.rows }
+}
+
+pub fn Row.text(self) -> Text { "  ".repeat(@depth) + @command.text() }
+
+pub fn Script.text(self) -> Text { @rows.map(row => "{row.text()}\n").join("") }
+
+fn Writer.write(edit self, step: Edit) {
+  @move_to(step.path)
+  match step.action {
+    :add | :replace => @add_whole(step.entry, step.action)
+    :remove => @remove(step.entry)
+  }
+}
+
+// Leaves and enters as few sections as it can.
+fn Writer.move_to(edit self, path: [Text]) {
+  var shared = 0
+  while shared < min(@open.size, path.size) and @open[shared] == path[shared] { shared += 1 }
+  @leave_to(shared)
+
+  for header in path[shared..] {
+    @rows.push(Row { depth: @open.size, command: :set(header) })
+    @open.push(header)
+  }
+}
+
+fn Writer.leave_to(edit self, depth: Size) {
+  while @open.size > depth {
+    @open.pop()
+    @rows.push(Row { depth: @open.size, command: :exit })
+  }
+}
+
+fn Writer.add_whole(edit self, entry: Entry, action: Action) {
+  @add_line(entry, action)
+  depth = @open.size
+  for child in entry.children {
+    @leave_to(depth)
+    @add_whole(child, action)
+  }
+}
+
+// If the line is a section's header, this leaves the router in that section.
+fn Writer.add_line(edit self, entry: Entry, action: Action) {
+  text = entry.line.text
+  position = if entry.line.slot is :list(_) { @lists.insert(entry.number) } else { none }
+  given: Command = if position is some(at) { :insert(at, text) } else { :set(text) }
+  @rows.push(Row { depth: @open.size, command: given, action, source: entry.number })
+  if entry.line.slot is :section(header) { @open.push(header) }
+}
+
+fn Writer.remove(edit self, entry: Entry) {
+  text = entry.line.text
+  is_ordered = entry.line.slot is :list(_)
+  given: Command = if is_ordered { :delete(@lists.delete(entry.number), text) } else { :no(text) }
+  @rows.push(Row { depth: @open.size, command: given, action: :remove })
+}
