@@ -1,11 +1,12 @@
 // A configuration that a router could hold.
+import ./build_order { Piece }
 import ./outline { LineNumber, Node, Problem }
 import ./pattern { Object }
 import ./rules { Line, Rules, Slot }
 
-pub data Entry { number: LineNumber, line: Frozen<Line>, children: List<Entry> }
+pub data Entry { number: LineNumber, line: Frozen<Line>, children: List<Frozen<Entry>> }
 
-pub type Config { pub readonly entries: List<Entry>, pub readonly objects: Set<Object> }
+pub type Config { pub readonly entries: List<Frozen<Entry>>, pub readonly objects: Set<Object> }
 
 pub data Invalid { problems: List<Problem> }
 
@@ -19,6 +20,7 @@ pub fn Config.parse(text: Str, dialect: Rules) -> Config {
   var objects = Set<Object>()
   for entry in entries { objects.extend(entry.definitions()) }
   check_names(entries, objects)
+  check_buildable(entries)
   Config { entries, objects }
 }
 
@@ -35,8 +37,19 @@ pub fn Entry.definitions(self) -> List<Object> {
   found
 }
 
-fn read_entries(nodes: [Node], dialect: Rules, edit problems: List<Problem>) -> List<Entry> {
-  var entries = List<Entry>(), filled_by = Map<Slot, LineNumber>()
+// The objects that this entry and those below it use.
+pub fn Entry.needs(self) -> List<Object> {
+  var found = List<Object>()
+  @walk(entry => found.extend(entry.line.needs))
+  found
+}
+
+fn read_entries(
+  nodes: [Node],
+  dialect: Rules,
+  edit problems: List<Problem>,
+) -> List<Frozen<Entry>> {
+  var entries = List<Frozen<Entry>>(), filled_by = Map<Slot, LineNumber>()
   for node in nodes {
     number = node.number
     found = dialect.classify(node.text) catch e {
@@ -59,13 +72,13 @@ fn read_entries(nodes: [Node], dialect: Rules, edit problems: List<Problem>) -> 
     }
 
     children = read_entries(node.children, found.inner, edit problems)
-    entries.push(Entry { number, line: found.line, children })
+    entries.push(Frozen.of(Entry { number, line: found.line, children }))
   }
 
   entries
 }
 
-fn check_names(entries: [Entry], objects: Set<Object>) {
+fn check_names(entries: [Frozen<Entry>], objects: Set<Object>) {
   var problems = List<Problem>()
   for top in entries {
     top.walk(
@@ -78,4 +91,13 @@ fn check_names(entries: [Entry], objects: Set<Object>) {
   }
 
   if not problems.is_empty() { fail Invalid { problems } }
+}
+
+// If some order of commands builds each of two configurations from nothing, then some order leads
+// from either to the other.
+fn check_buildable(entries: [Frozen<Entry>]) {
+  _ = build_order.arrange(entries.map(entry => Piece { path: [], entry }), Set()) catch deadlock {
+    message = "this is in a circle of names, where none can be created first"
+    fail Invalid { problems: deadlock.numbers.map(number => Problem { number, message }) }
+  }
 }

@@ -38,3 +38,10 @@ test "a mistyped definition is reported once, and not at each use" {
   expect problems_in("ac A\n remark x\ninterface a\n filter in A")
     == ["1: no rule allows this line here"]
 }
+
+test "lines that each need the other to exist first are refused" {
+  circle = "this is in a circle of names, where none can be created first"
+  expect problems_in("alias A B\nalias B A\nalias C A") == ["1: {circle}", "2: {circle}"]
+  expect problems_in("zone Z within Z") == ["1: {circle}"]
+  expect problems_in("pool A includes B\npool B includes A\npool B").is_empty()
+}

@@ -8,7 +8,7 @@ pub type Action = add | replace | remove
 
 // `path` is the headers of the sections around the entry. A removed entry is from the old
 // configuration, and any other is from the new one.
-pub data Edit { action: Action, path: List<Text>, entry: read Entry }
+pub data Edit { action: Action, path: List<Text>, entry: Frozen<Entry> }
 
 // In each section, additions come before removals, so that a route or a permit that's being
 // changed is never missing. Every ordered list is tracked in `lists`.
@@ -16,7 +16,12 @@ pub fn between(before: Config, after: Config, edit lists: Positions) -> List<Edi
   compare([], before.entries, after.entries, edit lists)
 }
 
-fn compare(path: [Text], before: [Entry], after: [Entry], edit lists: Positions) -> List<Edit> {
+fn compare(
+  path: [Text],
+  before: [Frozen<Entry>],
+  after: [Frozen<Entry>],
+  edit lists: Positions,
+) -> List<Edit> {
   partners = find_partners(before, after, edit lists)
   var found = List<Edit>()
   for index, entry in after {
@@ -45,7 +50,11 @@ fn compare(path: [Text], before: [Entry], after: [Entry], edit lists: Positions)
 
 // Maps the index of each entry in `after` that isn't new to its index in `before`, and tracks the
 // ordered lists among them.
-fn find_partners(before: [Entry], after: [Entry], edit lists: Positions) -> Map<Int, Int> {
+fn find_partners(
+  before: [Frozen<Entry>],
+  after: [Frozen<Entry>],
+  edit lists: Positions,
+) -> Map<Int, Int> {
   var partners = Map<Int, Int>()
   for slot, (was, now) in by_slot(before, after) {
     if slot is not :list(_) {
@@ -64,13 +73,13 @@ fn find_partners(before: [Entry], after: [Entry], edit lists: Positions) -> Map<
 }
 
 // The indexes of each slot's entries, in `before` and in `after`.
-fn by_slot(before: [Entry], after: [Entry]) -> Map<Slot, (List<Int>, List<Int>)> {
+fn by_slot(before: [Frozen<Entry>], after: [Frozen<Entry>]) -> Map<Slot, (List<Int>, List<Int>)> {
   var slots = Map<Slot, (List<Int>, List<Int>)>()
   for index, entry in before { slots.get_or_insert(entry.line.slot, ([], [])).0.push(index) }
   for index, entry in after { slots.get_or_insert(entry.line.slot, ([], [])).1.push(index) }
   slots
 }
 
-fn texts(entries: [Entry], indexes: [Int]) -> List<Str> {
+fn texts(entries: [Frozen<Entry>], indexes: [Int]) -> List<Str> {
   indexes.map(index => entries[index].line.text[..])
 }

@@ -25,7 +25,7 @@ pub fn Router.new(settings: Config) -> Router {
   Router { top: Section.of(settings.entries), names }
 }
 
-fn Section.of(entries: [Entry]) -> Section {
+fn Section.of(entries: [Frozen<Entry>]) -> Section {
   var section = Section {}
   for entry in entries {
     section.lines.get_or_insert(entry.line.slot, []).push(entry.line)

@@ -1,0 +1,79 @@
+// Orders new entries so that each object is created before it's used.
+import graph { Graph }
+import ./config { Entry }
+import ./outline { LineNumber }
+import ./pattern { Object }
+
+// An entry, and the headers of the sections around it. If it isn't whole, the piece is just its
+// first line, and its children are pieces of their own.
+pub data Piece { path: List<Text>, entry: Frozen<Entry>, is_whole: Bool = true }
+
+// Each of these lines uses a name that can only be defined after another of them.
+pub data Deadlock { numbers: List<LineNumber> }
+
+// Returns an order in which a router that has the `existing` objects will accept the pieces.
+//
+// An object is finished before anything uses it, so that a half-written filter is never applied.
+// Only sections that use each other's names are split, to create their headers first.
+pub fn arrange(take pieces: List<Piece>, take existing: Set<Object>) -> List<Piece> {
+  var arranged = List<Piece>(), waiting = dependency_groups(pieces).reversed()
+  while waiting.pop() is some(group) {
+    if group is [piece] and piece.entry.needs().all(object => existing.has(object)) {
+      existing.extend(piece.entry.definitions())
+      arranged.push(piece)
+      continue
+    }
+
+    (ready, rest) = split_off_first_lines(group, edit existing)
+    if ready.is_empty() {
+      fail Deadlock { numbers: group.map(piece => piece.entry.number) }
+    }
+
+    arranged.append(ready)
+    waiting.append(dependency_groups(rest).reversed())
+  }
+
+  arranged
+}
+
+// Returns the first lines that can be added now, and the pieces that are left.
+fn split_off_first_lines(group: [Piece], edit existing: Set<Object>) -> (List<Piece>, List<Piece>) {
+  var ready = List<Piece>(), rest = List<Piece>()
+  for piece in group {
+    line = piece.entry.line
+    if not line.needs.all(object => existing.has(object)) {
+      rest.push(piece)
+      continue
+    }
+
+    if line.defines is some(object) { existing.add(object) }
+    ready.push(Piece { ..piece, is_whole: false })
+    for entry in piece.entry.children { rest.push(Piece { path: piece.inner_path(), entry }) }
+  }
+
+  (ready, rest)
+}
+
+pub fn Piece.inner_path(self) -> List<Text> { @path + [@entry.line.text] }
+
+// Groups the pieces that depend on each other, and puts each group after those that it uses.
+fn dependency_groups(take pieces: List<Piece>) -> List<List<Piece>> {
+  // The graph has a node for each piece, and then one for each object that they define.
+  var edges = List.filled(pieces.size, List<Int>()), object_nodes = Map<Object, Int>()
+  for index, piece in pieces {
+    for object in piece.entry.definitions() {
+      node = object_nodes.get_or_insert(object, edges.size)
+      if node == edges.size { edges.push([]) }
+      edges[node].push(index)
+    }
+  }
+
+  for index, piece in pieces {
+    edges[index] = piece.entry.needs().filter_map(object => object_nodes.get(object))
+  }
+
+  components = Graph.of_lists(edges).strongly_connected_components().to_lists()
+  components
+    .map(nodes => nodes.filter(node => node < pieces.size).sorted().map(node => copy pieces[node]))
+    .filter(group => not group.is_empty())
+}
