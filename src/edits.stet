@@ -1,14 +1,14 @@
 // Finds what differs between two configurations.
 import diff
+import ./build_order { Piece }
 import ./config { Config, Entry }
 import ./positions { Positions }
 import ./rules { Slot }
 
 pub type Action = add | replace | remove
 
-// `path` is the headers of the sections around the entry. A removed entry is from the old
-// configuration, and any other is from the new one.
-pub data Edit { action: Action, path: List<Text>, entry: Frozen<Entry> }
+// A removed piece is from the old configuration, and any other is from the new one.
+pub data Edit { action: Action, piece: Piece }
 
 // In each section, additions come before removals, so that a route or a permit that's being
 // changed is never missing. Every ordered list is tracked in `lists`.
@@ -27,14 +27,14 @@ fn compare(
   for index, entry in after {
     partner = partners.get(index) else {
       entry.walk(inner => _ = find_partners([], inner.children, edit lists))
-      found.push(Edit { action: :add, path, entry })
+      found.push(Edit { action: :add, piece: Piece { path, entry } })
       continue
     }
 
     if entry.line.slot is :section(header) {
       found.append(compare(path + [header], before[partner].children, entry.children, edit lists))
     } else if entry.line.text != before[partner].line.text {
-      found.push(Edit { action: :replace, path, entry })
+      found.push(Edit { action: :replace, piece: Piece { path, entry } })
     }
   }
 
@@ -42,7 +42,7 @@ fn compare(
   for index, entry in before {
     if kept.has(index) { continue }
     entry.walk(inner => _ = find_partners(inner.children, [], edit lists))
-    found.push(Edit { action: :remove, path, entry })
+    found.push(Edit { action: :remove, piece: Piece { path, entry } })
   }
 
   found

@@ -4,6 +4,7 @@ import ./config { Config, Entry }
 import ./edits { Action, Edit }
 import ./outline { LineNumber }
 import ./positions { Positions }
+import ./schedule
 
 // `action` is none if the command only enters or leaves a section. `source` is the line of the new
 // configuration that it adds.
@@ -17,7 +18,7 @@ type Writer { lists: Positions, open: List<Text> = [], rows: List<Row> = [] }
 pub fn Script.between(before: Config, after: Config) -> Script {
   var writer = Writer { lists: Positions.new() }
   found = edits.between(before, after, edit writer.lists)
-  for step in found { writer.write(step) }
+  for step in schedule.order(found, before, after) { writer.write(step) }
   writer.move_to([])
   Script { rows: writer.rows }
 }
@@ -27,10 +28,12 @@ pub fn Row.text(self) -> Text { "  ".repeat(@depth) + @command.text() }
 pub fn Script.text(self) -> Text { @rows.map(row => "{row.text()}\n").join("") }
 
 fn Writer.write(edit self, step: Edit) {
-  @move_to(step.path)
+  piece = step.piece
+  @move_to(piece.path)
   match step.action {
-    :add | :replace => @add_whole(step.entry, step.action)
-    :remove => @remove(step.entry)
+    :add | :replace if piece.is_whole => @add_whole(piece.entry, step.action)
+    :add | :replace => @add_line(piece.entry, step.action)
+    :remove => @remove(piece.entry)
   }
 }
 

@@ -35,3 +35,38 @@ test "a repeated line is told from its twin" {
   before = "acl A\n remark -\n remark b\n remark -"
   expect commands(before, "acl A\n remark -\n remark b") == "acl A; delete 3 remark -; exit"
 }
+
+test "a renamed object is created, then used, and then the old one is removed" {
+  before = "acl OLD\n remark a\ninterface a\n filter in OLD"
+  expect commands(before, "interface a\n filter in NEW\nacl NEW\n remark a")
+    == "acl NEW; remark a; exit; interface a; filter in NEW; exit; no acl OLD"
+}
+
+test "objects are removed after the objects that use them" {
+  before = "address X x\nacl A\n permit ip from X log\nvlan 1\nvlan 2\ninterface a\n filter in A"
+  expect commands(before, "") == "no interface a; no acl A; no address X x; no vlan 1; no vlan 2"
+}
+
+test "an object that's in use is changed without ever being missing" {
+  users = "\npolicy X\n accept prefix-list P\nacl A\n permit ip from H log"
+  before = "address H a\nprefix-list P permit a{users}"
+  expect commands(before, "address H b\nprefix-list P permit b{users}")
+    == "prefix-list P permit b; address H b; delete 1 prefix-list P permit a"
+}
+
+test "sections that use each other are created empty, and unlinked to be removed" {
+  pair = "policy A\n call B\n reject all\npolicy B\n call A\n reject all"
+  expect commands("", pair).starts_with("policy A; exit; policy B; exit; policy A; call B")
+  expect commands(pair, "")
+    == "policy A; delete 1 call B; exit; policy B; delete 1 call A; exit; no policy A; no policy B"
+}
+
+test "a section that only uses its own names goes in one command" {
+  expect commands("bgp 1\n group G\n neighbor n\n  group G", "") == "no bgp 1"
+}
+
+test "a definition can move to another section while it's in use" {
+  before = "bgp 1\n group G\nbgp 2\n neighbor n\n  group G"
+  expect commands(before, "bgp 2\n neighbor n\n  group G\n group G")
+    == "bgp 2; group G; exit; exit; no bgp 1"
+}
