@@ -1,0 +1,129 @@
+// The text that's being edited. This adds keys for whole lines to tui's line editor.
+import extra/tui { Editor, Event }
+import ./outline { indentation }
+
+const indent_step = "  "
+
+pub type Document {
+  editor: Editor,
+  // Whole lines, each with its line break. Cuts in a row add up, so that a section can be moved.
+  clipboard: Text = "",
+  is_cutting: Bool = false,
+}
+
+pub fn Document.new(text: Str) -> Document {
+  var editor = Editor.with_text(text, [])
+  editor.set_cursor(0)
+  Document { editor }
+}
+
+pub fn Document.text(self) -> Text { @editor.text() }
+
+// The cursor's row and its column on screen count from 0.
+pub fn Document.row(self) -> Size { @editor.before_cursor.count("\n") }
+
+pub fn Document.column(self) -> Size { tui.display_width(@line_before_cursor()) }
+
+fn Document.cursor(self) -> Size { @editor.before_cursor.size }
+
+fn Document.line_before_cursor(self) -> Str { last_line(@editor.before_cursor) }
+
+fn Document.line_after_cursor(self) -> Str { @editor.after_cursor.cut('\n').0 }
+
+fn Document.line(self) -> Text { @line_before_cursor() + @line_after_cursor() }
+
+fn Document.line_start(self) -> Size { @cursor() - @line_before_cursor().size }
+
+fn Document.line_end(self) -> Size { @cursor() + @line_after_cursor().size }
+
+fn Document.next_line(self) -> Str? { @editor.after_cursor.split('\n').get(1) }
+
+fn Document.previous_line(self) -> Str? {
+  if @line_start() == 0 { none } else { last_line(@editor.before_cursor[..@line_start() - 1]) }
+}
+
+fn last_line(text: Str) -> Str {
+  if text.find_last('\n') is some(at) { text[at + 1..] } else { text }
+}
+
+// Returns false if the event isn't an editing key.
+pub fn Document.handle(edit self, event: Event, page_rows: Size) -> Bool {
+  match event {
+    :key(:enter, :plain) => @break_line()
+    :key(:tab, :plain) => @indent()
+    :key(:tab, :shift) => @outdent()
+    :key(:up, :alt) => @move_line_up()
+    :key(:down, :alt) => @move_line_down()
+    :key(:page_up, :plain) => @go_to_row(@row() - page_rows)
+    :key(:page_down, :plain) => @go_to_row(@row() + page_rows)
+    :key(:home, :ctrl) => @editor.set_cursor(0)
+    :key(:end, :ctrl) => @editor.set_cursor(@text().size)
+    :key(:char('x'), :ctrl) => @cut_line()
+    :key(:char('v'), :ctrl) => @paste_lines()
+    :key(:char('z'), :ctrl) => _ = @editor.undo()
+    :key(:char('y'), :ctrl) => _ = @editor.redo()
+    else => if not @editor.handle_event(event) { return false }
+  }
+
+  @is_cutting = event is :key(:char('x'), :ctrl)
+  true
+}
+
+// Goes to the start of that row, or of the nearest that there is.
+pub fn Document.go_to_row(edit self, row: Int) {
+  text = @text()
+  var start = 0
+  for _ in 0..row { start += (text[start..].find('\n') else break) + 1 }
+  @editor.set_cursor(start)
+}
+
+// Makes one edit that's an undo step by itself.
+fn Document.splice(edit self, from: Int, to: Int, text: Str, cursor: Int) {
+  @editor.end_undo_step()
+  _ = @editor.replace(from, to, text)
+  @editor.set_cursor(cursor)
+}
+
+// The new line is indented like this one. After a header, it's indented like the section's lines.
+fn Document.break_line(edit self) {
+  own = indentation(@line_before_cursor())
+  below = indentation(@next_line() else "")
+  indent = if @line_after_cursor().is_empty() and below.size > own.size { below } else { own }
+  @splice(@cursor(), @cursor(), "\n{indent}", cursor: @cursor() + 1 + indent.size)
+}
+
+fn Document.indent(edit self) {
+  @splice(@line_start(), @line_start(), indent_step, cursor: @cursor() + indent_step.size)
+}
+
+fn Document.outdent(edit self) {
+  start = @line_start()
+  removed = min(indentation(@line()).size, indent_step.size)
+  @splice(start, start + removed, "", cursor: max(start, @cursor() - removed))
+}
+
+fn Document.move_line_up(edit self) {
+  above = @previous_line() else return
+  distance = above.size + 1
+  @splice(@line_start() - distance, @line_end(), "{@line()}\n{above}", cursor: @cursor() - distance)
+}
+
+fn Document.move_line_down(edit self) {
+  below = @next_line() else return
+  distance = below.size + 1
+  @splice(@line_start(), @line_end() + distance, "{below}\n{@line()}", cursor: @cursor() + distance)
+}
+
+fn Document.cut_line(edit self) {
+  end = if @next_line() is none { @line_end() } else { @line_end() + 1 }
+  if end == @line_start() { return }
+
+  if not @is_cutting { @clipboard.clear() }
+  @clipboard.add("{@line()}\n")
+  @splice(@line_start(), end, "", cursor: @line_start())
+}
+
+// Puts the lines that were cut above this one.
+fn Document.paste_lines(edit self) {
+  @splice(@line_start(), @line_start(), @clipboard, cursor: @cursor() + @clipboard.size)
+}

@@ -1,0 +1,75 @@
+import ./keys { ctrl }
+
+fn Document.press(edit self, typed: Str) {
+  var parser = tui.InputParser.new(1000)
+  parser.push(typed.bytes)
+  while parser.next() is some(event) { _ = @handle(event, page_rows: 2) }
+}
+
+// The text, with | at the cursor.
+fn Document.marked(self) -> Text { "{@editor.before_cursor}|{@editor.after_cursor}" }
+
+fn after(start: Str, typed: Str) -> Text {
+  var document = Document.new(start.replace("|", ""))
+  document.editor.set_cursor(start.find_or_end('|'))
+  document.press(typed)
+  document.marked()
+}
+
+test "Enter keeps the indentation, or takes that of the section below" {
+  expect after("a\n  b|\nc", "\rx") == "a\n  b\n  x|\nc"
+  expect after("a|\n   b", "\r") == "a\n   |\n   b"
+  expect after("|a\n  b", "\r") == "\n|a\n  b"
+}
+
+test "Tab and Shift-Tab shift the whole line" {
+  expect after("a|b", "\t") == "  a|b"
+  expect after("x\n |  a", keys.shift_tab) == "x\n| a"
+  expect after("a|", keys.shift_tab) == "a|"
+}
+
+test "a line moves with its cursor, and stops at the ends" {
+  expect after("é\nb|c", keys.alt_up.repeat(each(1, 2))) == "b|c\né"
+  expect after("b|c\né", keys.alt_down.repeat(each(1, 2))) == "é\nb|c"
+}
+
+test "cuts in a row are pasted together, and a later cut starts again" {
+  expect after("a\n|b\n c", ctrl('x').repeat(3) + keys.up + ctrl('v')) == "b\n c\n|a\n"
+  expect after("|a\nb\nc\n", ctrl('x') + keys.down + ctrl('x') + ctrl('v')) == "b\nc\n|"
+}
+
+test "the cursor moves by pages and to the ends" {
+  expect after("a|\nb\nc\nd", keys.page_down) == "a\nb\n|c\nd"
+  expect after("a\nb\nc|\nd", keys.page_down) == "a\nb\nc\n|d"
+  expect after("a\nb|", each(keys.page_up, keys.ctrl_home)) == "|a\nb"
+  expect after("|a\nb", keys.up + keys.ctrl_end + keys.down) == "a\nb|"
+}
+
+test "undo takes back any keys, and redo makes them again" (choices: List<u8>) {
+  presses: List<Text> = [
+    "a",
+    " ",
+    "\u{301}",
+    "界",
+    "\r",
+    "\t",
+    keys.shift_tab,
+    keys.up,
+    keys.down,
+    keys.right,
+    keys.alt_up,
+    keys.alt_down,
+    keys.backspace,
+    keys.page_down,
+    ctrl('x'),
+    ctrl('v'),
+  ]
+  var document = Document.new("a\n  é\nb")
+  for choice in choices { document.press(presses[choice % presses.size]) }
+  edited = document.text()
+
+  for _ in choices { document.press(ctrl('z')) }
+  expect document.text() == "a\n  é\nb"
+  for _ in choices { document.press(ctrl('y')) }
+  expect document.text() == edited
+}
