@@ -21,7 +21,7 @@ pub fn order(take found: List<Edit>, before: Config, after: Config) -> List<Edit
 }
 
 fn build_onto(base: Config, take pieces: List<Piece>) -> List<Piece> {
-  build_order.arrange(pieces, base.objects) catch _ { panic("every Config can be built") }
+  build_order.arrange(pieces, copy base.objects) catch _ { panic("every Config can be built") }
 }
 
 // Undoing a build passes through the same states, so no name is ever left dangling. A section
