@@ -3,22 +3,30 @@ import ./change { Change, Original, Unverified }
 import ./config { Invalid }
 import ./document { Document }
 import ./outline { Problem }
+import ./saving { Destination }
 
 pub type Verdict = valid | invalid(Frozen<List<Problem>>) | unverified
 
 // The event loop copies this at each key, so the large parts are Frozen.
 pub type App {
-  pub readonly name: Text,
+  pub readonly destination: Destination,
   pub document: Document,
   original: Frozen<Original>,
+  saved_text: Text,
   // `verdict` is about `judged_text`, and `latest` is for the last text that was valid.
   judged_text: Text? = none,
   pub readonly verdict: Verdict = :valid,
   pub readonly latest: Frozen<Change>? = none,
 }
 
-pub fn App.new(name: Str, take original: Original) -> App {
-  var app = App { name, document: Document.new(original.text), original: Frozen.of(original) }
+pub fn App.new(take original: Original, take destination: Destination) -> App {
+  var app = App {
+    destination,
+    saved_text: original.text,
+    document: Document.new(original.text),
+    original: Frozen.of(original),
+  }
+
   app.refresh()
   app
 }
@@ -44,4 +52,20 @@ pub fn App.refresh(edit self) {
 
 pub fn App.problems(self) -> [Problem] {
   if @verdict is :invalid(found) { found.value } else { [] }
+}
+
+pub fn App.has_unsaved_edits(self) -> Bool { @document.text() != @saved_text }
+
+// Returns the folder that holds the scripts.
+pub fn App.save(edit self) -> Path {
+  // What's saved is for the text as it is now, and not for the last one that was valid.
+  claim before Destination.save_change(_, planned) { planned.edited_text == (old @document).text() }
+
+  // Edits count as saved only once they're on the disk.
+  claim if succeeds { Destination.save_change returned _ } else { @saved_text == old @saved_text }
+
+  text = @document.text()
+  folder = @destination.save_change(@original.change_to(text))
+  @saved_text = text
+  folder
 }

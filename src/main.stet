@@ -1,7 +1,8 @@
-// confedit CONFIG RULES
+// confedit CONFIG RULES [--out FOLDER]
 //
 // Edits a router's configuration, and shows the commands that would make the same changes to it.
 import cli
+import file_trees
 import io
 import screen_io { ScreenIo }
 import system
@@ -11,15 +12,27 @@ import ./app { App }
 import ./change { Original }
 import ./outline { Problem }
 import ./rules { Rules }
+import ./saving { Destination }
 import ./view { Screen }
+
+// The program only writes by creating new folders, so it can't damage a file that's already there.
+claim never uses files except [
+  files.read,
+  io.make_folders,
+  file_trees.save_tree_with,
+  file_trees.TreeWriter.add_file,
+]
+
+claim before file_trees.save_tree_with(_, options, _) { not options.replace_target }
 
 // Edits a router's configuration, and shows the commands that make the change and reverse it.
 data Options {
   config: cli.File,  // the configuration that the router has now
   rules: cli.File,   // which settings replace, accumulate or depend on order
+  out: cli.File?,    // where to save, in place of ./changes
 }
 
-Options is cli.Cli { config as "CONFIG", rules as "RULES" }
+Options is cli.Cli { config as "CONFIG", rules as "RULES", out as "--out FOLDER" }
 
 // How long the program has to finish after a signal such as SIGTERM.
 const time_to_stop = 5s
@@ -41,7 +54,8 @@ fn load(options: Options) -> App {
     fail BadFile { name: options.config.text(), problems: invalid.problems }
   }
 
-  App.new(file_name(options.config.text()), original)
+  folder: Path = if options.out is some(out) { out.path() } else { "changes" }
+  App.new(original, Destination { folder, name: file_name(options.config.text()) })
 }
 
 fn file_name(path: Str) -> Str { path.cut_last('/').1 else path }

@@ -1,6 +1,8 @@
 // These tests run the real main on a simulated machine.
 import extra/tui
-import server/scenarios { HostProcess, becomes_true, run_command, start_command, write_file }
+import server/scenarios {
+  HostProcess, becomes_true, read_file, run_command, start_command, write_file,
+}
 import ./keys { ctrl }
 import ./samples
 
@@ -56,5 +58,39 @@ test "it says so if there's no terminal" with scenarios {
   with_files("", () => {
     outcome = run_command("edge.conf rules")
     expect outcome.exit_code == 1 and outcome.stderr.contains("can't use the terminal")
+  })
+}
+
+test "each save is a new folder, with scripts that start from the original" with scenarios {
+  with_files("hostname a", () => {
+    editor = start_editor()
+    press(editor, "{keys.end}b{ctrl('s')}", "Saved in changes/edge.conf-1")
+    editor.type_text("c{ctrl('q')}s")
+    expect editor.wait_for_exit(5s) == 0
+
+    for (number, name) in [(1, "ab"), (2, "abc")] {
+      expect read_file("changes/edge.conf-{number}/apply.txt") == "hostname {name}\n"
+      expect read_file("changes/edge.conf-{number}/revert.txt") == "hostname a\n"
+      expect read_file("changes/edge.conf-{number}/edited.conf") == "hostname {name}"
+    }
+
+    expect read_file("edge.conf") == "hostname a"
+  })
+}
+
+test "two editors that save at once each get a folder" with scenarios {
+  with_files("", () => {
+    editors = [start_editor("--out shared"), start_editor("--out shared")]
+    for id, editor in editors { editor.type_text("ntp server {id}{ctrl('s')}") }
+    for editor in editors { press(editor, "", "Saved in shared/") }
+
+    var saved = List<Text>()
+    for number in 1..=2 {
+      apply = read_file("shared/edge.conf-{number}/apply.txt") else panic("a save was lost")
+      expect read_file("shared/edge.conf-{number}/revert.txt") == "no {apply}"
+      saved.push(apply)
+    }
+
+    expect saved.sorted() == ["ntp server 0\n", "ntp server 1\n"]
   })
 }

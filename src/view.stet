@@ -1,18 +1,36 @@
 // What the screen shows, and what each key does.
+import error
+import io
 import extra/term_ui as ui
 import extra/tui { Style }
 import ./app { App }
+import ./change { Unverified }
+import ./config { Invalid }
 import ./editor_pane { Viewport, action_mark, problem_style }
 import ./script { Row }
 
-pub data Screen { app: App, viewport: Viewport = Viewport {}, shows_revert: Bool = false }
+pub type Mode = editing | quitting
+
+// `notice` takes the place of the list of keys, until the next key.
+pub data Screen {
+  app: App,
+  mode: Mode = :editing,
+  viewport: Viewport = Viewport {},
+  shows_revert: Bool = false,
+  notice: tui.Run? = none,
+}
 
 const problems_shown = 3
 
 pub fn show(edit screen: Screen) {
+  ui.intercept_keys(_ => {
+    screen.notice = none
+    false
+  })
+
   screen.app.refresh()
   ui.row(height: :fill, () => {
-    ui.panel(copy screen.app.name, width: :fill, () => {
+    ui.panel(copy screen.app.destination.name, width: :fill, () => {
       editor_pane.show(edit screen.app, edit screen.viewport)
     })
 
@@ -20,11 +38,15 @@ pub fn show(edit screen: Screen) {
   })
 
   problems_pane(screen.app)
-  ui.key_help()
-  shortcuts(edit screen)
+  if screen.notice is some(notice) { ui.styled_text([notice]) } else { ui.key_help() }
+  match screen.mode {
+    :editing => shortcuts(edit screen)
+    :quitting => quit_dialog(edit screen)
+  }
 }
 
 fn shortcuts(edit screen: Screen) {
+  if ui.is_pressed(:char('s'), mods: :ctrl, help: "save") { _ = save(edit screen) }
   if ui.is_pressed(:char('r'), mods: :ctrl, help: "reverse") {
     screen.shows_revert = not screen.shows_revert
   }
@@ -33,7 +55,39 @@ fn shortcuts(edit screen: Screen) {
     ui.focus(if ui.has_focus("document") { "commands" } else { "document" })
   }
 
-  if ui.is_pressed(:char('q'), mods: :ctrl, help: "quit") { ui.quit() }
+  if ui.is_pressed(:char('q'), mods: :ctrl, help: "quit") {
+    if screen.app.has_unsaved_edits() { screen.mode = :quitting } else { ui.quit() }
+  }
+}
+
+// Returns whether it worked, and says so in the notice.
+fn save(edit screen: Screen) -> Bool {
+  folder = screen.app.save() catch e {
+    reason: Text = match e {
+      Invalid(_) => "mend the problems first"
+      Unverified(_) => "the scripts failed their check"
+      io.Error(cause) => "{cause}"
+      error.Error(cause) => "{cause}"
+    }
+
+    screen.notice = tui.Run { text: "Not saved: {reason}", style: problem_style }
+    return false
+  }
+
+  screen.notice = tui.Run { text: "Saved in {folder.display()}", style: Style { color: :green } }
+  true
+}
+
+fn quit_dialog(edit screen: Screen) {
+  ui.dialog("quit", "Your edits aren't saved", () => {
+    if ui.is_pressed(:char('s'), help: "save") {
+      if save(edit screen) { ui.quit() } else { screen.mode = :editing }
+    }
+
+    if ui.is_pressed(:char('d'), help: "discard") { ui.quit() }
+    if ui.is_pressed(:escape, help: "keep editing") { screen.mode = :editing }
+    ui.key_help()
+  })
 }
 
 // While the text has a problem, as it does partway through most lines, the last commands stay.

@@ -1,12 +1,21 @@
 // A Session runs the view with no terminal.
+import system { FakeDisk }
+import unix { FakeProcess }
 import ./change { Original }
 import ./keys { ctrl }
 import ./samples
+import ./saving { Destination }
+
+with Fs, Disk, FileInfo, FileControl = FakeDisk.new(), Process = FakeProcess.new()
 
 type User { screen: Screen, session: ui.Session }
 
 fn open(text: Str) -> User {
-  state = App.new("edge.conf", Original.parse(text, samples.dialect()))
+  state = App.new(Original.parse(text, samples.dialect()), Destination {
+    folder: "changes",
+    name: "edge.conf",
+  })
+
   var user = User { screen: Screen { app: state }, session: ui.Session.new((80, 24)) }
   _ = user.press("")
   user
@@ -59,4 +68,31 @@ test "a screen of any size can be drawn and typed in" {
   user.session.resize((each(0, 1, 9, 300), each(0, 1, 4, 100)))
   _ = user.press("vlan 1\r{keys.page_up}")
   expect user.screen.app.document.text() == "vlan 1\n"
+}
+
+test "quitting asks first if there are unsaved edits" {
+  var user = open("")
+  expect user.press("vlan 1" + ctrl('q')).contains("aren't saved")
+  expect not user.press(keys.escape).contains("aren't saved") and not user.session.has_quit()
+
+  _ = user.press("0{ctrl('q')}d")
+  expect user.session.has_quit() and Fs.files.is_empty()
+  expect user.screen.app.document.text() == "vlan 10"
+}
+
+test "commands that are out of date can't be saved" {
+  var user = open("")
+  expect user.press("vlan 1\rvl{ctrl('q')}s").contains("Not saved: mend the problems first")
+  expect Fs.files.is_empty() and not user.session.has_quit()
+}
+
+test "a save that fails is reported, leaves nothing, and can be tried again" {
+  var user = open("")
+  Fs.free_bytes = 15  // There's room for the script, but not for its reverse.
+  expect user.press("vlan 1" + ctrl('s')).contains("Not saved")
+  expect Fs.files.is_empty() and user.screen.app.has_unsaved_edits()
+
+  Fs.free_bytes = 1000
+  expect user.press(ctrl('s')).contains("Saved in changes/edge.conf-1")
+  expect not user.press("0").contains("Saved")
 }

@@ -1,0 +1,42 @@
+// Each save is a new folder, which appears whole or not at all. So a script is never beside the
+// wrong reverse, and the reverse of a change that has already been applied is never overwritten.
+import error
+import file_trees
+import io
+import system
+import ./change { Change }
+
+// Saves go in `folder`, as `name`-1, `name`-2 and so on.
+pub data Destination { folder: Path, name: Text }
+
+// Returns the new folder.
+pub fn Destination.save_change(self, planned: Change) -> Path {
+  @save_folder(@name, [
+    ("apply.txt", planned.apply.text()),
+    ("revert.txt", planned.revert.text()),
+    ("edited.conf", planned.edited_text),
+  ])
+}
+
+fn Destination.save_folder(self, stem: Str, files: [(Str, Text)]) -> Path {
+  io.make_folders(@folder)
+  taken = io.list_names(@folder).filter_map(name => (try name.strip_prefix("{stem}-")).to_int())
+  var number = taken.max() else 0
+  loop {
+    number = number.checked_add(1) else fail io.error(@folder, :full)
+    path: Path = "{@folder}/{stem}-{number}"
+
+    // Another editor may have just taken this number.
+    create(path, files) catch error.Error { code: "exists" | "busy", .. } { continue }
+    return path
+  }
+}
+
+fn create(path: Path, files: [(Str, Text)]) {
+  options = system.TreeOptions { max_total_bytes: Size.largest() }
+  file_trees.save_tree_with(
+    path,
+    options,
+    (edit tree) => for (name, text) in files { tree.add_file(name, add => add(text.bytes)) },
+  )
+}

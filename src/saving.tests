@@ -1,0 +1,48 @@
+import server/scenarios { check_all_or_nothing, read_file, run_command, write_file }
+import ./change { Original }
+import ./samples
+
+// Stands in for main. It saves a change, or with an argument, prints what's saved.
+fn save_or_list() -> u8 {
+  {
+    if Env.args().is_empty() { save_sample() } else { print_saves() }
+  } catch _ {
+    return 1
+  }
+
+  0
+}
+
+fn save_sample() {
+  planned = Original.parse("vlan 1", samples.dialect()).change_to("")
+  _ = Destination { folder: "out", name: "edge" }.save_change(planned)
+}
+
+// Prints the files of each different save. Its number is left out, since a fault can skip one.
+fn print_saves() {
+  var saves = List<Text>()
+  for save in io.list_names("out") {
+    if not save.starts_with("edge-") { continue }
+    files = io.list_names("out/{save}").map(name => (copy name, io.read_text("out/{save}/{name}")))
+    _ = saves.push_unique("{files}")
+  }
+
+  for save in saves.sorted() { Console.print(save) }
+}
+
+test "a save is numbered after the latest for its configuration" with scenarios {
+  scenarios.run(save_or_list, autostart: false, () => {
+    write_file("out/edge-7/apply.txt", "earlier")
+    write_file("out/edge-1-20/apply.txt", "another router's")
+    expect run_command("").exit_code == 0
+    expect read_file("out/edge-8/apply.txt") == "no vlan 1\n"
+    expect run_command("list").stdout.contains("no vlan 1")
+  })
+}
+
+test "a kill, a power cut or a bad disk never leaves part of a save" with scenarios {
+  scenarios.run(save_or_list, autostart: false, () => {
+    write_file("out/edge-7/apply.txt", "earlier")
+    check_all_or_nothing("", reads: ["list"])
+  })
+}
