@@ -19,11 +19,12 @@ pub type App {
   pub readonly latest: Frozen<Change>? = none,
 }
 
-pub fn App.new(take original: Original, take destination: Destination) -> App {
+// The editor starts with `text`, which is the original's unless earlier work is being resumed.
+pub fn App.new(take original: Original, text: Str, take destination: Destination) -> App {
   var app = App {
     destination,
-    saved_text: original.text,
-    document: Document.new(original.text),
+    saved_text: text,
+    document: Document.new(text),
     original: Frozen.of(original),
   }
 

@@ -5,7 +5,7 @@ import ./rules { Rules }
 import ./script { Script }
 
 // The configuration that the router has now.
-pub type Original { pub readonly text: Text, dialect: Rules, settings: Config }
+pub type Original { dialect: Rules, settings: Config }
 
 pub type Change {
   pub readonly edited_text: Text,
@@ -18,7 +18,7 @@ pub data Unverified {}
 
 pub fn Original.parse(text: Str, take dialect: Rules) -> Original {
   settings = Config.parse(text, dialect)
-  Original { text, dialect, settings }
+  Original { dialect, settings }
 }
 
 pub fn Original.change_to(self, edited_text: Str) -> Change {

@@ -1,9 +1,10 @@
-// confedit CONFIG RULES [--out FOLDER]
+// confedit CONFIG RULES [--out FOLDER] [--resume FILE]
 //
 // Edits a router's configuration, and shows the commands that would make the same changes to it.
 import cli
 import file_trees
 import io
+import printf
 import screen_io { ScreenIo }
 import system
 import terminal
@@ -27,12 +28,15 @@ claim before file_trees.save_tree_with(_, options, _) { not options.replace_targ
 
 // Edits a router's configuration, and shows the commands that make the change and reverse it.
 data Options {
-  config: cli.File,  // the configuration that the router has now
-  rules: cli.File,   // which settings replace, accumulate or depend on order
-  out: cli.File?,    // where to save, in place of ./changes
+  config: cli.File,   // the configuration that the router has now
+  rules: cli.File,    // which settings replace, accumulate or depend on order
+  out: cli.File?,     // where to save, in place of ./changes
+  resume: cli.File?,  // start from this edited text, in place of CONFIG's
 }
 
-Options is cli.Cli { config as "CONFIG", rules as "RULES", out as "--out FOLDER" }
+Options is cli.Cli {
+  config as "CONFIG", rules as "RULES", out as "--out FOLDER", resume as "--resume FILE"
+}
 
 // How long the program has to finish after a signal such as SIGTERM.
 const time_to_stop = 5s
@@ -54,8 +58,9 @@ fn load(options: Options) -> App {
     fail BadFile { name: options.config.text(), problems: invalid.problems }
   }
 
+  start = if options.resume is some(file) { read_document(file) } else { text }
   folder: Path = if options.out is some(out) { out.path() } else { "changes" }
-  App.new(original, Destination { folder, name: file_name(options.config.text()) })
+  App.new(original, start, Destination { folder, name: file_name(options.config.text()) })
 }
 
 fn file_name(path: Str) -> Str { path.cut_last('/').1 else path }
@@ -83,6 +88,19 @@ fn run_on_screen(edit state: Screen) -> ui.Ending {
   ending
 }
 
+// For an ending that gave the user no chance to save, such as a dropped connection.
+fn rescue_edits(state: App) {
+  if not state.has_unsaved_edits() { return }
+
+  text = state.document.text()
+  draft = state.destination.save_draft(text) catch e {
+    for line in text.lines() { Console.print(printf.replace_control_chars(line)) }
+    return Log.line("confedit: can't save your edits, so they're printed above: {e}")
+  }
+
+  Log.line("confedit: your edits were kept. To go on, add --resume {draft.display()}")
+}
+
 fn main() -> u8 {
   options = cli.read<Options>("confedit") catch e { return cli.report(e) }
   loaded = load(options) catch e {
@@ -94,11 +112,11 @@ fn main() -> u8 {
 
   var state = Screen { app: loaded }
   ending = run_on_screen(edit state) catch e {
+    rescue_edits(state.app)
     return io.report(1, "confedit: can't use the terminal: {e}")
   }
 
-  match ending {
-    :quit => 0
-    :interrupted => 130  // as a shell reports Ctrl-C
-  }
+  if ending is :quit { return 0 }
+  rescue_edits(state.app)
+  130  // as a shell reports Ctrl-C
 }

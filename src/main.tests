@@ -94,3 +94,17 @@ test "two editors that save at once each get a folder" with scenarios {
     expect saved.sorted() == ["ntp server 0\n", "ntp server 1\n"]
   })
 }
+
+test "unfinished edits survive Ctrl-C or a signal, and can be resumed" with scenarios {
+  by_signal = each(false, true)
+  with_files("", () => {
+    first = start_editor()
+    press(first, "hostname", "1 problem")
+    if by_signal { first.signal(:term) } else { first.type_text(ctrl('c')) }
+    expect first.wait_for_exit(5s) == if by_signal { 143 } else { 130 }
+
+    second = start_editor("--resume changes/edge.conf-draft-1/edited.conf")
+    press(second, "{keys.end} a{ctrl('s')}", "Saved")
+    expect read_file("changes/edge.conf-1/apply.txt") == "hostname a\n"
+  })
+}

@@ -18,6 +18,12 @@ pub fn Destination.save_change(self, planned: Change) -> Path {
   ])
 }
 
+// Keeps text that may not be valid yet, with no scripts. Returns the file.
+pub fn Destination.save_draft(self, text: Str) -> Path {
+  folder = @save_folder("{@name}-draft", [("edited.conf", text)])
+  "{folder}/edited.conf"
+}
+
 fn Destination.save_folder(self, stem: Str, files: [(Str, Text)]) -> Path {
   io.make_folders(@folder)
   taken = io.list_names(@folder).filter_map(name => (try name.strip_prefix("{stem}-")).to_int())

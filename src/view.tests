@@ -11,7 +11,7 @@ with Fs, Disk, FileInfo, FileControl = FakeDisk.new(), Process = FakeProcess.new
 type User { screen: Screen, session: ui.Session }
 
 fn open(text: Str) -> User {
-  state = App.new(Original.parse(text, samples.dialect()), Destination {
+  state = App.new(Original.parse(text, samples.dialect()), text, Destination {
     folder: "changes",
     name: "edge.conf",
   })
