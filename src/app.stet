@@ -55,6 +55,13 @@ pub fn App.problems(self) -> [Problem] {
   if @verdict is :invalid(found) { found.value } else { [] }
 }
 
+pub fn App.go_to_next_problem(edit self) {
+  line = @document.row() + 1
+  numbers = @problems().map(problem => problem.number)
+  next = (numbers.filter(number => number > line).min() else numbers.min()) else return
+  @document.go_to_row(next - 1)
+}
+
 pub fn App.has_unsaved_edits(self) -> Bool { @document.text() != @saved_text }
 
 // Returns the folder that holds the scripts.

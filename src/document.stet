@@ -62,6 +62,7 @@ pub fn Document.handle(edit self, event: Event, page_rows: Size) -> Bool {
     :key(:char('v'), :ctrl) => @paste_lines()
     :key(:char('z'), :ctrl) => _ = @editor.undo()
     :key(:char('y'), :ctrl) => _ = @editor.redo()
+    :key(:char('f'), :ctrl) => return false  // This is for Find, but the line editor would take it.
     else => if not @editor.handle_event(event) { return false }
   }
 
@@ -74,7 +75,23 @@ pub fn Document.go_to_row(edit self, row: Int) {
   text = @text()
   var start = 0
   for _ in 0..row { start += (text[start..].find('\n') else break) + 1 }
-  @editor.set_cursor(start)
+  @move_cursor(start)
+}
+
+// Goes to the next match in either case, starting again from the top if need be. Returns whether
+// there's one.
+pub fn Document.find_next(edit self, query: Str) -> Bool {
+  (text, wanted) = (@text().lower_ascii(), query.lower_ascii())
+  from = min(@cursor() + 1, text.size)
+  below = text.bytes[from..].find_bytes(wanted).map(offset => from + offset)
+  found = (below else text.bytes.find_bytes(wanted)) else return false
+  @move_cursor(found)
+  true
+}
+
+fn Document.move_cursor(edit self, offset: Int) {
+  @editor.set_cursor(offset)
+  @is_cutting = false
 }
 
 // Makes one edit that's an undo step by itself.

@@ -30,7 +30,7 @@ pub fn show(edit state: App, edit viewport: Viewport) {
     viewport.left = start_to_show(column, 0, columns - gutter)
 
     ui.canvas((edit frame) => {
-      draw_lines(edit frame, lines, viewport, gutter)
+      draw_lines(edit frame, lines, viewport, gutter, cursor_row: row)
       draw_marks(edit frame, state, viewport.top, column: gutter - 2)
       if has_focus {
         frame.cursor = (gutter + column - viewport.left, row - viewport.top)
@@ -46,12 +46,16 @@ fn start_to_show(target: Size, start: Size, size: Int) -> Size {
   min(target, max(start, target - size + 1))
 }
 
-fn draw_lines(edit frame: Frame, lines: [Str], viewport: Viewport, gutter: Size) {
+fn draw_lines(edit frame: Frame, lines: [Str], viewport: Viewport, gutter: Size, cursor_row: Size) {
   for row, line in lines[viewport.top..].first_items(frame.rows) {
     frame.put(gutter - viewport.left, row, line, Style { dim: outline.is_comment(line) })
 
     // This covers any text that has scrolled to the left.
-    frame.put(0, row, "{viewport.top + row + 1}   ".pad_start(gutter), Style { dim: true })
+    frame.put(0, row, " ".repeat(gutter), Style {})
+
+    index = viewport.top + row
+    style = if index == cursor_row { Style { reverse: true } } else { Style { dim: true } }
+    frame.put(0, row, "{index + 1}".pad_start(gutter - 3), style)
   }
 }
 

@@ -10,6 +10,7 @@ pub const ctrl_end = "\x1b[1;5F"
 pub const page_up = "\x1b[5~"
 pub const page_down = "\x1b[6~"
 pub const shift_tab = "\x1b[Z"
+pub const f1 = "\x1bOP"
 pub const escape = "\x1b"
 pub const backspace = "\x7f"
 

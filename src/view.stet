@@ -9,7 +9,7 @@ import ./config { Invalid }
 import ./editor_pane { Viewport, action_mark, problem_style }
 import ./script { Row }
 
-pub type Mode = editing | quitting
+pub type Mode = editing | finding | helping | quitting
 
 // `notice` takes the place of the list of keys, until the next key.
 pub data Screen {
@@ -17,10 +17,27 @@ pub data Screen {
   mode: Mode = :editing,
   viewport: Viewport = Viewport {},
   shows_revert: Bool = false,
+  query: Text = "",
   notice: tui.Run? = none,
 }
 
 const problems_shown = 3
+
+const help_text = """
+  Ctrl-S           save both scripts
+  Ctrl-R           show the script or its reverse
+  Ctrl-O           go to the other pane
+  Ctrl-F           find
+  Ctrl-G           go to the next problem
+  Tab, Shift-Tab   indent or outdent the line
+  Alt-Up, Down     move the line
+  Ctrl-X, Ctrl-V   cut lines, and paste them
+  Ctrl-Z, Ctrl-Y   undo and redo
+  Ctrl-Home, End   go to the top or the bottom
+  Ctrl-Q           quit
+
+  Margin: + added, ~ replaced, ? has a problem
+  """
 
 pub fn show(edit screen: Screen) {
   ui.intercept_keys(_ => {
@@ -41,6 +58,8 @@ pub fn show(edit screen: Screen) {
   if screen.notice is some(notice) { ui.styled_text([notice]) } else { ui.key_help() }
   match screen.mode {
     :editing => shortcuts(edit screen)
+    :finding => find_bar(edit screen)
+    :helping => help_dialog(edit screen)
     :quitting => quit_dialog(edit screen)
   }
 }
@@ -55,6 +74,17 @@ fn shortcuts(edit screen: Screen) {
     ui.focus(if ui.has_focus("document") { "commands" } else { "document" })
   }
 
+  if ui.is_pressed(:char('f'), mods: :ctrl) {
+    screen.mode = :finding
+    screen.query.clear()
+  }
+
+  if ui.is_pressed(:char('g'), mods: :ctrl) {
+    screen.app.go_to_next_problem()
+    ui.focus("document")
+  }
+
+  if ui.is_pressed(:function(1), help: "help") { screen.mode = :helping }
   if ui.is_pressed(:char('q'), mods: :ctrl, help: "quit") {
     if screen.app.has_unsaved_edits() { screen.mode = :quitting } else { ui.quit() }
   }
@@ -76,6 +106,37 @@ fn save(edit screen: Screen) -> Bool {
 
   screen.notice = tui.Run { text: "Saved in {folder.display()}", style: Style { color: :green } }
   true
+}
+
+// Enter goes to the next match, and leaves the bar open for another.
+fn find_bar(edit screen: Screen) {
+  ui.autofocus("query")
+  ui.row(gap: 1, () => {
+    ui.label("Find:")
+    if ui.text_input("query", edit screen.query, placeholder: "Enter goes to the next match") {
+      if not screen.app.document.find_next(screen.query) {
+        screen.notice = tui.Run { text: "Not found", style: problem_style }
+      }
+    }
+  })
+
+  if ui.is_pressed(:escape, help: "back to editing")
+      or ui.is_pressed(:tab)
+      or ui.is_pressed(:tab, mods: :shift) {
+    screen.mode = :editing
+    ui.focus("document")
+  }
+}
+
+fn help_dialog(edit screen: Screen) {
+  ui.dialog("help", "Keys", width: :fixed(54), () => {
+    for line in help_text.lines() { ui.label(line) }
+    if ui.is_pressed(:escape, help: "close") or ui.is_pressed(:function(1)) {
+      screen.mode = :editing
+    }
+
+    ui.key_help()
+  })
 }
 
 fn quit_dialog(edit screen: Screen) {

@@ -96,3 +96,28 @@ test "a save that fails is reported, leaves nothing, and can be tried again" {
   expect user.press(ctrl('s')).contains("Saved in changes/edge.conf-1")
   expect not user.press("0").contains("Saved")
 }
+
+test "Ctrl-F goes from match to match, and round to the top" {
+  var user = open("! é one\n! é two\n! é ONE")
+  _ = user.press("{ctrl('f')}é one\r\r")
+  expect user.screen.app.document.row() == 2
+  expect user.press("\rx\r").contains("Not found")
+
+  _ = user.press(keys.escape)
+  expect user.press("new ").contains("1   ! new é one")
+}
+
+test "Ctrl-G visits each problem in turn" {
+  var user = open("")
+  _ = user.press("a\rvlan 1\rb\r")
+  for row in [0, 2, 0] {
+    _ = user.press(ctrl('g'))
+    expect user.screen.app.document.row() == row
+  }
+}
+
+test "F1 lists the keys" {
+  var user = open("")
+  expect user.press(keys.f1).contains("undo and redo")
+  expect not user.press(keys.escape).contains("undo and redo")
+}
