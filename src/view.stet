@@ -165,13 +165,37 @@ fn commands_pane(state: App, shows_revert: Bool) {
       ui.text("These are the original's settings.", style: Style { dim: true })
     }
 
-    ui.scroll_list("commands", rows.size, index => command_row(rows[index], is_current))
+    // The reverse script's lines come from the original, and not from the document.
+    line = state.document.row() + 1
+    followed = if is_current and not shows_revert {
+      rows.find_where(row => row.source == line)
+    } else {
+      none
+    }
+
+    ui.scroll_list(
+      "commands",
+      rows.size,
+      index => command_row(rows[index], is_current, is_followed: followed == index),
+    )
+    keep_in_view(followed)
   })
 }
 
-fn command_row(row: Row, is_current: Bool) {
+// Scrolls to the command for the cursor's line. It does so once, so that the user can scroll away.
+fn keep_in_view(followed: Size?) {
+  if ui.has_changed("followed", "{followed else -1}") and followed is some(index) {
+    (first, end) = ui.visible_items("commands")
+    if not first <= index < end { ui.scroll_to("commands", max(index - (end - first) / 2, 0)) }
+  }
+}
+
+fn command_row(row: Row, is_current: Bool, is_followed: Bool) {
   style = if row.action is some(action) { action_mark(action).1 } else { Style {} }
-  ui.text(row.text(), style: if is_current { style } else { Style { dim: true } })
+  ui.text(
+    row.text(),
+    style: if is_current { Style { ..style, bold: is_followed } } else { Style { dim: true } },
+  )
 }
 
 fn problems_pane(state: App) {

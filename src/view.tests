@@ -121,3 +121,11 @@ test "F1 lists the keys" {
   expect user.press(keys.f1).contains("undo and redo")
   expect not user.press(keys.escape).contains("undo and redo")
 }
+
+test "a long script scrolls to the command for the cursor's line" {
+  var user = open("")
+  for number in 1..=60 { user.session.send_event(:paste("ntp server {number}.\r")) }
+  expect user.press("hostname last").count("hostname last") == 2
+  expect user.press(keys.ctrl_home).count("ntp server 1.") == 2
+  expect user.press(ctrl('o') + keys.end).count("hostname last") == 1
+}
