@@ -34,9 +34,12 @@ fn main() {
   wait_for(terminal, edit screen, "0 commands")
   terminal.add("vlan 7".bytes)
   wait_for(terminal, edit screen, "2 commands")
-  terminal.add("\x11".bytes)
+  terminal.add("\x11".bytes)  // Ctrl-Q
+  wait_for(terminal, edit screen, "aren't saved")
+  terminal.add("s".bytes)
 
   // Read to the end, since it can't end while the terminal's buffer is full.
   while tasks.limit_waits(10s, () => terminal.next()) is not none {}
   if not exec.wait_for_end(child) is :exited(0) { panic("it didn't end cleanly") }
+  if io.read_text("changes/edge.conf-1/revert.txt") != "no vlan 7\n" { panic("it didn't save") }
 }
