@@ -1,0 +1,126 @@
+#!/usr/bin/env python3
+"""Edits a 90,000-line configuration in the built program, $PROGRAM, and replays what it saves on a
+second simulated router, which shares no code with the program's."""
+import collections
+import fcntl
+import os
+import pathlib
+import pty
+import select
+import struct
+import subprocess
+import termios
+import time
+
+RULES = """
+replace hostname = <name>
+section acl +acl
+  ordered permit <port>
+  ordered call @acl
+section interface <name>
+  replace mtu = <bytes>
+  replace filter = @acl
+  accumulate tag <tag>
+"""
+SIZE = 10_000
+
+
+def configuration(prefix, mtu, ports):
+    """A ring of ACLs that call each other, an interface for each, and one very long ACL."""
+    lines = []
+    for n in range(SIZE):
+        lines += [f"interface e{n}", f" mtu {mtu}", f" filter {prefix}{n}", f" tag {prefix}", " tag x"]
+        lines += [f"acl {prefix}{n}", f" call {prefix}{(n + 1) % SIZE}", f" permit {n}"]
+    return "\n".join(lines + ["acl LONG"] + [f" permit {port}" for port in ports])
+
+
+class Router:
+    """Knows just RULES. Each section is a dict of its settings and a list of its ordered lines."""
+
+    def __init__(self, text):
+        self.sections = {"": ({}, [])}
+        self.users = collections.Counter()
+        for line in text.splitlines():
+            if not line.startswith(" "):
+                self.header = ""
+            self.add(line.split())
+        self.header = ""
+
+    def count(self, words, change):
+        if words[0] in ("call", "filter"):
+            self.users[words[1]] += change
+
+    def add(self, words, position=None):
+        settings, ordered = self.sections[self.header]
+        self.count(words, 1)
+        if words[0] in ("acl", "interface"):
+            assert self.header == "", words
+            self.header = " ".join(words)
+            self.sections.setdefault(self.header, ({}, []))
+        elif words[0] in ("permit", "call"):
+            ordered.insert(len(ordered) if position is None else position - 1, words)
+        else:
+            if key(words) in settings:
+                self.count(settings[key(words)], -1)
+            settings[key(words)] = words
+
+    def remove(self, words, position=None):
+        settings, ordered = self.sections[self.header]
+        self.count(words, -1)
+        if words[0] in ("acl", "interface"):
+            assert self.header == "", words
+            settings, ordered = self.sections.pop(" ".join(words))
+            for inner in [*settings.values(), *ordered]:
+                self.count(inner, -1)
+            assert self.users[words[1]] == 0, words
+        else:
+            assert words == (ordered.pop(position - 1) if position else settings.pop(key(words)))
+
+    def run(self, script):
+        for words in map(str.split, script.splitlines()):
+            if words[0] == "exit":
+                self.header = ""
+            elif words[0] == "no":
+                self.remove(words[1:])
+            elif words[0] == "delete":
+                self.remove(words[2:], int(words[1]))
+            else:
+                assert words[-2] not in ("call", "filter") or f"acl {words[-1]}" in self.sections
+                self.add(words[-2:], int(words[1]) if words[0] == "insert" else None)
+
+
+def key(words):
+    return tuple(words) if words[0] == "tag" else words[0]
+
+
+def press(keyboard, keys, expected):
+    started, output = time.monotonic(), b""
+    os.write(keyboard, keys)
+    while expected not in output:
+        assert select.select([keyboard], [], [], 50)[0], f"it didn't show {expected}"
+        output += os.read(keyboard, 65536)
+    print(f"{expected.decode()} after {time.monotonic() - started:.2f} s")
+
+
+original = configuration("OLD", 1500, range(SIZE))
+edited = configuration("NEW", 9000, reversed(range(SIZE)))
+for name, text in [("rules", RULES), ("core", original), ("edited", edited)]:
+    pathlib.Path(name).write_text(text)
+
+keyboard, terminal = pty.openpty()
+fcntl.ioctl(terminal, termios.TIOCSWINSZ, struct.pack("4H", 24, 80, 0, 0))
+command = [os.environ["PROGRAM"], "core", "rules", "--resume", "edited", "--out", "saved"]
+program = subprocess.Popen(command, stdin=terminal, stdout=terminal)
+os.close(terminal)
+try:
+    press(keyboard, b"", b"commands")
+    press(keyboard, b"hostname core-router-one\r\x13", b"Saved")
+finally:
+    program.kill()
+    program.wait()
+
+router = Router(original)
+router.run(pathlib.Path("saved/core-1/apply.txt").read_text())
+assert router.sections == Router("hostname core-router-one\n" + edited).sections
+router.run(pathlib.Path("saved/core-1/revert.txt").read_text())
+assert router.sections == Router(original).sections
