@@ -5,7 +5,7 @@ import ./document { Document }
 import ./outline { Problem }
 import ./saving { Destination }
 
-pub type Verdict = valid | invalid(Frozen<List<Problem>>) | unverified
+pub type Verdict = pending | valid | invalid(Frozen<List<Problem>>) | unverified
 
 // The event loop copies this at each key, so the large parts are Frozen.
 pub type App {
@@ -13,9 +13,9 @@ pub type App {
   pub document: Document,
   original: Frozen<Original>,
   saved_text: Text,
-  // `verdict` is about `judged_text`, and `latest` is for the last text that was valid.
-  judged_text: Text? = none,
-  pub readonly verdict: Verdict = :valid,
+  // `verdict` is about `seen_text`, and `latest` is for the last text that was valid.
+  seen_text: Text,
+  pub readonly verdict: Verdict = :pending,
   pub readonly latest: Frozen<Change>? = none,
 }
 
@@ -24,6 +24,7 @@ pub fn App.new(take original: Original, text: Str, take destination: Destination
   var app = App {
     destination,
     saved_text: text,
+    seen_text: text,
     document: Document.new(text),
     original: Frozen.of(original),
   }
@@ -32,13 +33,18 @@ pub fn App.new(take original: Original, text: Str, take destination: Destination
   app
 }
 
+// Withdraws the verdict if the document has changed.
+pub fn App.notice_edits(edit self) {
+  text = @document.text()
+  if text != @seen_text { (@seen_text, @verdict) = (text, :pending) }
+}
+
+pub fn App.size_in_bytes(self) -> Size { @seen_text.size }
+
 // Brings the verdict and the scripts up to date with the document.
 pub fn App.refresh(edit self) {
-  text = @document.text()
-  if @judged_text == text { return }
-
-  @judged_text = text
-  planned = @original.change_to(text) catch e {
+  @seen_text = @document.text()
+  planned = @original.change_to(@seen_text) catch e {
     @verdict = match e {
       Invalid(invalid) => :invalid(Frozen.of(invalid.problems))
       Unverified(_) => :unverified

@@ -18,10 +18,15 @@ pub data Screen {
   viewport: Viewport = Viewport {},
   shows_revert: Bool = false,
   query: Text = "",
+  key_count: Int = 0,
   notice: tui.Run? = none,
 }
 
 const problems_shown = 3
+
+// Planning at every key would slow down typing in a larger document, so that waits for a pause.
+const max_instant_bytes = 50_000
+const typing_pause = 250ms
 
 const help_text = """
   Ctrl-S           save both scripts
@@ -42,10 +47,11 @@ const help_text = """
 pub fn show(edit screen: Screen) {
   ui.intercept_keys(_ => {
     screen.notice = none
+    screen.key_count += 1
     false
   })
 
-  screen.app.refresh()
+  follow_edits(edit screen)
   ui.row(height: :fill, () => {
     ui.panel(copy screen.app.destination.name, width: :fill, () => {
       editor_pane.show(edit screen.app, edit screen.viewport)
@@ -62,6 +68,14 @@ pub fn show(edit screen: Screen) {
     :helping => help_dialog(edit screen)
     :quitting => quit_dialog(edit screen)
   }
+}
+
+fn follow_edits(edit screen: Screen) {
+  screen.app.notice_edits()
+  if screen.app.verdict is not :pending { return }
+
+  is_small = screen.app.size_in_bytes() <= max_instant_bytes
+  if is_small or ui.after("pause {screen.key_count}", typing_pause) { screen.app.refresh() }
 }
 
 fn shortcuts(edit screen: Screen) {
@@ -200,7 +214,7 @@ fn command_row(row: Row, is_current: Bool, is_followed: Bool) {
 
 fn problems_pane(state: App) {
   match state.verdict {
-    :valid => {}
+    :pending | :valid => {}
     :unverified =>
       ui.text("Bug: the scripts for this text failed their check.", style: problem_style)
     :invalid(problems) => ui.panel(problems.size.with_noun("problem", "problems"), () => {

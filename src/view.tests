@@ -129,3 +129,13 @@ test "a long script scrolls to the command for the cursor's line" {
   expect user.press(keys.ctrl_home).count("ntp server 1.") == 2
   expect user.press(ctrl('o') + keys.end).count("hostname last") == 1
 }
+
+test "a large document is planned at a pause, but a save doesn't wait for one" {
+  var user = open("\n!{"-".repeat(max_instant_bytes)}")
+  expect user.press("vlan 1").contains("out of date")
+  user.session.advance(typing_pause)
+  expect user.press("").contains("2 commands")
+
+  expect user.press("0" + ctrl('s')).contains("Saved")
+  expect io.read_text("changes/edge.conf-1/apply.txt") == "vlan 10\nexit\n"
+}
