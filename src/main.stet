@@ -94,7 +94,10 @@ fn rescue_edits(state: App) {
 
   text = state.document.text()
   draft = state.destination.save_draft(text) catch e {
-    for line in text.lines() { Console.print(printf.replace_control_chars(line)) }
+    for line in text.lines() {
+      Console.print(line.split('\t').map(printf.replace_control_chars).join("\t"))
+    }
+
     return Log.line("confedit: can't save your edits, so they're printed above: {e}")
   }
 

@@ -1,7 +1,7 @@
 // These tests run the real main on a simulated machine.
 import extra/tui
 import server/scenarios {
-  HostProcess, becomes_true, read_file, run_command, start_command, write_file,
+  HostProcess, becomes_true, main_host, read_file, run_command, start_command, write_file,
 }
 import ./keys { ctrl }
 import ./samples
@@ -106,5 +106,15 @@ test "unfinished edits survive Ctrl-C or a signal, and can be resumed" with scen
     second = start_editor("--resume changes/edge.conf-draft-1/edited.conf")
     press(second, "{keys.end} a{ctrl('s')}", "Saved")
     expect read_file("changes/edge.conf-1/apply.txt") == "hostname a\n"
+  })
+}
+
+test "a draft that can't be saved is printed, with its tabs" with scenarios {
+  with_files("vlan 1\n\tname a", () => {
+    editor = start_editor()
+    main_host().edit_disk(disk => disk.free_bytes = 0)
+    editor.type_text("{keys.ctrl_end}b{ctrl('c')}")
+    expect editor.wait_for_exit(5s) == 130
+    expect editor.terminal_output().contains("\tname ab")
   })
 }
