@@ -3,6 +3,8 @@
 ## Open questions
 - The spec leaves the dialect, the rule file and the router's commands to be made up. README.md defines all three. Would the owner rather follow one vendor's?
 - Should a line that no rule describes be passed through? It's refused, since guessing whether it replaces or accumulates could make the reverse script wrong.
+- Can the order of sections matter? Here only lines can be ordered, so such sections need a sequence number in their headers.
+- Must traffic be unaffected partway through a script? Only names are promised. Between the commands that edit an ordered list, it holds a mix of old and new lines.
 
 ## Rules that must always hold
 1. Running the script on my original configuration gives the settings that I edited.
@@ -11,3 +13,17 @@
 4. No command uses a named object before it's created, or removes one that's still in use.
 5. The two scripts that I save are a pair, and are for the text that's on my screen.
 6. Saving never damages my configuration, or the scripts that I saved before.
+
+## Other rules
+- Spacing between words doesn't matter, even in a description, but case does. A tab indents to the next multiple of eight columns.
+- Files are UTF-8. A byte-order mark is dropped, and CR LF is saved as LF.
+- A setting can't begin with `no`, `exit`, `insert` or `delete`, or hold a control character.
+- Only an ordered line can be repeated in a section. A second header, member or value for the same setting is a problem.
+- A name holds throughout the configuration, wherever it's defined. Each kind of object has its own names.
+- Using an undefined name is a problem, as is a circle of lines that each need another to exist first. Sections whose contents use each other are fine: they're created empty, and then filled.
+- A problem in the original or the rule file stops the program with exit code 1. One in the edited text blocks saving, and the last commands stay on screen, marked as out of date.
+- Within a section, new lines are added before old ones are removed.
+- Every save's scripts start from the original, and not from the save before it.
+- Saved files are readable only by their owner, since configurations hold secrets.
+- Above 50,000 bytes, the commands are updated when typing pauses for a quarter of a second.
+- Ctrl-Z undoes in the editor, and suspends the program anywhere else.
