@@ -4,6 +4,7 @@
 - The spec leaves the dialect, the rule file and the router's commands to be made up. README.md defines all three. Would the owner rather follow one vendor's?
 - Should a line that no rule describes be passed through? It's refused, since guessing whether it replaces or accumulates could make the reverse script wrong.
 - Can the order of sections matter? Here only lines can be ordered, so such sections need a sequence number in their headers.
+- If two `replace` rules have the same words before the `=`, but only one defines a name, or they define different kinds, should their lines replace each other? Here they're separate settings, since one command would otherwise remove an object that may be in use. A router that did replace them would refuse the script's `no`.
 - Must traffic be unaffected partway through a script? Only names are promised. Between the commands that edit an ordered list, it holds a mix of old and new lines.
 
 ## Rules that must always hold

@@ -31,7 +31,7 @@ In both files, a line belongs to the nearest one above it that's indented less, 
 |-|-|
 | `section interface <name>` | The line opens a section. The rules for its lines are indented below. |
 | `accumulate ntp server <address>` | Such lines add up, in no order. |
-| `replace filter in\|out = @acl` | A line replaces the one that has the same words before the `=`. |
+| `replace filter in\|out = @acl` | A line replaces the one that has the same words before the `=`, unless they differ in which object they define. |
 | `ordered remark <text>...` | A section's ordered lines are one list, whose order matters. |
 | `ordered prefix-list +prefix-list = <match>...` | Lines that have the same words before the `=` are a list of their own. |
 

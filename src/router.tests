@@ -1,3 +1,5 @@
+import random
+import ./generate
 import ./samples
 
 fn run(start: Str, script: Str) -> Router {
@@ -12,6 +14,12 @@ test "a line replaces, accumulates or goes last, as its rule says" {
   expect gives("hostname a", "hostname b", "hostname b")
   expect gives("ntp server a", "ntp server b\nntp server a", "ntp server b\nntp server a")
   expect gives("name-server a", "name-server b", "name-server a\nname-server b")
+}
+
+test "a line doesn't replace one that defines a different object" {
+  dialect = Rules.parse("replace peer +peer = at <address>\nreplace peer <name> = off")
+  start = Router.new(Config.parse("peer P at a", dialect))
+  expect start.after("peer P off", dialect).holds(Config.parse("peer P at a\npeer P off", dialect))
 }
 
 test "settings differ by a value, an order, a repeat or an empty section" {
@@ -69,4 +77,30 @@ test "a command has to suit its section and its kind of line" {
   script = each("mtu 1", "insert 1 hostname a", "no name-server a", "no", "\n")
   expect run("name-server a", script) fails Refused { reason: :bad_command, .. }
   expect run("", each("exit", "vlan 1")) fails Refused { reason: :unbalanced_exit, .. }
+}
+
+test "it agrees with a plain router, on any rules and commands" (seed: u64) {
+  var rng = random.new(seed)
+  var plain = generate.router(edit rng)
+  dialect = Rules.parse(generate.rule_file(plain.rules))
+  var simulated = Router.new(Config.parse("", dialect))
+  for _ in 0..80 {
+    was = copy plain
+    given = generate.command(edit rng, plain, spread: 3)
+    is_accepted = plain.obey(given)
+    script = (was.path + [given] + List.filled(plain.path.size, "exit")).join("\n")
+    if not is_accepted {
+      expect simulated.after(script, dialect) fails Refused { number, .. }
+        and number == was.path.size + 1
+      continue
+    }
+
+    simulated = simulated.after(script, dialect)
+    for other in [was, plain] {
+      // Commands can leave a circle of names, which no configuration may have.
+      if not other.can_be_built() { continue }
+      settings = Config.parse(generate.document(edit rng, other.held), dialect)
+      expect simulated.holds(settings) == (other.settings() == plain.settings())
+    }
+  }
 }
