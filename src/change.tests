@@ -1,5 +1,7 @@
 // Random configurations, with few names so that they often collide.
 import random { Rng }
+import ./generate
+import ./model
 import ./samples
 
 // A line of a random configuration. Lines with the same `key` can't both be there, unless they're
@@ -125,4 +127,56 @@ test "the rehearsal rejects a pair if either script does too little or is refuse
   expect not original.rehearses(Change { ..good, apply: each(empty, good.revert) }, edited)
   expect not original.rehearses(Change { ..good, revert: each(empty, good.apply) }, edited)
   expect not original.rehearses(Change { ..good, apply: empty, revert: empty }, edited)
+}
+
+// Plans from documents in a random order, and runs both scripts on the plain router.
+fn check_plan(edit rng: Rng, before: model.Router, after: model.Router) -> Change {
+  dialect = Rules.parse(generate.rule_file(before.rules))
+  original = Original.parse(generate.document(edit rng, before.held), dialect)
+  planned = original.change_to(generate.document(edit rng, after.held))
+
+  var plain = copy before
+  check_script(edit plain, planned.apply, after)
+  check_script(edit plain, planned.revert, before)
+  planned
+}
+
+fn check_script(edit plain: model.Router, script: Script, target: model.Router) {
+  (start, end) = (plain.settings(), target.settings())
+  for given in script.text().lines() {
+    expect plain.obey(given)
+
+    // A setting that wasn't edited is never disturbed, even partway through.
+    now = plain.settings()
+    expect start.all((place, lines) => end.get(place) != lines or now.get(place) == lines)
+  }
+
+  expect plain.path.is_empty() and plain.settings() == end
+}
+
+test "under any rules, a plain router goes between two configurations and back" (seed: u64) {
+  var rng = random.new(seed)
+  empty = generate.router(edit rng)
+  for spread in [1, 2, 3] {
+    before = generate.filled(edit rng, empty, tries: 40, spread)
+    _ = check_plan(edit rng, before, generate.filled(edit rng, empty, tries: 40, spread))
+  }
+}
+
+test "under any rules, small edits to a large configuration disturb nothing else" (seed: u64) {
+  var rng = random.new(seed)
+  before = generate.filled(edit rng, generate.router(edit rng), tries: 400, spread: 12)
+  var after = copy before
+  for _ in 0..4 {
+    generate.edit_once(edit rng, edit after, spread: 12)
+    planned = check_plan(edit rng, before, after)
+    expect planned.apply.rows.is_empty() == (before.settings() == after.settings())
+  }
+}
+
+test "under any rules, order, spacing and comments produce no commands" (seed: u64) {
+  var rng = random.new(seed)
+  plain = generate.filled(edit rng, generate.router(edit rng), tries: 80, spread: 4)
+  planned = check_plan(edit rng, plain, plain)
+  expect planned.apply.text() == "" and planned.revert.text() == ""
 }

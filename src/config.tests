@@ -1,3 +1,5 @@
+import random
+import ./generate
 import ./samples
 
 fn problems_in(text: Str) -> List<Text> {
@@ -44,4 +46,20 @@ test "lines that each need the other to exist first are refused" {
   expect problems_in("alias A B\nalias B A\nalias C A") == ["1: {circle}", "2: {circle}"]
   expect problems_in("zone Z within Z") == ["1: {circle}"]
   expect problems_in("pool A includes B\npool B includes A\npool B").is_empty()
+}
+
+test "under any rules, a configuration is valid just when commands could build it" (seed: u64) {
+  var rng = random.new(seed)
+  empty = generate.router(edit rng)
+  dialect = Rules.parse(generate.rule_file(empty.rules))
+  for _ in 0..10 {
+    var plain = generate.filled(edit rng, empty, tries: 20, spread: 3)
+    generate.scatter(edit rng, edit plain, tries: 3, spread: 3)
+    text = generate.document(edit rng, plain.held)
+    if plain.can_be_built() {
+      expect Config.parse(text, dialect) succeeds
+    } else {
+      expect Config.parse(text, dialect) fails Invalid { .. }
+    }
+  }
 }

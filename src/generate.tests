@@ -97,3 +97,33 @@ pub fn document(edit rng: Rng, held: [Setting], path: [Text] = [], indent: Str =
 
   text
 }
+
+// Adds lines to random sections. Their names may be undefined, or in a circle.
+pub fn scatter(edit rng: Rng, edit device: Router, tries: Int, spread: Int) {
+  var taken = Set.of(device.held.map(setting => setting.place))
+  for _ in 0..tries {
+    setting = line(edit rng, device, section(edit rng, device), spread) else continue
+    if taken.add(setting.place) or setting.rule.kind is :ordered { device.held.push(setting) }
+  }
+}
+
+// Returns a router with the same rules, and random settings that are valid.
+pub fn filled(edit rng: Rng, empty: Router, tries: Int, spread: Int) -> Router {
+  var device = copy empty
+  scatter(edit rng, edit device, tries, spread)
+  Router { ..device, held: device.buildable_part() }
+}
+
+// Tries one command in a random section, and keeps it if the settings are still valid.
+pub fn edit_once(edit rng: Rng, edit device: Router, spread: Int) {
+  var edited = Router { ..device, path: section(edit rng, device) }
+  if edited.obey(command(edit rng, edited, spread)) and edited.can_be_built() {
+    device.held = edited.held
+  }
+}
+
+fn section(edit rng: Rng, device: Router) -> List<Text> {
+  at = rng.below(device.held.size + 1)
+  setting = device.held.get(at) else return []
+  if setting.rule.kind is :section { setting.inner_path() } else { setting.place.path }
+}

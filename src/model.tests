@@ -124,21 +124,23 @@ pub fn Router.settings(self) -> Map<Place, List<Text>> {
 }
 
 // Whether some order of commands gives an empty router these settings.
-pub fn Router.can_be_built(self) -> Bool {
-  var waiting = copy @held, names = Set<Text>(), sections = Set<List<Text>>()
+pub fn Router.can_be_built(self) -> Bool { @buildable_part().size == @held.size }
+
+// Leaves out the lines that an empty router would refuse, in whatever order they came.
+pub fn Router.buildable_part(self) -> List<Setting> {
+  var names = Set<Text>(), sections = Set<List<Text>>()
   _ = sections.add([])
   loop {
-    var later = List<Setting>()
-    for setting in waiting {
-      if sections.has(setting.place.path) and setting.needs.all(name => names.has(name)) {
-        if setting.defines is some(name) { _ = names.add(name) }
-        _ = sections.add(setting.inner_path())
-      } else {
-        later.push(setting)
-      }
+    known = names.size + sections.size
+    accepted = @held.filter(setting => {
+      sections.has(setting.place.path) and setting.needs.all(name => names.has(name))
+    })
+
+    for setting in accepted {
+      if setting.defines is some(name) { _ = names.add(name) }
+      _ = sections.add(setting.inner_path())
     }
 
-    if later.size == waiting.size { return later.is_empty() }
-    waiting = later
+    if names.size + sections.size == known { return accepted }
   }
 }
