@@ -24,7 +24,13 @@ claim never uses files except [
   file_trees.TreeWriter.add_file,
 ]
 
+// The claims about what's saved look at `add_text`, so no file may go round it.
+claim never uses file_trees.TreeWriter.add_file except [saving.add_text]
+
 claim before file_trees.save_tree_with(_, options, _) { not options.replace_target }
+
+// Configurations hold secrets, so every file is created for its owner alone.
+claim before file_trees.save_tree_with(_, options, _) { options.mode == 0o600 }
 
 // Edits a router's configuration, and shows the commands that make the change and reverse it.
 data Options {

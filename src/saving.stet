@@ -11,6 +11,23 @@ pub data Destination { folder: Path, name: Text }
 
 // Returns the new folder.
 pub fn Destination.save_change(self, planned: Change) -> Path {
+  // Each file gets its own text, and no other file is written.
+  claim before add_text(_, name, text) {
+    match name {
+      "apply.txt" => text == planned.apply.text()
+      "revert.txt" => text == planned.revert.text()
+      "edited.conf" => text == planned.edited_text
+      else => false
+    }
+  }
+
+  // A save that succeeds has left out none of the three.
+  claim if succeeds {
+    every wanted in ["apply.txt", "revert.txt", "edited.conf"] {
+      any add_text(_, name, _) returned _ { name == wanted }
+    }
+  }
+
   @save_folder(@name, [
     ("apply.txt", planned.apply.text()),
     ("revert.txt", planned.revert.text()),
@@ -20,6 +37,9 @@ pub fn Destination.save_change(self, planned: Change) -> Path {
 
 // Keeps text that may not be valid yet, with no scripts. Returns the file.
 pub fn Destination.save_draft(self, text: Str) -> Path {
+  claim before add_text(_, name, saved) { name == "edited.conf" and saved == text }
+  claim if succeeds { add_text returned _ }
+
   folder = @save_folder("{@name}-draft", [("edited.conf", text)])
   "{folder}/edited.conf"
 }
@@ -43,6 +63,13 @@ fn create(path: Path, files: [(Str, Text)]) {
   file_trees.save_tree_with(
     path,
     options,
-    (edit tree) => for (name, text) in files { tree.add_file(name, add => add(text.bytes)) },
+    (edit tree) => for (name, text) in files { add_text(edit tree, name, text) },
   )
+}
+
+fn add_text(edit tree: file_trees.TreeWriter, name: Str, text: Str) {
+  claim before file_trees.TreeWriter.add_file(_, given, _, _) { given == name }
+  claim if succeeds { file_trees.TreeWriter.add_file returned _ }
+
+  tree.add_file(name, add => add(text.bytes))
 }

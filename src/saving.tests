@@ -1,3 +1,6 @@
+import file_details
+import system { FakeDisk }
+import unix { FakeProcess }
 import server/scenarios { check_all_or_nothing, read_file, run_command, write_file }
 import ./change { Original }
 import ./samples
@@ -45,4 +48,18 @@ test "a kill, a power cut or a bad disk never leaves part of a save" with scenar
     write_file("out/edge-7/apply.txt", "earlier")
     check_all_or_nothing("", reads: ["list"])
   })
+}
+
+test "only the owner can read a save or a draft"
+    with Fs, Disk, FileInfo, FileControl = FakeDisk.new(), Process = FakeProcess.new() {
+  save_sample()
+  _ = Destination { folder: "out", name: "edge" }.save_draft("secret")
+  for folder in io.list_names("out") {
+    expect file_details.metadata("out/{folder}", follow: false)?.mode == 0o700
+    for name in io.list_names("out/{folder}") {
+      expect file_details.metadata("out/{folder}/{name}", follow: false)?.mode == 0o600
+    }
+  }
+
+  expect Fs.files.size == 4
 }

@@ -110,7 +110,7 @@ for name, text in [("rules", RULES), ("core", original), ("edited", edited)]:
 keyboard, terminal = pty.openpty()
 fcntl.ioctl(terminal, termios.TIOCSWINSZ, struct.pack("4H", 24, 80, 0, 0))
 command = [os.environ["PROGRAM"], "core", "rules", "--resume", "edited", "--out", "saved"]
-program = subprocess.Popen(command, stdin=terminal, stdout=terminal)
+program = subprocess.Popen(command, stdin=terminal, stdout=terminal, umask=0)
 os.close(terminal)
 try:
     press(keyboard, b"", b"commands")
@@ -118,6 +118,11 @@ try:
 finally:
     program.kill()
     program.wait()
+
+# Even with no umask, only the owner can read a save.
+saved = pathlib.Path("saved/core-1")
+modes = {path.name: path.stat().st_mode & 0o777 for path in [saved, *saved.iterdir()]}
+assert modes == {"core-1": 0o700, "apply.txt": 0o600, "revert.txt": 0o600, "edited.conf": 0o600}
 
 router = Router(original)
 router.run(pathlib.Path("saved/core-1/apply.txt").read_text())
