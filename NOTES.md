@@ -25,6 +25,7 @@
 - A problem in the original or the rule file stops the program with exit code 1. One in the edited text blocks saving, and the last commands stay on screen, marked as out of date.
 - Within a section, new lines are added before old ones are removed.
 - Every save's scripts start from the original, and not from the save before it.
+- A save that finds 100 numbers in a row busy gives up, and says so. The edits stay in the editor.
 - Saved files are readable only by their owner, since configurations hold secrets.
 - Above 50,000 bytes, the commands are updated when typing pauses for a quarter of a second.
 - Ctrl-Z undoes in the editor, and suspends the program anywhere else.

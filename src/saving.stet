@@ -6,6 +6,9 @@ import io
 import system
 import ./change { Change }
 
+// A failing disk can look just like a number that another editor has taken.
+const max_numbers_tried = 100
+
 // Saves go in `folder`, as `name`-1, `name`-2 and so on.
 pub data Destination { folder: Path, name: Text }
 
@@ -48,7 +51,7 @@ fn Destination.save_folder(self, stem: Str, files: [(Str, Text)]) -> Path {
   io.make_folders(@folder)
   taken = io.list_names(@folder).filter_map(name => (try name.strip_prefix("{stem}-")).to_int())
   var number = taken.max() else 0
-  loop {
+  for _ in 0..max_numbers_tried {
     number = number.checked_add(1) else fail io.error(@folder, :full)
     path: Path = "{@folder}/{stem}-{number}"
 
@@ -56,6 +59,8 @@ fn Destination.save_folder(self, stem: Str, files: [(Str, Text)]) -> Path {
     create(path, files) catch error.Error { code: "exists" | "busy", .. } { continue }
     return path
   }
+
+  fail io.error(@folder, :busy)
 }
 
 fn create(path: Path, files: [(Str, Text)]) {

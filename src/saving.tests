@@ -63,3 +63,14 @@ test "only the owner can read a save or a draft"
 
   expect Fs.files.size == 4
 }
+
+test "a save gives up on a disk that's always busy, and works once it's mended"
+    with Fs, Disk, FileInfo, FileControl = FakeDisk.new(), Process = FakeProcess.new() {
+  io.make_folders("out")
+  for _ in 0..max_numbers_tried { FileInfo.stat_of.answer_next(:failed(:other)) }
+  expect save_sample() fails io.Error { reason: :busy, .. }
+  expect Fs.files.is_empty()
+
+  save_sample()
+  expect io.read_text("out/edge-1/apply.txt") == "no vlan 1\n"
+}
