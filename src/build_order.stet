@@ -16,6 +16,10 @@ pub data Deadlock { numbers: List<LineNumber> }
 // An object is finished before anything uses it, so that a half-written filter is never applied.
 // Only sections that use each other's names are split, to create their headers first.
 pub fn arrange(take pieces: List<Piece>, take existing: Set<Object>) -> List<Piece> {
+  claim if (old pieces).is_empty() { succeeds and result.is_empty() }
+
+  if pieces.is_empty() { return [] }
+
   var arranged = List<Piece>(), waiting = dependency_groups(pieces).reversed()
   while waiting.pop() is some(group) {
     if group is [piece] and piece.entry.needs().all(object => existing.has(object)) {

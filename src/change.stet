@@ -1,5 +1,5 @@
 // An edited configuration, with the scripts that lead to it and back.
-import ./config { Config }
+import ./config { Config, same_settings }
 import ./router { Router }
 import ./rules { Rules }
 import ./script { Script }
@@ -27,7 +27,14 @@ pub fn Original.change_to(self, edited_text: Str) -> Change {
   // No script is given out unless the simulated router has run that very text.
   claim if succeeds { @rehearses(result, Config.parse(edited_text, @dialect)) }
 
+  // Moving lines whose order doesn't matter produces no commands.
+  claim if succeeds
+      and same_settings(@settings.entries, Config.parse(edited_text, @dialect).entries) {
+    result.apply.text() == "" and result.revert.text() == ""
+  }
+
   edited = Config.parse(edited_text, @dialect)
+  proof config.sameness_is_mutual(@settings.entries, edited.entries)
   apply = Script.between(@settings, edited)
   revert = Script.between(edited, @settings)
   planned = Change { edited_text, apply, revert }

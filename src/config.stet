@@ -4,11 +4,76 @@ import ./outline { LineNumber, Node, Problem }
 import ./pattern { Object }
 import ./rules { Line, Rules, Slot }
 
-pub data Entry { number: LineNumber, line: Frozen<Line>, children: List<Frozen<Entry>> }
+pub type Entry {
+  pub readonly number: LineNumber,
+  pub readonly line: Frozen<Line>,
+  pub readonly children: List<Frozen<Entry>>,
+}
+  claim sets_nothing_twice(@children)
 
 pub type Config { pub readonly entries: List<Frozen<Entry>>, pub readonly objects: Set<Object> }
+  claim sets_nothing_twice(@entries)
 
 pub data Invalid { problems: List<Problem> }
+
+// Only the lines of an ordered list share a slot.
+pub spec fn sets_nothing_twice(entries: [Frozen<Entry>]) -> Bool {
+  every j in 0..entries.size {
+    every i in 0..j {
+      entries[i].line.slot != entries[j].line.slot or entries[j].line.slot is :list(_)
+    }
+  }
+}
+
+// The lines that a section has in one slot, in their order.
+pub spec fn lines_in(entries: [Frozen<Entry>], slot: Slot) -> [Frozen<Line>] {
+  entries.filter(entry => entry.line.slot == slot).map(entry => entry.line)
+}
+
+// At every depth, each slot has the same lines. So only the order within an ordered list counts.
+pub spec fn same_settings(first: [Frozen<Entry>], second: [Frozen<Entry>]) -> Bool {
+  (every slot: Slot { lines_in(first, slot) == lines_in(second, slot) }) and every one in first {
+    every other in second {
+      if one.line.slot is :section(_) and one.line.slot == other.line.slot {
+        same_settings(one.children, other.children)
+      }
+    }
+  }
+}
+
+pub proof fn same_as_itself(entries: [Frozen<Entry>]) {
+  require sets_nothing_twice(entries)
+  claim same_settings(entries, entries)
+
+  prove every entry in entries { same_settings(entry.children, entry.children) } by {
+    same_as_itself(entry.children)
+  }
+}
+
+pub proof fn sameness_is_mutual(first: [Frozen<Entry>], second: [Frozen<Entry>]) {
+  claim if same_settings(first, second) { same_settings(second, first) }
+
+  prove every one in first {
+    every other in second {
+      if same_settings(one.children, other.children) { same_settings(other.children, one.children) }
+    }
+  } by {
+    sameness_is_mutual(one.children, other.children)
+  }
+}
+
+// An entry can pass its neighbor, any number of times, unless they're in the same ordered list.
+pub proof fn moving_keeps_settings(
+  original: [Frozen<Entry>],
+  above: [Frozen<Entry>],
+  one: Frozen<Entry>,
+  other: Frozen<Entry>,
+  below: [Frozen<Entry>],
+) {
+  require one.line.slot != other.line.slot
+  require same_settings(original, above + [one, other] + below)
+  claim same_settings(original, above + [other, one] + below)
+}
 
 pub fn Config.parse(text: Str, dialect: Rules) -> Config {
   var problems = List<Problem>()
@@ -49,8 +114,15 @@ fn read_entries(
   dialect: Rules,
   edit problems: List<Problem>,
 ) -> List<Frozen<Entry>> {
+  claim sets_nothing_twice(result)
+
   var entries = List<Frozen<Entry>>(), filled_by = Map<Slot, LineNumber>()
   for node in nodes {
+    invariant sets_nothing_twice(entries)
+    invariant every entry in entries {
+      entry.line.slot is :list(_) or filled_by.has(entry.line.slot)
+    }
+
     number = node.number
     found = dialect.classify(node.text) catch e {
       problems.push(Problem { number, message: e.message })
@@ -58,11 +130,11 @@ fn read_entries(
     }
 
     slot = found.line.slot
-    if slot is not :list(_) {
-      first = filled_by.get_or_insert(slot, number)
-      if first != number {
-        problems.push(Problem { number, message: "line {first} already sets this" })
-      }
+    earlier = filled_by.get(slot)
+    if earlier is some(first) {
+      problems.push(Problem { number, message: "line {first} already sets this" })
+    } else if slot is not :list(_) {
+      filled_by[slot] = number
     }
 
     if slot is not :section(_) and node.children.first() is some(child) {
@@ -72,7 +144,9 @@ fn read_entries(
     }
 
     children = read_entries(node.children, found.inner, edit problems)
-    entries.push(Frozen.of(Entry { number, line: found.line, children }))
+    if earlier is none {
+      entries.push(Frozen.of(Entry { number, line: found.line, children }))
+    }
   }
 
   entries

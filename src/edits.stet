@@ -1,7 +1,7 @@
 // Finds what differs between two configurations.
 import diff
 import ./build_order { Piece }
-import ./config { Config, Entry }
+import ./config { Config, Entry, lines_in, same_settings }
 import ./positions { Positions }
 import ./rules { Slot }
 
@@ -10,9 +10,14 @@ pub type Action = add | replace | remove
 // A removed piece is from the old configuration, and any other is from the new one.
 pub data Edit { action: Action, piece: Piece }
 
+// The entries that two versions of a section share, by their indexes.
+data Partners { old_by_new: Map<Int, Int> = Map(), kept: Set<Int> = Set() }
+
 // In each section, additions come before removals, so that a route or a permit that's being
-// changed is never missing. Every ordered list is tracked in `lists`.
+// changed is never missing. Each ordered list that changes is tracked in `lists`.
 pub fn between(before: Config, after: Config, edit lists: Positions) -> List<Edit> {
+  claim if same_settings(before.entries, after.entries) { result.is_empty() }
+
   compare([], before.entries, after.entries, edit lists)
 }
 
@@ -22,10 +27,14 @@ fn compare(
   after: [Frozen<Entry>],
   edit lists: Positions,
 ) -> List<Edit> {
+  claim if same_settings(before, after) { result.is_empty() }
+
   partners = find_partners(before, after, edit lists)
   var found = List<Edit>()
   for index, entry in after {
-    partner = partners.get(index) else {
+    invariant if same_settings(before, after) { found.is_empty() }
+
+    partner = partners.old_by_new.get(index) else {
       entry.walk(inner => _ = find_partners([], inner.children, edit lists))
       found.push(Edit { action: :add, piece: Piece { path, entry } })
       continue
@@ -38,9 +47,10 @@ fn compare(
     }
   }
 
-  kept = Set.of(partners.values())
   for index, entry in before {
-    if kept.has(index) { continue }
+    invariant if same_settings(before, after) { found.is_empty() }
+
+    if partners.kept.has(index) { continue }
     entry.walk(inner => _ = find_partners(inner.children, [], edit lists))
     found.push(Edit { action: :remove, piece: Piece { path, entry } })
   }
@@ -48,36 +58,148 @@ fn compare(
   found
 }
 
-// Maps the index of each entry in `after` that isn't new to its index in `before`, and tracks the
-// ordered lists among them.
+// Pairs each entry in `after` that isn't new with one in `before`, and tracks the ordered lists
+// that have changed.
 fn find_partners(
   before: [Frozen<Entry>],
   after: [Frozen<Entry>],
   edit lists: Positions,
-) -> Map<Int, Int> {
-  var partners = Map<Int, Int>()
-  for slot, (was, now) in by_slot(before, after) {
-    if slot is not :list(_) {
-      if (was, now) is ([old_index], [new_index]) { partners[new_index] = old_index }
+) -> Partners {
+  spec is_reordered = every slot: Slot { lines_in(before, slot) == lines_in(after, slot) }
+  claim if is_reordered {
+    every at in 0..after.size {
+      result.old_by_new.get(at) is some(old_at)
+        and 0 <= old_at < before.size
+        and before[old_at].line == after[at].line
+    }
+  }
+
+  claim if is_reordered {
+    every at in 0..before.size { result.kept.has(at) }
+  }
+
+  var partners = Partners {}
+  slots = by_slot(before, after)
+  for slot, (was, now) in slots {
+    invariant if is_reordered {
+      every at, old_at in partners.old_by_new {
+        0 <= at < after.size and 0 <= old_at < before.size and before[old_at].line == after[at].line
+      }
+    }
+
+    invariant if is_reordered {
+      every at in 0..after.size {
+        _rest.has(after[at].line.slot) or partners.old_by_new.has(at)
+      }
+    }
+
+    invariant if is_reordered {
+      every at in 0..before.size { _rest.has(before[at].line.slot) or partners.kept.has(at) }
+    }
+
+    prove was == indexes_in(before, slot) and now == indexes_in(after, slot)
+    prove if is_reordered { lines_in(before, slot) == lines_in(after, slot) }
+    prove if is_reordered { was.size == now.size }
+    prove if is_reordered {
+      every at in 0..was.size { before[was[at]].line == after[now[at]].line }
+    }
+
+    if is_in_step(slot, before, was, after, now) {
+      partners.pair_in_order(was, now)
       continue
     }
 
-    changes = diff.items(texts(before, was), texts(after, now))
-    lists.track(was.map(at => before[at].number), now.map(at => after[at].number), changes)
-    for change in changes {
-      if change is :same(old_at, new_at) { partners[now[new_at]] = was[old_at] }
+    prove not is_reordered
+    if slot is :list(_) {
+      changes = diff.items(texts(before, was), texts(after, now))
+      lists.track(was.map(at => before[at].number), now.map(at => after[at].number), changes)
+      for change in changes {
+        if change is :same(old_at, new_at) { partners.pair(was[old_at], now[new_at]) }
+      }
     }
   }
 
   partners
 }
 
+// Whether a slot's old and new entries pair off in order, as those of an unchanged list do.
+fn is_in_step(
+  slot: Slot,
+  before: [Frozen<Entry>],
+  was: [Int],
+  after: [Frozen<Entry>],
+  now: [Int],
+) -> Bool {
+  was.size == now.size
+    and (slot is not :list(_)
+      or every at in 0..was.size { before[was[at]].line.text == after[now[at]].line.text })
+}
+
+fn Partners.pair(edit self, old_at: Int, new_at: Int) {
+  @old_by_new[new_at] = old_at
+  _ = @kept.add(old_at)
+}
+
+fn Partners.pair_in_order(edit self, was: [Int], now: [Int]) {
+  proved require was.size == now.size
+  claim every at: Int { @kept.has(at) == ((old @kept).has(at) or was.has(at)) }
+  claim every at: Int {
+    @old_by_new.has(at) == ((old @old_by_new).has(at) or now.has(at))
+  }
+
+  claim every at, old_at in @old_by_new {
+    (old @old_by_new).get(at) == old_at
+      or any k in 0..now.size { now[k] == at and was[k] == old_at }
+  }
+
+  for at, new_at in now { @pair(was[at], new_at) }
+}
+
+spec fn indexes_in(entries: [Frozen<Entry>], slot: Slot) -> [Int] {
+  claim result.size == lines_in(entries, slot).size
+  claim every rank, at in result {
+    0 <= at < entries.size and entries[at].line == lines_in(entries, slot)[rank]
+  }
+
+  claim every at, entry in entries { entry.line.slot != slot or result.has(at) }
+
+  last = entries.last() else return []
+  at = entries.size - 1
+  indexes_in(entries[..at], slot) + if last.line.slot == slot { [at] } else { [] }
+}
+
 // The indexes of each slot's entries, in `before` and in `after`.
 fn by_slot(before: [Frozen<Entry>], after: [Frozen<Entry>]) -> Map<Slot, (List<Int>, List<Int>)> {
+  claim lists_indexes(result, before, after)
+
   var slots = Map<Slot, (List<Int>, List<Int>)>()
-  for index, entry in before { slots.get_or_insert(entry.line.slot, ([], [])).0.push(index) }
-  for index, entry in after { slots.get_or_insert(entry.line.slot, ([], [])).1.push(index) }
+  for index, entry in before {
+    invariant lists_indexes(slots, before[..index], [])
+
+    slots.get_or_insert(entry.line.slot, ([], [])).0.push(index)
+  }
+
+  for index, entry in after {
+    invariant lists_indexes(slots, before, after[..index])
+
+    slots.get_or_insert(entry.line.slot, ([], [])).1.push(index)
+  }
+
   slots
+}
+
+spec fn lists_indexes(
+  slots: Map<Slot, (List<Int>, List<Int>)>,
+  before: [Frozen<Entry>],
+  after: [Frozen<Entry>],
+) -> Bool {
+  every slot: Slot {
+    if slots.get(slot) is some((was, now)) {
+      was == indexes_in(before, slot) and now == indexes_in(after, slot)
+    } else {
+      indexes_in(before, slot).is_empty() and indexes_in(after, slot).is_empty()
+    }
+  }
 }
 
 fn texts(entries: [Frozen<Entry>], indexes: [Int]) -> List<Str> {

@@ -5,8 +5,14 @@ import ./config { Config }
 import ./edits { Edit }
 
 pub fn order(take found: List<Edit>, before: Config, after: Config) -> List<Edit> {
+  claim if (old found).is_empty() { result.is_empty() }
+
   var creations = List<Piece>(), others = List<Edit>(), removals = List<Piece>()
   for step in take found {
+    invariant if (old found).is_empty() {
+      creations.is_empty() and others.is_empty() and removals.is_empty()
+    }
+
     defines = not step.piece.entry.definitions().is_empty()
     match step.action {
       :add if defines => creations.push(step.piece)
@@ -21,12 +27,16 @@ pub fn order(take found: List<Edit>, before: Config, after: Config) -> List<Edit
 }
 
 fn build_onto(base: Config, take pieces: List<Piece>) -> List<Piece> {
+  claim if (old pieces).is_empty() { result.is_empty() }
+
   build_order.arrange(pieces, copy base.objects) catch _ { panic("every Config can be built") }
 }
 
 // Undoing a build passes through the same states, so no name is ever left dangling. A section
 // that's removed takes its lines with it, so most of those need no command of their own.
 fn tear_down_to(base: Config, pieces: [Piece]) -> List<Piece> {
+  claim if pieces.is_empty() { result.is_empty() }
+
   var needed = List<Piece>()
   for piece in build_onto(base, pieces.reversed()).reversed() {
     if piece.entry.definitions().is_empty() and piece.entry.needs().is_empty() { continue }

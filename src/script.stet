@@ -1,6 +1,6 @@
 // Writes the commands that turn one configuration into another.
 import ./command { Command }
-import ./config { Config, Entry }
+import ./config { Config, Entry, same_settings }
 import ./edits { Action, Edit }
 import ./outline { LineNumber }
 import ./positions { Positions }
@@ -16,9 +16,16 @@ pub type Script { pub readonly rows: List<Row> }
 type Writer { lists: Positions, open: List<Text> = [], rows: List<Row> = [] }
 
 pub fn Script.between(before: Config, after: Config) -> Script {
+  claim if same_settings(before.entries, after.entries) { result.rows.is_empty() }
+
   var writer = Writer { lists: Positions.new() }
   found = edits.between(before, after, edit writer.lists)
-  for step in schedule.order(found, before, after) { writer.write(step) }
+  for at, step in schedule.order(found, before, after) {
+    invariant at > 0 or (writer.rows.is_empty() and writer.open.is_empty())
+
+    writer.write(step)
+  }
+
   writer.move_to([])
   Script { rows: writer.rows }
 }
@@ -39,6 +46,8 @@ fn Writer.write(edit self, step: Edit) {
 
 // Leaves and enters as few sections as it can.
 fn Writer.move_to(edit self, path: [Text]) {
+  claim if path.is_empty() and (old @open).is_empty() { @rows.size == old @rows.size }
+
   var shared = 0
   while shared < min(@open.size, path.size) and @open[shared] == path[shared] { shared += 1 }
   @leave_to(shared)
