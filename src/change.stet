@@ -27,6 +27,15 @@ pub fn Original.change_to(self, edited_text: Str) -> Change {
   // No script is given out unless the simulated router has run that very text.
   claim if succeeds { @rehearses(result, Config.parse(edited_text, @dialect)) }
 
+  // That is, the script gives the router the edited settings, and its reverse restores the
+  // original.
+  claim if succeeds {
+    Router.new(@settings).after(result.apply.text(), @dialect) returns applied
+      and applied.has_settings(Config.parse(edited_text, @dialect))
+      and applied.after(result.revert.text(), @dialect) returns reverted
+      and reverted.has_settings(@settings)
+  }
+
   // Moving lines whose order doesn't matter produces no commands.
   claim if succeeds
       and same_settings(@settings.entries, Config.parse(edited_text, @dialect).entries) {

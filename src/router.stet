@@ -1,7 +1,7 @@
 // A simulated router, which takes one command at a time. It's the judge of every script, so it
 // knows nothing about how they're planned.
 import ./command { Command }
-import ./config { Config, Entry }
+import ./config { Config, Entry, lines_in, same_settings, sets_nothing_twice }
 import ./outline { LineNumber }
 import ./pattern { Object }
 import ./rules { Line, Rules, Slot }
@@ -19,15 +19,42 @@ pub data Refused { number: LineNumber, reason: Reason }
 
 type Input { lines: List<Str>, taken: Size = 0 }
 
+spec fn Section.at(self, slot: Slot) -> [Frozen<Line>] { @lines.get(slot) else [] }
+
+// At every depth, each slot has just the lines that the entries give it, in their order.
+spec fn Section.has_settings(self, entries: [Frozen<Entry>]) -> Bool {
+  (every slot: Slot { @at(slot) == lines_in(entries, slot) }) and every entry in entries {
+    if entry.line.slot is :section(header) {
+      @sections.get(header) is some(inner) and inner.has_settings(entry.children)
+    }
+  }
+}
+
+pub spec fn Router.has_settings(self, settings: Config) -> Bool {
+  @top.has_settings(settings.entries)
+}
+
 pub fn Router.new(settings: Config) -> Router {
+  claim result.has_settings(settings)
+
   var names = Names {}
   for top in settings.entries { top.walk(entry => names.count(entry.line, 1)) }
   Router { top: Section.of(settings.entries), names }
 }
 
 fn Section.of(entries: [Frozen<Entry>]) -> Section {
+  proved require sets_nothing_twice(entries)
+  claim result.has_settings(entries)
+
   var section = Section {}
-  for entry in entries {
+  for done, entry in entries {
+    invariant every slot: Slot { section.at(slot) == lines_in(entries[..done], slot) }
+    invariant every earlier in entries[..done] {
+      if earlier.line.slot is :section(header) {
+        section.sections.get(header) is some(inner) and inner.has_settings(earlier.children)
+      }
+    }
+
     section.lines.get_or_insert(entry.line.slot, []).push(entry.line)
     if entry.line.slot is :section(header) { section.sections[header] = Section.of(entry.children) }
   }
@@ -35,7 +62,59 @@ fn Section.of(entries: [Frozen<Entry>]) -> Section {
   section
 }
 
-pub fn Router.holds(self, settings: Config) -> Bool { @top == Section.of(settings.entries) }
+pub fn Router.holds(self, settings: Config) -> Bool {
+  claim if result { @has_settings(settings) }
+
+  expected = Section.of(settings.entries)
+  proof equal_sections_agree(@top, expected, settings.entries)
+  @top == expected
+}
+
+// A router is never said to hold two configurations whose settings differ.
+pub proof fn holds_one_configuration(device: Router, first: Config, second: Config) {
+  claim if device.holds(first) and device.holds(second) {
+    same_settings(first.entries, second.entries)
+  }
+
+  settings_are_unique(device.top, first.entries, second.entries)
+}
+
+proof fn equal_sections_agree(one: Section, other: Section, entries: [Frozen<Entry>]) {
+  claim if one == other and other.has_settings(entries) { one.has_settings(entries) }
+
+  prove every entry in entries {
+    if one == other and other.has_settings(entries) and entry.line.slot is :section(header) {
+      one.sections.get(header) is some(inner) and inner.has_settings(entry.children)
+    }
+  } by {
+    if entry.line.slot is :section(name)
+        and one.sections.get(name) is some(a)
+        and other.sections.get(name) is some(b) {
+      equal_sections_agree(a, b, entry.children)
+    }
+  }
+}
+
+proof fn settings_are_unique(section: Section, first: [Frozen<Entry>], second: [Frozen<Entry>]) {
+  claim if section.has_settings(first) and section.has_settings(second) {
+    same_settings(first, second)
+  }
+
+  prove every one in first {
+    every other in second {
+      if section.has_settings(first)
+          and section.has_settings(second)
+          and one.line.slot is :section(_)
+          and one.line.slot == other.line.slot {
+        same_settings(one.children, other.children)
+      }
+    }
+  } by {
+    if one.line.slot is :section(header) and section.sections.get(header) is some(inner) {
+      settings_are_unique(inner, one.children, other.children)
+    }
+  }
+}
 
 // Returns the router as the script leaves it. A script has to leave every section that it enters.
 pub fn Router.after(take self, script: Str, dialect: Rules) -> Router {
