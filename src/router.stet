@@ -4,7 +4,7 @@ import ./command { Command }
 import ./config { Config, Entry, lines_in, same_settings, sets_nothing_twice }
 import ./outline { LineNumber }
 import ./pattern { Object }
-import ./rules { Line, Rules, Slot }
+import ./rules { Classified, Line, Rules, Slot }
 
 // A header is in `lines` too. No slot is left empty, so `==` compares just the settings.
 type Section { lines: Map<Slot, List<Frozen<Line>>> = Map(), sections: Map<Text, Section> = Map() }
@@ -118,6 +118,11 @@ proof fn settings_are_unique(section: Section, first: [Frozen<Entry>], second: [
 
 // Returns the router as the script leaves it. A script has to leave every section that it enters.
 pub fn Router.after(take self, script: Str, dialect: Rules) -> Router {
+  // A setting or a section that no command names is left as it was.
+  claim if succeeds {
+    result.top.differs_only_as_named((old self).top, script.lines(), dialect)
+  }
+
   var input = Input { lines: script.lines() }
   has_exited = @top.run(dialect, edit @names, edit input) catch reason {
     fail Refused { number: input.taken, reason }
@@ -133,29 +138,94 @@ pub fn Router.after(take self, script: Str, dialect: Rules) -> Router {
 // Runs commands in this section. Returns true at its `exit`, and false at the end of the input.
 fn Section.run(edit self, dialect: Rules, edit names: Names, edit input: Input) -> Bool
     fails Reason {
-  while input.lines.get(input.taken) is some(text) {
-    input.taken += 1
-    given = Command.parse(text) else fail Reason.bad_command
-    :set(source) | :no(source) | :insert(_, source) | :delete(_, source) = given else return true
-    found = dialect.classify(source) catch _ { fail Reason.bad_command }
-    line = found.line
+  claim identical(input.lines, old input.lines)
+  claim if succeeds { @differs_only_as_named(old self, input.lines, dialect) }
 
-    match (given, line.slot) {
-      (:set(_), :section(header)) => {
-        @set(line, edit names)
-        edit inner = @sections.get_or_insert(header, Section {})
-        if not inner.run(found.inner, edit names, edit input) { fail Reason.unbalanced_exit }
-      }
-      (:set(_), :list(_)) => @insert(@count(line.slot), line, edit names)
-      (:insert(position, _), :list(_)) => @insert(position - 1, line, edit names)
-      (:delete(position, _), :list(_)) => @remove(position - 1, line, edit names)
-      (:set(_), :member(_) | :value(..)) => @set(line, edit names)
-      (:no(_), :section(_) | :member(_) | :value(..)) => @remove(0, line, edit names)
-      else => fail Reason.bad_command
+  while input.lines.get(input.taken) is some(text) {
+    invariant identical(input.lines, old input.lines)
+    invariant @differs_only_as_named(old self, input.lines, dialect)
+
+    input.taken += 1
+    (given, found) = understand(text, dialect) else return true
+    @obey(given, found.line, edit names)
+    if given is :set(_) and found.line.slot is :section(header) {
+      edit inner = @sections.get_or_insert(header, Section {})
+      if not inner.run(found.inner, edit names, edit input) { fail Reason.unbalanced_exit }
     }
   }
 
   false
+}
+
+// Returns a command and the line that it names, or none for `exit`.
+fn understand(text: Str, dialect: Rules) -> (Command, Classified)? {
+  given = Command.parse(text) else fail Reason.bad_command
+  :set(source) | :no(source) | :insert(_, source) | :delete(_, source) = given else return none
+  found = dialect.classify(source) catch _ { fail Reason.bad_command }
+  (given, found)
+}
+
+// Whether a slot, and all that's below it, is as it was.
+spec fn Section.keeps(self, was: Section, slot: Slot) -> Bool {
+  @at(slot) == was.at(slot)
+    and if slot is :section(header) { identical(@sections.get(header), was.sections.get(header)) }
+}
+
+spec fn Section.differs_only_as_named(self, was: Section, script: [Str], dialect: Rules) -> Bool {
+  every slot: Slot {
+    @keeps(was, slot) or any text in script {
+      understand(text, dialect) returns some((_, found)) and found.line.slot == slot
+    }
+  }
+}
+
+fn Section.obey(edit self, given: Command, line: Frozen<Line>, edit names: Names) {
+  // A command changes nothing but the slot that it names.
+  claim if succeeds {
+    every slot: Slot { slot == line.slot or @keeps(old self, slot) }
+  }
+
+  // There it does what README.md says.
+  claim if succeeds {
+    has_effect(given, line, (old self).at(line.slot), @at(line.slot))
+  }
+
+  // Entering a section leaves its lines alone, and removing it takes them all.
+  claim if succeeds and line.slot is :section(header) {
+    if given is :set(_) {
+      identical(@sections.get(header), (old @sections).get(header))
+    } else {
+      not @sections.has(header)
+    }
+  }
+
+  match (given, line.slot) {
+    (:set(_), :list(_)) => @insert(@count(line.slot), line, edit names)
+    (:insert(position, _), :list(_)) => @insert(position - 1, line, edit names)
+    (:delete(position, _), :list(_)) => @remove(position - 1, line, edit names)
+    (:set(_), :section(_) | :member(_) | :value(..)) => @set(line, edit names)
+    (:no(_), :section(_) | :member(_) | :value(..)) => @remove(0, line, edit names)
+    else => fail Reason.bad_command
+  }
+}
+
+// What a command may do to the lines in its slot.
+spec fn has_effect(
+  given: Command,
+  line: Frozen<Line>,
+  was: [Frozen<Line>],
+  now: [Frozen<Line>],
+) -> Bool {
+  is_ordered = line.slot is :list(_)
+  match given {
+    :set(_) => now == if is_ordered { was + [line] } else { [line] }
+    :insert(at, _) =>
+      is_ordered and at - 1 <= was.size and now == was[..at - 1] + [line] + was[at - 1..]
+    :delete(at, _) =>
+      is_ordered and at <= was.size and was[at - 1].text == line.text and now == was.without(at - 1)
+    :no(_) => not is_ordered and was.size > 0 and was[0].text == line.text and now == was[1..]
+    :exit => false
+  }
 }
 
 fn Section.count(self, slot: Slot) -> Size { @lines.get(slot)?.size else 0 }
@@ -180,7 +250,10 @@ fn Section.remove(edit self, index: Int, line: Frozen<Line>, edit names: Names) 
 
   var removed: List<Frozen<Line>> = [held.remove(index)]
   if held.is_empty() { @lines.swap_remove(line.slot) }
-  if @sections.swap_remove(line.text) is some(inner) { inner.collect_lines(edit removed) }
+  if line.slot is :section(header) and @sections.swap_remove(header) is some(inner) {
+    inner.collect_lines(edit removed)
+  }
+
   names.release(removed)
 }
 
