@@ -1,7 +1,10 @@
 // A simulated router, which takes one command at a time. It's the judge of every script, so it
 // knows nothing about how they're planned.
+part proofs/router
+
 import ./command { Command }
 import ./config { Config, Entry, lines_in, same_settings, sets_nothing_twice }
+import ./name_counts { Mention, Names, mentions }
 import ./outline { LineNumber }
 import ./pattern { Object }
 import ./rules { Classified, Line, Rules, Slot }
@@ -9,10 +12,9 @@ import ./rules { Classified, Line, Rules, Slot }
 // A header is in `lines` too. No slot is left empty, so `==` compares just the settings.
 type Section { lines: Map<Slot, List<Frozen<Line>>> = Map(), sections: Map<Text, Section> = Map() }
 
-// How many lines define each object, and how many use it.
-type Names { definitions: Map<Object, Int> = Map(), users: Map<Object, Int> = Map() }
-
 pub type Router { top: Section, names: Names }
+  // The counts of names are those of the lines that the router holds.
+  claim every mention: Mention { @names.tally(mention) == @top.tally(mention) }
 
 pub type Reason = bad_command | no_such_line | undefined(Object) | in_use(Object) | unbalanced_exit
 pub data Refused { number: LineNumber, reason: Reason }
@@ -34,12 +36,38 @@ pub spec fn Router.has_settings(self, settings: Config) -> Bool {
   @top.has_settings(settings.entries)
 }
 
+// How often the lines in this section, at any depth, define or use a name.
+spec fn Section.tally(self, mention: Mention) -> Int {
+  opaque
+  @lines.entry_list().sum(held => held.value.sum(line => mentions(line, mention)))
+    + @tally_from(0, mention)
+}
+
+// The prover can't see that a `sum` over a Map's values ends, so this counts its way along them.
+spec fn Section.tally_from(self, at: Int, mention: Mention) -> Int {
+  if not 0 <= at < @sections.size { return 0 }
+  @sections.entry_list()[at].value.tally(mention) + @tally_from(at + 1, mention)
+}
+
+// Whether a line uses this object, and none defines it.
+pub spec fn Router.lacks(self, object: Object) -> Bool {
+  @top.tally(:use(object)) > 0 and @top.tally(:definition(object)) <= 0
+}
+
+// Whether the counts have followed this section's change, and no name has been left dangling.
+spec fn Section.is_accounted_for(self, was: Section, names: Names, old_names: Names) -> Bool {
+  names.lacks_no_more_than(old_names) and every mention: Mention {
+    names.tally(mention) - old_names.tally(mention) == @tally(mention) - was.tally(mention)
+  }
+}
+
 pub fn Router.new(settings: Config) -> Router {
   claim result.has_settings(settings)
 
-  var names = Names {}
-  for top in settings.entries { top.walk(entry => names.count(entry.line, 1)) }
-  Router { top: Section.of(settings.entries), names }
+  top = Section.of(settings.entries)
+  var lines = List<Frozen<Line>>()
+  top.collect_lines(edit lines)
+  Router { top, names: Names.of(lines) }
 }
 
 fn Section.of(entries: [Frozen<Entry>]) -> Section {
@@ -79,48 +107,16 @@ pub proof fn holds_one_configuration(device: Router, first: Config, second: Conf
   settings_are_unique(device.top, first.entries, second.entries)
 }
 
-proof fn equal_sections_agree(one: Section, other: Section, entries: [Frozen<Entry>]) {
-  claim if one == other and other.has_settings(entries) { one.has_settings(entries) }
-
-  prove every entry in entries {
-    if one == other and other.has_settings(entries) and entry.line.slot is :section(header) {
-      one.sections.get(header) is some(inner) and inner.has_settings(entry.children)
-    }
-  } by {
-    if entry.line.slot is :section(name)
-        and one.sections.get(name) is some(a)
-        and other.sections.get(name) is some(b) {
-      equal_sections_agree(a, b, entry.children)
-    }
-  }
-}
-
-proof fn settings_are_unique(section: Section, first: [Frozen<Entry>], second: [Frozen<Entry>]) {
-  claim if section.has_settings(first) and section.has_settings(second) {
-    same_settings(first, second)
-  }
-
-  prove every one in first {
-    every other in second {
-      if section.has_settings(first)
-          and section.has_settings(second)
-          and one.line.slot is :section(_)
-          and one.line.slot == other.line.slot {
-        same_settings(one.children, other.children)
-      }
-    }
-  } by {
-    if one.line.slot is :section(header) and section.sections.get(header) is some(inner) {
-      settings_are_unique(inner, one.children, other.children)
-    }
-  }
-}
-
 // Returns the router as the script leaves it. A script has to leave every section that it enters.
 pub fn Router.after(take self, script: Str, dialect: Rules) -> Router {
   // A setting or a section that no command names is left as it was.
   claim if succeeds {
     result.top.differs_only_as_named((old self).top, script.lines(), dialect)
+  }
+
+  // No script ends with a name in use that's gone, or was never created.
+  claim if succeeds {
+    every object: Object { not result.lacks(object) or (old self).lacks(object) }
   }
 
   var input = Input { lines: script.lines() }
@@ -139,10 +135,12 @@ pub fn Router.after(take self, script: Str, dialect: Rules) -> Router {
 fn Section.run(edit self, dialect: Rules, edit names: Names, edit input: Input) -> Bool
     fails Reason {
   claim identical(input.lines, old input.lines)
+  claim if succeeds { @is_accounted_for(old self, names, old names) }
   claim if succeeds { @differs_only_as_named(old self, input.lines, dialect) }
 
   while input.lines.get(input.taken) is some(text) {
     invariant identical(input.lines, old input.lines)
+    invariant @is_accounted_for(old self, names, old names)
     invariant @differs_only_as_named(old self, input.lines, dialect)
 
     input.taken += 1
@@ -199,6 +197,14 @@ fn Section.obey(edit self, given: Command, line: Frozen<Line>, edit names: Names
     }
   }
 
+  // A line goes in only if every name that it uses is already there.
+  claim if succeeds and given is :set(_) | :insert(..) {
+    every object in line.needs { (old names).tally(:definition(object)) > 0 }
+  }
+
+  // No command takes away a name that's still in use.
+  claim if succeeds { @is_accounted_for(old self, names, old names) }
+
   match (given, line.slot) {
     (:set(_), :list(_)) => @insert(@count(line.slot), line, edit names)
     (:insert(position, _), :list(_)) => @insert(position - 1, line, edit names)
@@ -232,12 +238,15 @@ fn Section.count(self, slot: Slot) -> Size { @lines.get(slot)?.size else 0 }
 
 // Makes this the only line in its slot.
 fn Section.set(edit self, line: Frozen<Line>, edit names: Names) {
+  claim if succeeds { @is_accounted_for(old self, names, old names) }
+
   names.admit(line)
-  if @lines.get(line.slot) is some([replaced]) { names.count(replaced, -1) }
-  @lines[line.slot] = [line]
+  if @lines.put(line.slot, [line]) is some(replaced) { names.release(replaced) }
 }
 
 fn Section.insert(edit self, index: Int, line: Frozen<Line>, edit names: Names) {
+  claim if succeeds { @is_accounted_for(old self, names, old names) }
+
   if index > @count(line.slot) { fail Reason.no_such_line }
   names.admit(line)
   @lines.get_or_insert(line.slot, []).insert(index, line)
@@ -245,6 +254,8 @@ fn Section.insert(edit self, index: Int, line: Frozen<Line>, edit names: Names) 
 
 // Removes a line, and all that's in it if it's a section.
 fn Section.remove(edit self, index: Int, line: Frozen<Line>, edit names: Names) {
+  claim if succeeds { @is_accounted_for(old self, names, old names) }
+
   edit held = @lines.get(line.slot) else fail Reason.no_such_line
   if index >= held.size or held[index].text != line.text { fail Reason.no_such_line }
 
@@ -258,35 +269,30 @@ fn Section.remove(edit self, index: Int, line: Frozen<Line>, edit names: Names) 
 }
 
 fn Section.collect_lines(self, edit found: List<Frozen<Line>>) {
-  for _, held in @lines { found.extend(held) }
-  for _, inner in @sections { inner.collect_lines(edit found) }
-}
-
-fn Names.is_defined(self, object: Object) -> Bool { (@definitions.get(object) else 0) > 0 }
-
-fn Names.is_used(self, object: Object) -> Bool { (@users.get(object) else 0) > 0 }
-
-fn Names.count(edit self, line: Frozen<Line>, change: Int) {
-  if line.defines is some(object) { @definitions.get_or_insert(object, 0) += change }
-  for object in line.needs { @users.get_or_insert(object, 0) += change }
-}
-
-fn Names.admit(edit self, line: Frozen<Line>) {
-  // A line is accepted just when all that it names was there before it.
-  claim succeeds == every object in line.needs { (old self).is_defined(object) }
-
-  for object in line.needs {
-    if not @is_defined(object) { fail Reason.undefined(object) }
+  claim every mention: Mention {
+    found.sum(line => mentions(line, mention))
+      == (old found).sum(line => mentions(line, mention)) + @tally(mention)
   }
 
-  @count(line, 1)
-}
-
-fn Names.release(edit self, removed: [Frozen<Line>]) {
-  for line in removed { @count(line, -1) }
-  for line in removed {
-    if line.defines is some(object) and @is_used(object) and not @is_defined(object) {
-      fail Reason.in_use(object)
+  spec start = found
+  for _, held in @lines {
+    invariant every mention: Mention {
+      found.sum(line => mentions(line, mention))
+          + _rest.entry_list().sum(left => left.value.sum(line => mentions(line, mention)))
+        == start.sum(line => mentions(line, mention))
+          + @lines.entry_list().sum(all => all.value.sum(line => mentions(line, mention)))
     }
+
+    found.extend(held)
+  }
+
+  for _, inner in @sections {
+    invariant every mention: Mention {
+      found.sum(line => mentions(line, mention))
+          + _rest.entry_list().sum(left => left.value.tally(mention))
+        == start.sum(line => mentions(line, mention)) + @tally(mention)
+    }
+
+    inner.collect_lines(edit found)
   }
 }
