@@ -69,11 +69,53 @@ pub fn Pattern.defines_in_value(self) -> Bool {
 
 fn Pattern.word_at(self, at: Size) -> read Word { @words[min(at, @words.size - 1)] }
 
+// Whether the line has a word for each of the pattern's, and each is one that's allowed there.
+pub spec fn Pattern.fits(self, line: [Str]) -> Bool {
+  (line.size == @words.size or (@repeats_last and line.size > @words.size))
+    and every at, text in line {
+      if @word_for(at) is :one_of(choices) {
+        any choice in choices { choice == text }
+      }
+    }
+}
+
+spec fn Pattern.word_for(self, at: Int) -> Word {
+  if 0 <= at < @words.size { @words[at] } else { @words[@words.size - 1] }
+}
+
+// Whether these are just the objects that the line has in the places of `@kind`.
+pub spec fn Pattern.finds_needs(self, line: [Str], needs: [Object]) -> Bool {
+  every object: Object {
+    needs.has(object) == any at, text in line {
+      @word_for(at) is :reference(kind) and object.kind == kind and object.name == text
+    }
+  }
+}
+
+// Whether this is the object that the line has in the place of `+kind`, or there's no such place.
+pub spec fn Pattern.finds_definition(self, line: [Str], defines: Object?) -> Bool {
+  match defines {
+    some(object) => any at, text in line {
+      @word_for(at) is :definition(kind) and object.kind == kind and object.name == text
+    }
+    none => every at in 0..line.size { @word_for(at) is not :definition(_) }
+  }
+}
+
 pub fn Pattern.match_line(self, line: [Str]) -> Match? {
+  claim (result is not none) == @fits(line)
+  claim if result is some(found) {
+    @finds_needs(line, found.needs) and @finds_definition(line, found.defines)
+  }
+
+  claim if result is some(found) { found.key == line[..@key_size else 0].join(" ") }
+
   if line.size < @words.size or (line.size > @words.size and not @repeats_last) { return none }
 
   var defines: Object? = none, needs = List<Object>()
   for at, text in line {
+    invariant @finds_needs(line[..at], needs) and @finds_definition(line[..at], defines)
+
     match @word_at(at) {
       :one_of(choices) => if not choices.any(choice => choice == text) { return none }
       :anything => {}

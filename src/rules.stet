@@ -63,14 +63,43 @@ fn rule_fault(kind: Kind, shape: Pattern, has_children: Bool) -> Text? {
   }
 }
 
-// Applies the first rule that matches the line.
+// Whether the line is the setting that README.md says this rule makes of these words.
+spec fn Rule.describes(self, words: [Str], line: Line) -> Bool {
+  size = @pattern.key_size else 0
+  line.text == words.join(" ")
+    and @pattern.finds_needs(words, line.needs)
+    and @pattern.finds_definition(words, line.defines)
+    and size <= words.size
+    and match line.slot {
+      :section(header) => @kind is :section and header == line.text
+      :member(whole) => @kind is :accumulate and whole == line.text
+      :value(key, defines) =>
+        @kind is :replace and key == words[..size].join(" ") and defines == line.defines
+      :list(key) => @kind is :ordered and key == words[..size].join(" ")
+    }
+}
+
+// The planner and the simulated router both rely on this, so their agreeing says nothing about it.
 pub fn Rules.classify(self, source: Str) -> Classified {
+  // A line follows the first rule that fits it.
+  claim if succeeds {
+    @list.first_where(rule => rule.pattern.fits(source.words().list())) is some(rule)
+      and rule.describes(source.words().list(), result.line)
+      and identical(result.inner, rule.inner)
+  }
+
+  claim if fails :unknown {
+    every rule in @list { not rule.pattern.fits(source.words().list()) }
+  }
+
   words = source.words().list()
   text = words.join(" ")
   if text.chars.any(char => char.is_unsafe_to_print()) { fail LineError.control_char }
   if words.first() is some(first) and command_words.has(first) { fail LineError.command_word }
 
-  for rule in @list {
+  for at, rule in @list {
+    invariant every earlier in @list[..at] { not earlier.pattern.fits(words) }
+
     found = rule.pattern.match_line(words) else continue
     slot: Slot = match rule.kind {
       :section => :section(text)
