@@ -18,6 +18,10 @@ pub type App {
   pub readonly verdict: Verdict = :pending,
   pub readonly latest: Frozen<Change>? = none,
 }
+  // Commands aren't called up to date if they were planned for an earlier text.
+  claim if @verdict is :valid {
+    @latest is some(planned) and planned.edited_text == @seen_text
+  }
 
 // The editor starts with `text`, which is the original's unless earlier work is being resumed.
 pub fn App.new(take original: Original, text: Str, take destination: Destination) -> App {
@@ -35,6 +39,8 @@ pub fn App.new(take original: Original, text: Str, take destination: Destination
 
 // Withdraws the verdict if the document has changed.
 pub fn App.notice_edits(edit self) {
+  claim @seen_text == @document.text()
+
   text = @document.text()
   if text != @seen_text { (@seen_text, @verdict) = (text, :pending) }
 }
@@ -43,6 +49,8 @@ pub fn App.size_in_bytes(self) -> Size { @seen_text.size }
 
 // Brings the verdict and the scripts up to date with the document.
 pub fn App.refresh(edit self) {
+  claim @seen_text == @document.text() and @verdict is not :pending
+
   @seen_text = @document.text()
   planned = @original.change_to(@seen_text) catch e {
     @verdict = match e {
@@ -74,6 +82,11 @@ pub fn App.has_unsaved_edits(self) -> Bool { @document.text() != @saved_text }
 pub fn App.save(edit self) -> Path {
   // What's saved is for the text as it is now, and not for the last one that was valid.
   claim before Destination.save_change(_, planned) { planned.edited_text == (old @document).text() }
+
+  // Its scripts are the ones that were checked against this session's original.
+  claim before Destination.save_change(_, planned) {
+    identical(planned, (old @original).change_to((old @document).text()))
+  }
 
   // Edits count as saved only once they're on the disk.
   claim if succeeds { Destination.save_change returned _ } else { @saved_text == old @saved_text }

@@ -139,3 +139,37 @@ test "a large document is planned at a pause, but a save doesn't wait for one" {
   expect user.press("0" + ctrl('s')).contains("Saved")
   expect io.read_text("changes/edge.conf-1/apply.txt") == "vlan 10\nexit\n"
 }
+
+test "after any keys, the commands shown and saved are for the text on screen" (choices: List<u8>) {
+  presses: List<Text> = [
+    "vlan 2\r",
+    "0",
+    keys.backspace,
+    keys.down,
+    keys.end,
+    keys.alt_down,
+    ctrl('x'),
+    ctrl('v'),
+    ctrl('z'),
+    ctrl('r'),
+  ]
+  start = "name-server a\nname-server b\nvlan 1\n"
+  original = Original.parse(start, samples.dialect())
+  var user = open(start), saves = 0
+  for choice in choices.first_items(12) {
+    shown = user.press(presses[choice % presses.size] + ctrl('s'))
+    text = user.screen.app.document.text()
+    planned = original.change_to(text) catch _ {
+      expect shown.contains("out of date") and shown.contains("Not saved")
+      continue
+    }
+
+    expect not shown.contains("out of date") and user.screen.app.latest?.edited_text == text
+    saves += 1
+    expect io.read_text("changes/edge.conf-{saves}/apply.txt") == planned.apply.text()
+    expect io.read_text("changes/edge.conf-{saves}/revert.txt") == planned.revert.text()
+    expect io.read_text("changes/edge.conf-{saves}/edited.conf") == text
+  }
+
+  expect Fs.files.size == 3 * saves
+}
