@@ -6,6 +6,7 @@ import fcntl
 import os
 import pathlib
 import pty
+import re
 import select
 import struct
 import subprocess
@@ -102,30 +103,42 @@ def press(keyboard, keys, expected):
     print(f"{expected.decode()} after {time.monotonic() - started:.2f} s")
 
 
+def save(name, original, edited):
+    """Has the program save a change, with a hostname typed in, and returns its two scripts."""
+    for file, text in [("rules", RULES), (name, original), ("edited", edited)]:
+        pathlib.Path(file).write_text(text)
+
+    keyboard, terminal = pty.openpty()
+    fcntl.ioctl(terminal, termios.TIOCSWINSZ, struct.pack("4H", 24, 80, 0, 0))
+    command = [os.environ["PROGRAM"], name, "rules", "--resume", "edited", "--out", "saved"]
+    program = subprocess.Popen(command, stdin=terminal, stdout=terminal, umask=0)
+    os.close(terminal)
+    try:
+        press(keyboard, b"", b"commands")
+        press(keyboard, b"hostname core-router-one\r\x13", b"Saved")
+    finally:
+        program.kill()
+        program.wait()
+
+    # Even with no umask, only the owner can read a save.
+    saved = pathlib.Path(f"saved/{name}-1")
+    assert saved.stat().st_mode & 0o777 == 0o700
+    modes = {path.name: path.stat().st_mode & 0o777 for path in saved.iterdir()}
+    assert modes == {"apply.txt": 0o600, "revert.txt": 0o600, "edited.conf": 0o600}
+    return (saved / "apply.txt").read_text(), (saved / "revert.txt").read_text()
+
+
 original = configuration("OLD", 1500, range(SIZE))
 edited = configuration("NEW", 9000, reversed(range(SIZE)))
-for name, text in [("rules", RULES), ("core", original), ("edited", edited)]:
-    pathlib.Path(name).write_text(text)
-
-keyboard, terminal = pty.openpty()
-fcntl.ioctl(terminal, termios.TIOCSWINSZ, struct.pack("4H", 24, 80, 0, 0))
-command = [os.environ["PROGRAM"], "core", "rules", "--resume", "edited", "--out", "saved"]
-program = subprocess.Popen(command, stdin=terminal, stdout=terminal, umask=0)
-os.close(terminal)
-try:
-    press(keyboard, b"", b"commands")
-    press(keyboard, b"hostname core-router-one\r\x13", b"Saved")
-finally:
-    program.kill()
-    program.wait()
-
-# Even with no umask, only the owner can read a save.
-saved = pathlib.Path("saved/core-1")
-modes = {path.name: path.stat().st_mode & 0o777 for path in [saved, *saved.iterdir()]}
-assert modes == {"core-1": 0o700, "apply.txt": 0o600, "revert.txt": 0o600, "edited.conf": 0o600}
-
+apply, revert = save("core", original, edited)
 router = Router(original)
-router.run(pathlib.Path("saved/core-1/apply.txt").read_text())
+router.run(apply)
 assert router.sections == Router("hostname core-router-one\n" + edited).sections
-router.run(pathlib.Path("saved/core-1/revert.txt").read_text())
+router.run(revert)
 assert router.sections == Router(original).sections
+
+# With every section moved, one line dropped from the long ACL still takes just one command.
+sections = re.split(r"\n(?! )", original.replace("\n permit 5000\n permit 5001", "\n permit 5001"))
+apply, revert = save("edge", original, "\n".join(reversed(sections)))
+assert apply == "hostname core-router-one\nacl LONG\n  delete 5001 permit 5000\nexit\n"
+assert revert == "acl LONG\n  insert 5001 permit 5000\nexit\nno hostname core-router-one\n"
