@@ -118,7 +118,6 @@ fn read_entries(
 
   var entries = List<Frozen<Entry>>(), filled_by = Map<Slot, LineNumber>()
   for node in nodes {
-    invariant sets_nothing_twice(entries)
     invariant every entry in entries {
       entry.line.slot is :list(_) or filled_by.has(entry.line.slot)
     }

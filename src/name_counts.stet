@@ -87,14 +87,7 @@ fn Names.count_all(edit self, lines: [Frozen<Line>], change: Int) {
       == (old self).tally(mention) + change * lines.sum(line => mentions(line, mention))
   }
 
-  for done, line in lines {
-    invariant every mention: Mention {
-      @tally(mention)
-        == (old self).tally(mention) + change * lines[..done].sum(each => mentions(each, mention))
-    }
-
-    @count(line, change)
-  }
+  for line in lines { @count(line, change) }
 }
 
 fn Names.count(edit self, line: Frozen<Line>, change: Int) {

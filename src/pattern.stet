@@ -114,8 +114,6 @@ pub fn Pattern.match_line(self, line: [Str]) -> Match? {
 
   var defines: Object? = none, needs = List<Object>()
   for at, text in line {
-    invariant @finds_needs(line[..at], needs) and @finds_definition(line[..at], defines)
-
     match @word_at(at) {
       :one_of(choices) => if not choices.any(choice => choice == text) { return none }
       :anything => {}

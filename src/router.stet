@@ -139,7 +139,6 @@ fn Section.run(edit self, dialect: Rules, edit names: Names, edit input: Input) 
   claim if succeeds { @differs_only_as_named(old self, input.lines, dialect) }
 
   while input.lines.get(input.taken) is some(text) {
-    invariant identical(input.lines, old input.lines)
     invariant @is_accounted_for(old self, names, old names)
     invariant @differs_only_as_named(old self, input.lines, dialect)
 

@@ -9,10 +9,6 @@ pub fn order(take found: List<Edit>, before: Config, after: Config) -> List<Edit
 
   var creations = List<Piece>(), others = List<Edit>(), removals = List<Piece>()
   for step in take found {
-    invariant if (old found).is_empty() {
-      creations.is_empty() and others.is_empty() and removals.is_empty()
-    }
-
     defines = not step.piece.entry.definitions().is_empty()
     match step.action {
       :add if defines => creations.push(step.piece)

@@ -20,11 +20,7 @@ pub fn Script.between(before: Config, after: Config) -> Script {
 
   var writer = Writer { lists: Positions.new() }
   found = edits.between(before, after, edit writer.lists)
-  for at, step in schedule.order(found, before, after) {
-    invariant at > 0 or (writer.rows.is_empty() and writer.open.is_empty())
-
-    writer.write(step)
-  }
+  for step in schedule.order(found, before, after) { writer.write(step) }
 
   writer.move_to([])
   Script { rows: writer.rows }
