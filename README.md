@@ -56,18 +56,29 @@ The router refuses a command that uses a name which doesn't exist, or removes on
 
 ## How sure is it?
 
-**Checked on every call.** Before a pair of scripts is shown or saved, a simulated router runs their text. It has to accept each command, hold the edited settings after the script, and hold the original ones after the reverse. It's proved that the planner returns no pair without passing that check. The simulated router, and the parser that it shares with the planner, are only tested.
+**Checked on every call.** Before a pair of scripts is shown or saved, a simulated router runs their text. It has to accept each command, hold the edited settings after the script, and hold the original ones after the reverse. It's proved that the planner returns no pair without passing that check. That the planner finds such a pair is only tested.
 
-**Proved.**
-- The pair that's handed over to be saved is the one for the editor's text at that moment, and a save that fails doesn't mark your edits as saved. Writing the right script to each file is only tested.
-- The program writes only by creating new folders, and never asks to replace one.
+**Proved of the simulated router.** It starts with the original's settings, and:
+- If it says that it holds a configuration, it has just those lines at every depth, with each ordered list in its order. So two configurations that it calls equal have the same settings.
+- A command that it accepts has the effect in the table above, and changes no other setting. A script leaves alone any setting or section that none of its commands names.
+- It accepts no line that uses a name which doesn't exist yet, and no command that leaves a name in use with no definition. Its counts of names always match the lines that it holds.
+
+Those proofs start from a command that has been read. Reading a script, carrying out each command in the right section, and accepting every fair command are only tested.
+
+**Also proved.**
+- If the edited configuration differs from the original only in the order of lines whose order doesn't matter, any pair that's returned is empty. This starts from the two parsed configurations.
+- A line follows the first rule that fits it, and is the setting, with the names, that the rule says. A parsed configuration sets nothing twice.
+- A save's `apply.txt`, `revert.txt` and `edited.conf` are given the script, its reverse and the editor's text at that moment. A save that fails doesn't mark your edits as saved. The proof stops at `add_text`, which hands a name and its text to the library.
+- Commands count as up to date only if they were planned for the text that was last read from the editor. That it's read again after each key is only tested.
+- The program writes only by creating new folders, never asks to replace one, and always asks for files that only their owner can read.
 
 **Only tested.**
-- There are working scripts between any two valid configurations, and reordering lines whose order doesn't matter produces no commands. Both are tried on random configurations.
-- A save is whole or absent after a kill, a power cut or a disk error, and two editors can save at once.
+- Reading the rule file, and a configuration's indentation and comments. The planner and the simulated router share that code, so the check above can't see a slip in it. Both are compared with a plain router that shares nothing with them, on random rule files, commands and configurations.
+- A configuration is accepted just when some order of commands could build it, and there are working scripts between any two. That's tried on unrelated pairs, on reorderings, and on small edits to a few hundred lines. Settings that weren't edited are never disturbed, even partway through a script.
+- A save is whole or absent after a kill, a power cut or a disk error, and two editors can save at once. The files hold the text that they were given, and really are private.
 - The keys and the screen.
-- A rewrite of 90,000 lines is replayed on a second router, written separately in Python. Planning it takes about a second and 150 MB.
+- A rewrite of 90,000 lines is replayed on another router, written separately in Python, and a small edit to those lines gives just its own commands. Planning takes about a second and 165 MB.
 
 ## The code
 
-`outline`, `pattern`, `rules` and `config` read the files. `edits` finds the differences, `schedule` and `build_order` order them, and `script` and `positions` write the commands. `change` checks those on `router`, and `saving` writes them. `document` and `app` hold the editor's state, and `view` and `editor_pane` draw it.
+`outline`, `pattern`, `rules` and `config` read the files. `edits` finds the differences, `schedule` and `build_order` order them, and `script` and `positions` write the commands. `change` checks those on `router`, which keeps its `name_counts`, and `saving` writes them. `document` and `app` hold the editor's state, and `view` and `editor_pane` draw it. For the tests, `model` is the plain router, and `generate` makes random rules and configurations.
