@@ -63,3 +63,14 @@ test "under any rules, a configuration is valid just when commands could build i
     }
   }
 }
+
+test "a line that only looks indented is refused, and not moved out of its section" {
+  blank = each("\r", "\x0c", "\u{a0}", "\u{feff}")
+  expect problems_in("interface a\n{blank}  vlan 10")
+    == ["2: only spaces and tabs can indent a line"]
+}
+
+test "a stray carriage return can't hide a setting in a description or a comment" {
+  text = each("interface a\n description x\r mtu 9000", "vlan 1\n! saved\rhostname a\r")
+  expect problems_in(text) == ["2: this line has a carriage return or a form feed inside it"]
+}

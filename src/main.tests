@@ -118,3 +118,10 @@ test "a draft that can't be saved is printed, with its tabs" with scenarios {
     expect editor.terminal_output().contains("\tname ab")
   })
 }
+
+test "a file captured from a terminal, with two CRs to a line, is saved with LF" with scenarios {
+  with_files("name-server a\r\r\nname-server b\r\r\n", () => {
+    press(start_editor(), "{keys.alt_down}{keys.end}c{ctrl('s')}", "Saved")
+    expect read_file("changes/edge.conf-1/edited.conf") == "name-server b\nname-server ac\n"
+  })
+}
