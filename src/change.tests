@@ -180,3 +180,22 @@ test "under any rules, order, spacing and comments produce no commands" (seed: u
   planned = check_plan(edit rng, plain, plain)
   expect planned.apply.text() == "" and planned.revert.text() == ""
 }
+
+// With rules that take any line, so that a misread one isn't refused by luck.
+test "an odd blank in the layout is refused, or else changes no setting" {
+  dialect = Rules.parse("section interface <name>\n ordered <any>...\naccumulate <any>...")
+  text = "! note\na 1\ninterface x\n  b 2\n  c 3\nd 4"
+  original = Original.parse(text, dialect)
+  for code in 0..=0xffff {
+    char = Char.of(u32(code)) else continue
+    blank = "{char}"
+    if not blank.is_blank() or char is ' ' | '\t' | '\n' { continue }
+
+    var variants: List<Text> = [text.replace("\n", "\n{blank}"), text.replace("\n ", "\n {blank}")]
+    if char is '\r' | '\x0c' { variants.push(text.replace("\n", blank)) }
+    for variant in variants {
+      planned = original.change_to(variant) catch config.Invalid(_) { continue }
+      expect planned.apply.text() == ""
+    }
+  }
+}
