@@ -16,8 +16,8 @@
 6. Saving never damages my configuration, or the scripts that I saved before.
 
 ## Other rules
-- Spacing between words doesn't matter, even in a description, but case does. A tab indents to the next multiple of eight columns.
-- Files are UTF-8. A byte-order mark is dropped, and CR LF is saved as LF.
+- Spacing between words doesn't matter, even in a description, but case does. A tab indents to the next multiple of eight columns. Indenting with any other blank, such as a no-break space, is a problem.
+- Files are UTF-8. A byte-order mark is dropped, and carriage returns at the end of a line are too. A carriage return or a form feed inside a line, even a comment, is a problem.
 - A setting can't begin with `no`, `exit`, `insert` or `delete`, or hold a control character.
 - Only an ordered line can be repeated in a section. A second header, member or value for the same setting is a problem.
 - A name holds throughout the configuration, wherever it's defined. Each kind of object has its own names.

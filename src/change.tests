@@ -191,11 +191,14 @@ test "an odd blank in the layout is refused, or else changes no setting" {
     blank = "{char}"
     if not blank.is_blank() or char is ' ' | '\t' | '\n' { continue }
 
+    // On a line of its own, it has to be accepted.
+    expect original.change_to(text.replace("\n", "\n{blank}\n")).apply.text() == ""
+
     var variants: List<Text> = [text.replace("\n", "\n{blank}"), text.replace("\n ", "\n {blank}")]
     if char is '\r' | '\x0c' { variants.push(text.replace("\n", blank)) }
     for variant in variants {
-      planned = original.change_to(variant) catch config.Invalid(_) { continue }
-      expect planned.apply.text() == ""
+      commands = original.change_to(variant).apply.text() catch config.Invalid(_) { "refused" }
+      expect commands is "" | "refused"
     }
   }
 }

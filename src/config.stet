@@ -76,8 +76,9 @@ pub proof fn moving_keeps_settings(
 }
 
 pub fn Config.parse(text: Str, dialect: Rules) -> Config {
+  nodes = outline.parse(text) catch problem { fail Invalid { problems: [problem] } }
   var problems = List<Problem>()
-  entries = read_entries(outline.parse(text), dialect, edit problems)
+  entries = read_entries(nodes, dialect, edit problems)
 
   // A line that can't be read may be meant to define a name, so don't complain of its uses yet.
   if not problems.is_empty() { fail Invalid { problems } }

@@ -50,7 +50,13 @@ const time_to_stop = 5s
 data BadFile { name: Text, problems: List<Problem> }
 
 fn read_document(file: cli.File) -> Text {
-  io.read_text(file.path()).trim_prefix("\u{feff}").replace("\r\n", "\n")
+  text = io.read_text(file.path())
+  text.trim_prefix("\u{feff}").split('\n').map(without_returns).join("\n")
+}
+
+// A capture from a terminal can end a line with more than one.
+fn without_returns(line: Str) -> Str {
+  line[..(line.bytes.find_last_where(byte => byte != '\r') else -1) + 1]
 }
 
 fn load(options: Options) -> App {

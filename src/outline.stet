@@ -24,11 +24,28 @@ pub fn is_comment(line: Str) -> Bool { line.trim_start().starts_with("!") }
 pub fn parse(text: Str) -> List<Node> {
   var rows = List<Row>(), next = 0
   for index, line in text.lines() {
-    if line.is_blank() or is_comment(line) { continue }
-    rows.push(Row { number: index + 1, indent: indent_width(line), text: line.trim() })
+    number = index + 1
+    if line.is_blank() { continue }
+    if layout_fault(line) is some(message) { fail Problem { number, message } }
+    if is_comment(line) { continue }
+    rows.push(Row { number, indent: indent_width(line), text: line.trim() })
   }
 
   read_nodes(rows, edit next, min_indent: 0)
+}
+
+// Finds a blank that may be meant as a line break or as indentation, but wouldn't be read as one.
+fn layout_fault(line: Str) -> Text? {
+  if line.trim().has('\r') or line.trim().has('\x0c') {
+    return "this line has a carriage return or a form feed inside it"
+  }
+
+  (first, _) = try line.bytes.decode_char(indentation(line).size)
+  if "{first}".is_blank() and not is_comment(line) {
+    return "only spaces and tabs can indent a line"
+  }
+
+  none
 }
 
 fn indent_width(line: Str) -> Int {
