@@ -1,4 +1,5 @@
 // These tests run the real main on a simulated machine.
+import tasks
 import extra/tui
 import server/scenarios {
   HostProcess, becomes_true, main_host, read_file, run_command, start_command, write_file,
@@ -123,5 +124,28 @@ test "a file captured from a terminal, with two CRs to a line, is saved with LF"
   with_files("name-server a\r\r\nname-server b\r\r\n", () => {
     press(start_editor(), "{keys.alt_down}{keys.end}c{ctrl('s')}", "Saved")
     expect read_file("changes/edge.conf-1/edited.conf") == "name-server b\nname-server ac\n"
+  })
+}
+
+// What's in the first save, or else the first draft.
+fn kept_text() -> Text? {
+  read_file("changes/edge.conf-1/edited.conf")
+    else read_file("changes/edge.conf-draft-1/edited.conf")
+}
+
+// A stalled disk stands in for a long plan, which takes no simulated time.
+test "edits survive a hangup that comes while the editor is busy" with scenarios {
+  with_files("", () => {
+    editor = start_editor()
+    press(editor, "hostname a", "1 command")
+    write_file("changes/notes.txt", "")
+    main_host().set_disk_fault(:stalled("changes"))
+    editor.type_text(ctrl('s'))
+    _ = tasks.sleep(1s)
+    editor.signal(:hup)
+    _ = tasks.sleep(10s)
+    main_host().set_disk_fault(:ok)
+    expect editor.wait_for_exit(5s) == 129
+    expect kept_text() == "hostname a"
   })
 }
