@@ -1,5 +1,6 @@
 // These tests run the real main on a simulated machine.
 import tasks
+import unix
 import extra/tui
 import server/scenarios {
   HostProcess, becomes_true, main_host, read_file, run_command, start_command, write_file,
@@ -147,5 +148,22 @@ test "edits survive a hangup that comes while the editor is busy" with scenarios
     main_host().set_disk_fault(:ok)
     expect editor.wait_for_exit(5s) == 129
     expect kept_text() == "hostname a"
+  })
+}
+
+test "however a session is cut short, a slow machine keeps its edits" with scenarios {
+  ending: unix.SignalKind? = each(none, :hup, :term, :int)
+  (is_saving, delay) = (each(false, true), each(1s, 5m))
+  with_files("", () => {
+    write_file("changes/notes.txt", "")
+    editor = start_editor()
+    press(editor, "hostname a", "1 command")
+    main_host().set_disk_fault(:stalled("changes"))
+    if is_saving { editor.type_text(ctrl('s')) }
+    _ = tasks.sleep(1s)
+    if ending is some(signal) { editor.signal(signal) } else { editor.type_text(ctrl('c')) }
+    _ = tasks.sleep(delay)
+    main_host().set_disk_fault(:ok)
+    expect editor.wait_for_exit(5s) is not none and kept_text() == "hostname a"
   })
 }
