@@ -28,4 +28,5 @@
 - A save that finds 100 numbers in a row busy gives up, and says so. The edits stay in the editor.
 - Saved files are readable only by their owner, since configurations hold secrets.
 - Above 50,000 bytes, the commands are updated when typing pauses for a quarter of a second.
+- After a signal, the program finishes any plan or save that's under way, and then keeps a draft. If that plan or save takes ten more minutes, it ends without one.
 - Ctrl-Z undoes in the editor, and suspends the program anywhere else.

@@ -44,8 +44,9 @@ Options is cli.Cli {
   config as "CONFIG", rules as "RULES", out as "--out FOLDER", resume as "--resume FILE"
 }
 
-// How long the program has to finish after a signal such as SIGTERM.
-const time_to_stop = 5s
+// How long the program has to finish after a signal such as SIGTERM. Unsaved edits are lost if
+// this runs out, so it has to outlast any plan or save that's under way.
+const time_to_stop = 10m
 
 data BadFile { name: Text, problems: List<Problem> }
 
