@@ -35,3 +35,12 @@ test "a malformed pattern is refused" {
   expect parsed(each("+a +b", "+a...")) fails :two_definitions
   expect parsed(each("<a", "@", "+", "a|", "a ...")) fails :bad_word
 }
+
+test "a name or a placeholder can't be one of several choices" {
+  expect parsed(each("permit any|@address", "filter @acl|none", "mtu auto|<bytes>")) fails _
+}
+
+test "a plus sign can be a choice, and defines nothing" {
+  expect matched("metric +|-", "metric banana") is none
+  expect matched("metric +|-", "metric +") == Match { key: "", defines: none, needs: [] }
+}
