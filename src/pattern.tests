@@ -44,3 +44,24 @@ test "a plus sign can be a choice, and defines nothing" {
   expect matched("metric +|-", "metric banana") is none
   expect matched("metric +|-", "metric +") == Match { key: "", defines: none, needs: [] }
 }
+
+test "a choice that's accepted means just what its two words mean alone" {
+  words = ["a", "b", "+", "-", "@", ">", "+x", "@x", "<any>"]
+  (first, second) = (words[each(0..words.size)], words[each(0..words.size)])
+  is_plain = first.size == 1 and second.size == 1
+  choice = parsed("{first}|{second}") catch _ {
+    expect not is_plain
+    return
+  }
+
+  for word in words {
+    found = choice.match_line([word])
+    if is_plain {
+      expect (found is not none) == (word == first or word == second)
+      expect found?.defines is none and (found?.needs.size else 0) == 0
+    } else {
+      alone = [first, second].filter_map(source => matched(source, word) catch _ { none })
+      expect found == alone.first()
+    }
+  }
+}
