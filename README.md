@@ -37,7 +37,7 @@ In both files, a line belongs to the nearest one above it that's indented less, 
 
 | In a pattern | Matches |
 |-|-|
-| `mtu`, `in\|out` | that word, or one of those |
+| `mtu`, `in\|out` | that word, or one of those. The choices are plain words, so `any\|@address` takes two rules |
 | `<anything>` | any word |
 | `+acl` | a name, which this line defines as an `acl`. The object exists while any line defines it |
 | `@acl` | the name of an `acl`, which this line uses |

@@ -55,12 +55,19 @@ fn parse_word(text: Str) -> Word? {
     return if text.ends_with(">") { :anything } else { none }
   }
 
-  if text == "+" or text == "@" { return none }
+  if text.has('|') {
+    if not text.split('|').all(is_plain_word) { return none }
+    return :one_of(text.split('|').map(choice => copy choice))
+  }
+
+  if text is "" | "+" | "@" { return none }
   if text.strip_prefix("+") is some(kind) { return :definition(kind) }
   if text.strip_prefix("@") is some(kind) { return :reference(kind) }
-  if text.split('|').has("") { return none }
-  :one_of(text.split('|').map(choice => copy choice))
+  :one_of([text])
 }
+
+// Whether it can stand for itself, and not be taken for `+kind`, `@kind` or `<any>`.
+fn is_plain_word(text: Str) -> Bool { text.bytes is not [] | ['+' | '@', _, ..] | ['<', .., '>'] }
 
 // Whether a `+kind` comes after the `=`.
 pub fn Pattern.defines_in_value(self) -> Bool {
