@@ -73,3 +73,9 @@ test "undo takes back any keys, and redo makes them again" (choices: List<u8>) {
   for _ in choices { document.press(ctrl('y')) }
   expect document.text() == edited
 }
+
+test "the keys that indent work in a file with tabs" {
+  expect after("\t\ta|", keys.shift_tab) == "\ta|"
+  expect after("\ta|", "\t") == "\t\ta|"
+  expect after("    a|\n\tb", "\r") == "    a\n\t|\n\tb"
+}
