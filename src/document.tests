@@ -79,3 +79,20 @@ test "the keys that indent work in a file with tabs" {
   expect after("\ta|", "\t") == "\t\ta|"
   expect after("    a|\n\tb", "\r") == "    a\n\t|\n\tb"
 }
+
+// Each mix of up to four spaces and tabs.
+fn each_indentation() -> Text { List.filled_by(each(0..=4), _ => each(" ", "\t")).join("") }
+
+test "with any indentation, Tab moves a line right, and Shift-Tab puts it back" {
+  line = "{each_indentation()}a|"
+  expect tui.display_width(after(line, "\t")) > tui.display_width(line)
+  expect after(line, "\t" + keys.shift_tab) == line
+}
+
+test "with any indentation, Enter after a header starts a line in its section" {
+  text = "{each_indentation()}a|\n{each_indentation()}b"
+  if outline.parse(text) is [_] {
+    typed = after(text, "\rc")
+    expect outline.parse(typed) is [header] and header.children.size == 2
+  }
+}
