@@ -29,4 +29,5 @@
 - Saved files are readable only by their owner, since configurations hold secrets.
 - Above 50,000 bytes, the commands are updated when typing pauses for a quarter of a second.
 - After a signal, the program finishes any plan or save that's under way, and then keeps a draft. If that plan or save takes ten more minutes, it ends without one.
+- Tab and Shift-Tab move a line by one tab if its indentation ends in one, and otherwise by two spaces.
 - Ctrl-Z undoes in the editor, and suspends the program anywhere else.

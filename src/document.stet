@@ -1,8 +1,6 @@
 // The text that's being edited. This adds keys for whole lines to tui's line editor.
 import extra/tui { Editor, Event }
-import ./outline { indentation }
-
-const indent_step = "  "
+import ./outline { indent_width, indentation }
 
 pub type Document {
   editor: Editor,
@@ -105,18 +103,25 @@ fn Document.splice(edit self, from: Int, to: Int, text: Str, cursor: Int) {
 fn Document.break_line(edit self) {
   own = indentation(@line_before_cursor())
   below = indentation(@next_line() else "")
-  indent = if @line_after_cursor().is_empty() and below.size > own.size { below } else { own }
+  is_after_header = @line_after_cursor().is_empty() and indent_width(below) > indent_width(own)
+  indent = if is_after_header { below } else { own }
   @splice(@cursor(), @cursor(), "\n{indent}", cursor: @cursor() + 1 + indent.size)
 }
 
+// A step is a tab if the indentation ends in one, and otherwise two spaces.
 fn Document.indent(edit self) {
-  @splice(@line_start(), @line_start(), indent_step, cursor: @cursor() + indent_step.size)
+  blanks = copy indentation(@line())
+  @set_indentation(blanks + if blanks.ends_with("\t") { "\t" } else { "  " })
 }
 
 fn Document.outdent(edit self) {
-  start = @line_start()
-  removed = min(indentation(@line()).size, indent_step.size)
-  @splice(start, start + removed, "", cursor: max(start, @cursor() - removed))
+  blanks = copy indentation(@line())
+  @set_indentation(blanks.strip_suffix("\t") else blanks.trim_suffix(" ").trim_suffix(" "))
+}
+
+fn Document.set_indentation(edit self, blanks: Str) {
+  (start, size) = (@line_start(), indentation(@line()).size)
+  @splice(start, start + size, blanks, cursor: max(start, @cursor() + blanks.size - size))
 }
 
 fn Document.move_line_up(edit self) {

@@ -48,7 +48,7 @@ fn layout_fault(line: Str) -> Text? {
   none
 }
 
-fn indent_width(line: Str) -> Int {
+pub fn indent_width(line: Str) -> Int {
   var width = 0
   for blank in indentation(line).bytes {
     width += if blank == '\t' { tab_width - width % tab_width } else { 1 }
