@@ -70,3 +70,9 @@ test "a definition can move to another section while it's in use" {
   expect commands(before, "bgp 2\n neighbor n\n  group G\n group G")
     == "bgp 2; group G; exit; exit; no bgp 1"
 }
+
+test "a deny outlasts the permit below it, when both are deleted" {
+  before = "acl A\n deny ip any bad\n permit ip any all"
+  expect commands(before, "acl A\n permit ip any good")
+    == "acl A; permit ip any good; delete 2 permit ip any all; delete 1 deny ip any bad; exit"
+}
