@@ -202,3 +202,44 @@ test "an odd blank in the layout is refused, or else changes no setting" {
     }
   }
 }
+
+// The line that decides a packet which matches just those two.
+fn first_match(lines: [Text], one: Str, other: Str) -> Text? {
+  lines.first_where(line => line == one or line == other)
+}
+
+test "partway through a script, a list decides as its old or its new version does" (seed: u64) {
+  var rng = random.new(seed)
+
+  // The lines use a name, as an ACL's do, or all define one, as a prefix list's do.
+  rule = model.Rule {
+    kind: :ordered,
+    words: ["line", each("@x", "+x"), "<any>"],
+    key_size: none,
+    inner: [],
+  }
+
+  name = model.Rule { ..rule, kind: :accumulate, words: ["name", "+x"] }
+  user = model.Rule { ..name, words: ["user", "+y", "@x"] }
+  versions = List.filled_by(2, _ => {
+    var version = model.Router { rules: [rule, name, user] }
+    if rng.chance(0.8) { _ = version.obey("name A") }
+    for _ in 0..rng.below(8) { _ = version.obey("line A {rng.below(8)}") }
+    _ = version.obey("user {rng.below(2)} A")
+    version
+  })
+
+  planned = check_plan(edit rng, versions[0], versions[1])
+  place = model.Place { path: [], key: "list " }
+  ends = versions.map(version => copy (version.settings().get(place) else []))
+  var plain = copy versions[0]
+  for given in (planned.apply.text() + planned.revert.text()).lines() {
+    expect plain.obey(given)
+    now = plain.settings().get(place) else []
+    for one in ends.join([]) {
+      for other in ends.join([]) {
+        expect ends.any(end => first_match(end, one, other) == first_match(now, one, other))
+      }
+    }
+  }
+}
