@@ -5,7 +5,7 @@
 - Should a line that no rule describes be passed through? It's refused, since guessing whether it replaces or accumulates could make the reverse script wrong.
 - Can the order of sections matter? Here only lines can be ordered, so such sections need a sequence number in their headers.
 - If two `replace` rules have the same words before the `=`, but only one defines a name, or they define different kinds, should their lines replace each other? Here they're separate settings, since one command would otherwise remove an object that may be in use. A router that did replace them would refuse the script's `no`.
-- Must traffic be unaffected partway through a script? Only names are promised. Between the commands that edit an ordered list, it holds a mix of old and new lines.
+- Must traffic be unaffected partway through a script? Only names, and the first match in a list, are looked after. An existing ACL can be put on an interface before its own edits are made, and two aliases that swap places name each other for one command.
 
 ## Rules that must always hold
 1. Running the script on my original configuration gives the settings that I edited.
@@ -24,6 +24,7 @@
 - Using an undefined name is a problem, as is a circle of lines that each need another to exist first. Sections whose contents use each other are fine: they're created empty, and then filled.
 - A problem in the original or the rule file stops the program with exit code 1. One in the edited text blocks saving, and the last commands stay on screen, marked as out of date.
 - Within a section, new lines are added before old ones are removed.
+- While an ordered list is being edited, its first line to match a packet is the old list's or the new list's. If its lines define names, the order that those need comes first.
 - Every save's scripts start from the original, and not from the save before it.
 - A save that finds 100 numbers in a row busy gives up, and says so. The edits stay in the editor.
 - Saved files are readable only by their owner, since configurations hold secrets.

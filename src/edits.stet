@@ -47,15 +47,19 @@ fn compare(
     }
   }
 
+  var deletions = List<Edit>()
   for index, entry in before {
-    invariant if same_settings(before, after) { found.is_empty() }
+    invariant if same_settings(before, after) { found.is_empty() and deletions.is_empty() }
 
     if partners.kept.has(index) { continue }
     entry.walk(inner => _ = find_partners(inner.children, [], edit lists))
-    found.push(Edit { action: :remove, piece: Piece { path, entry } })
+    removal = Edit { action: :remove, piece: Piece { path, entry } }
+    if entry.line.slot is :list(_) { deletions.push(removal) } else { found.push(removal) }
   }
 
-  found
+  // Ordered lines are added from the top down, and deleted from the bottom up. So the first to
+  // match a packet is always the one that does in the old list, or in the new.
+  found + deletions.reversed()
 }
 
 // Pairs each entry in `after` that isn't new with one in `before`, and tracks the ordered lists
