@@ -173,3 +173,9 @@ test "after any keys, the commands shown and saved are for the text on screen" (
 
   expect Fs.files.size == 3 * saves
 }
+
+test "the rest of a long command doesn't look like another command" {
+  var user = open("interface a")
+  shown = user.press("{keys.end}\r\tdescription link to the old core, do no shutdown")
+  expect shown.contains("│↳ do no shutdown")
+}
