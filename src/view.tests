@@ -1,4 +1,5 @@
 // A Session runs the view with no terminal.
+import random
 import system { FakeDisk }
 import unix { FakeProcess }
 import ./change { Original }
@@ -178,4 +179,20 @@ test "the rest of a long command doesn't look like another command" {
   var user = open("interface a")
   shown = user.press("{keys.end}\r\tdescription link to the old core, do no shutdown")
   expect shown.contains("│↳ do no shutdown")
+}
+
+test "at any width, the pane reads back as the script" (seed: u64) {
+  var rng = random.new(seed), user = open("")
+  user.session.resize((20 + rng.below(100), 100))
+  words = List.filled_by(6, at => "{at}".repeat(1 + rng.below(30))).join(" ")
+  user.session.send_event(:paste("interface a\n description {words}"))
+
+  var commands = ""
+  for row in user.press("").lines() {
+    cell = row.split_text("│").get(3) else continue
+    commands += cell.strip_prefix("↳") else "\n{cell}"
+  }
+
+  planned = user.screen.app.latest else panic("the text is valid")
+  expect commands.replace(" ", "").trim() == planned.apply.text().replace(" ", "").trim()
 }
