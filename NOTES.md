@@ -28,6 +28,7 @@
 - Every save's scripts start from the original, and not from the save before it.
 - A save that finds 100 numbers in a row busy gives up, and says so. The edits stay in the editor.
 - Saved files are readable only by their owner, since configurations hold secrets.
+- A command that's wider than its pane goes on in rows that begin with `↳`.
 - Above 50,000 bytes, the commands are updated when typing pauses for a quarter of a second.
 - After a signal, the program finishes any plan or save that's under way, and then keeps a draft. If that plan or save takes ten more minutes, it ends without one.
 - Tab and Shift-Tab move a line by one tab if its indentation ends in one, and otherwise by two spaces.

@@ -23,6 +23,7 @@ pub data Screen {
 }
 
 const problems_shown = 3
+const wrap_mark = "↳ "
 
 // Planning at every key would slow down typing in a larger document, so that waits for a pause.
 const max_instant_bytes = 50_000
@@ -206,10 +207,22 @@ fn keep_in_view(followed: Size?) {
 
 fn command_row(row: Row, is_current: Bool, is_followed: Bool) {
   style = if row.action is some(action) { action_mark(action).1 } else { Style {} }
-  ui.text(
-    row.text(),
-    style: if is_current { Style { ..style, bold: is_followed } } else { Style { dim: true } },
+  ui.with_size(
+    height: :fit,
+    (columns, _) => ui.text(
+      wrapped(row.text(), columns),
+      style: if is_current { Style { ..style, bold: is_followed } } else { Style { dim: true } },
+    ),
   )
+}
+
+// Marks each row after the first, so that it isn't taken for another command.
+fn wrapped(command: Str, columns: Size) -> Text {
+  if tui.display_width(command) <= columns { return command }
+
+  room = max(columns - tui.display_width(wrap_mark), 1)
+  rows = tui.wrap([tui.Run { text: command, style: Style {} }], room)
+  rows.map(runs => copy runs.map(run => run.text).join("").trim_end()).join("\n{wrap_mark}")
 }
 
 fn problems_pane(state: App) {
