@@ -103,9 +103,9 @@ def press(keyboard, keys, expected):
     print(f"{expected.decode()} after {time.monotonic() - started:.2f} s")
 
 
-def save(name, original, edited):
+def save(name, original, edited, rules=RULES):
     """Has the program save a change, with a hostname typed in, and returns its two scripts."""
-    for file, text in [("rules", RULES), (name, original), ("edited", edited)]:
+    for file, text in [("rules", rules), (name, original), ("edited", edited)]:
         pathlib.Path(file).write_text(text)
 
     keyboard, terminal = pty.openpty()
@@ -142,3 +142,21 @@ sections = re.split(r"\n(?! )", original.replace("\n permit 5000\n permit 5001",
 apply, revert = save("edge", original, "\n".join(reversed(sections)))
 assert apply == "hostname core-router-one\nacl LONG\n  delete 5001 permit 5000\nexit\n"
 assert revert == "acl LONG\n  insert 5001 permit 5000\nexit\nno hostname core-router-one\n"
+
+# Long chains, in which each zone needs the one before it, and something in it uses the one after.
+ZONE_RULES = """
+replace hostname = <name>
+accumulate zone +zone
+section zone +zone within @zone
+  accumulate peer @zone
+"""
+LINKS = 30_000
+
+
+def check_chain(name, links):
+    edited = "\n".join(["zone 0", f"zone {LINKS + 1}", *links])
+    apply, _ = save(name, "", edited, ZONE_RULES)
+    assert set(map(str.strip, edited.splitlines())) <= set(map(str.strip, apply.splitlines()))
+
+
+check_chain("chain", [f"zone {n + 1} within {n}\n peer {n + 2}" for n in range(LINKS)])
