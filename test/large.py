@@ -6,6 +6,7 @@ import fcntl
 import os
 import pathlib
 import pty
+import random
 import re
 import select
 import struct
@@ -149,6 +150,10 @@ replace hostname = <name>
 accumulate zone +zone
 section zone +zone within @zone
   accumulate peer @zone
+accumulate zone +zone beside @zone
+section site @zone
+  accumulate zone +zone
+  accumulate peer @zone
 """
 LINKS = 30_000
 
@@ -159,4 +164,11 @@ def check_chain(name, links):
     assert set(map(str.strip, edited.splitlines())) <= set(map(str.strip, apply.splitlines()))
 
 
-check_chain("chain", [f"zone {n + 1} within {n}\n peer {n + 2}" for n in range(LINKS)])
+for shape, link in [
+    ("headers", "zone {1} within {0}\n peer {2}"),
+    ("lines", "zone {1} beside {0}\nzone {0} beside {1}"),
+    ("nested", "site {0}\n zone {1}\n peer {2}"),
+]:
+    links = [link.format(n, n + 1, n + 2) for n in range(LINKS)]
+    check_chain(shape, links)
+    check_chain(f"{shape}-shuffled", random.Random(0).sample(links, LINKS))
