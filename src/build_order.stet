@@ -14,27 +14,38 @@ pub data Deadlock { numbers: List<LineNumber> }
 // Returns an order in which a router that has the `existing` objects will accept the pieces.
 //
 // An object is finished before anything uses it, so that a half-written filter is never applied.
-// Only sections that use each other's names are split, to create their headers first.
-pub fn arrange(take pieces: List<Piece>, take existing: Set<Object>) -> List<Piece> {
+// Only sections that use each other's names are split, to create their headers first. Each round of
+// splitting looks at all that's left of their group, so after `max_rounds` it's added line by line.
+pub fn arrange(
+  take pieces: List<Piece>,
+  take existing: Set<Object>,
+  max_rounds: Int = 8,
+) -> List<Piece> {
   claim if (old pieces).is_empty() { succeeds and result.is_empty() }
 
   if pieces.is_empty() { return [] }
 
-  var arranged = List<Piece>(), waiting = dependency_groups(pieces).reversed()
-  while waiting.pop() is some(group) {
+  var arranged = List<Piece>()
+  var waiting = dependency_groups(pieces).reversed().map(group => (copy group, 0))
+  while waiting.pop() is some((group, rounds)) {
     if group is [piece] and piece.entry.needs().all(object => existing.has(object)) {
       existing.extend(piece.entry.definitions())
       arranged.push(piece)
       continue
     }
 
-    (ready, rest) = split_off_first_lines(group, edit existing)
+    (ready, rest) = if rounds < max_rounds {
+      split_off_first_lines(group, edit existing)
+    } else {
+      split_into_lines(group, edit existing)
+    }
+
     if ready.is_empty() {
       fail Deadlock { numbers: group.map(piece => piece.entry.number) }
     }
 
     arranged.append(ready)
-    waiting.append(dependency_groups(rest).reversed())
+    for part in dependency_groups(rest).reversed() { waiting.push((part, rounds + 1)) }
   }
 
   arranged
@@ -52,10 +63,37 @@ fn split_off_first_lines(group: [Piece], edit existing: Set<Object>) -> (List<Pi
 
     if line.defines is some(object) { existing.add(object) }
     ready.push(Piece { ..piece, is_whole: false })
-    for entry in piece.entry.children { rest.push(Piece { path: piece.inner_path(), entry }) }
+    rest.append(piece.children())
   }
 
   (ready, rest)
+}
+
+// Returns all the lines, at any depth, that can be added in some order, and the pieces that are
+// left.
+fn split_into_lines(group: [Piece], edit existing: Set<Object>) -> (List<Piece>, List<Piece>) {
+  var ready = List<Piece>(), to_try = group.reversed(), blocked_by = Map<Object, List<Piece>>()
+  while to_try.pop() is some(piece) {
+    line = piece.entry.line
+    if line.needs.first_where(object => not existing.has(object)) is some(missing) {
+      blocked_by.get_or_insert(missing, []).push(piece)
+      continue
+    }
+
+    if line.defines is some(object) {
+      existing.add(object)
+      if blocked_by.swap_remove(object) is some(freed) { to_try.append(freed.reversed()) }
+    }
+
+    ready.push(Piece { ..piece, is_whole: false })
+    to_try.append(piece.children().reversed())
+  }
+
+  (ready, blocked_by.values().join([]))
+}
+
+fn Piece.children(self) -> List<Piece> {
+  @entry.children.map(entry => Piece { path: @inner_path(), entry })
 }
 
 pub fn Piece.inner_path(self) -> List<Text> { @path + [@entry.line.text] }

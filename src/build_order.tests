@@ -1,3 +1,7 @@
+import random
+import ./config { Config }
+import ./generate
+import ./rules { Rules }
 import ./samples
 
 // The line that each piece begins at. One that isn't whole has a star.
@@ -26,4 +30,24 @@ test "sections that use each other are created empty, and then filled" {
 
 test "a section that uses a name of its own is ordered inside" {
   expect order_of("bgp 1\n neighbor n\n  group G\n group G") == "1* 4 2"
+}
+
+test "after any number of rounds, each line comes once, after its header and names" (seed: u64) {
+  var rng = random.new(seed)
+  plain = generate.filled(edit rng, generate.router(edit rng), tries: 80, spread: 4)
+  dialect = Rules.parse(generate.rule_file(plain.rules))
+  settings = Config.parse(generate.document(edit rng, plain.held), dialect)
+  pieces = settings.entries.map(entry => Piece { path: [], entry })
+
+  var objects = Set<Object>(), sections = Set<List<Text>>(), numbers = Set<Int>()
+  for piece in arrange(pieces, Set(), max_rounds: each(0, 1, 8)) {
+    expect piece.path.is_empty() or sections.has(piece.path)
+    _ = sections.add(piece.inner_path())
+    piece.entry.walk(entry => if piece.is_whole or entry.number == piece.entry.number {
+      expect numbers.add(entry.number) and entry.line.needs.all(object => objects.has(object))
+      if entry.line.defines is some(object) { _ = objects.add(object) }
+    })
+  }
+
+  expect numbers.size == plain.held.size
 }
