@@ -60,7 +60,7 @@ The router refuses a command that uses a name which doesn't exist, or removes on
 
 **Proved of the simulated router.** It starts with the original's settings, and:
 - If it says that it holds a configuration, it has just those lines at every depth, with each ordered list in its order. So two configurations that it calls equal have the same settings.
-- A command that it accepts has the effect in the table above, and changes no other setting. A script leaves alone any setting or section that none of its commands names.
+- A command that it accepts has the effect in the table above, and changes no other setting. A script leaves alone any setting or section at the top level that none of its commands names. That a whole script does the same inside the sections that it enters is only tested.
 - It accepts no line that uses a name which doesn't exist yet, and no command that leaves a name in use with no definition. Its counts of names always match the lines that it holds.
 
 Those proofs start from a command that has been read. Reading a script, carrying out each command in the right section, and accepting every fair command are only tested.

@@ -109,7 +109,7 @@ pub proof fn holds_one_configuration(device: Router, first: Config, second: Conf
 
 // Returns the router as the script leaves it. A script has to leave every section that it enters.
 pub fn Router.after(take self, script: Str, dialect: Rules) -> Router {
-  // A setting or a section that no command names is left as it was.
+  // A setting or a section at the top level that no command names is left as it was.
   claim if succeeds {
     result.top.differs_only_as_named((old self).top, script.lines(), dialect)
   }
