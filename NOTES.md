@@ -6,6 +6,7 @@
 - Can the order of sections matter? Here only lines can be ordered, so such sections need a sequence number in their headers.
 - If two `replace` rules have the same words before the `=`, but only one defines a name, or they define different kinds, should their lines replace each other? Here they're separate settings, since one command would otherwise remove an object that may be in use. A router that did replace them would refuse the script's `no`.
 - Must traffic be unaffected partway through a script? Only names, and the first match in a list, are looked after. An existing ACL can be put on an interface before its own edits are made, and two aliases that swap places name each other for one command.
+- Should a second save start from the first? Here each starts from the original, so running both on the router would add an ordered line twice. After running a script, open its `edited.conf` as the new original.
 
 ## Rules that must always hold
 1. Running the script on my original configuration gives the settings that I edited.

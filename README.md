@@ -75,9 +75,10 @@ Those proofs start from a command that has been read. Reading a script, carrying
 **Only tested.**
 - Reading the rule file, and a configuration's indentation and comments. The planner and the simulated router share that code, so the check above can't see a slip in it. Both are compared with a plain router that shares nothing with them, on random rule files, commands and configurations.
 - A configuration is accepted just when some order of commands could build it, and there are working scripts between any two. That's tried on unrelated pairs, on reorderings, and on small edits to a few hundred lines. Settings that weren't edited are never disturbed, even partway through a script.
+- After each command, an edited list's first match is the old list's or the new list's. That's tried on lists whose lines all use one name, or all define one.
 - A save is whole or absent after a kill, a power cut or a disk error, and two editors can save at once. The files hold the text that they were given, and really are private.
-- The keys and the screen.
-- A rewrite of 90,000 lines is replayed on another router, written separately in Python, and a small edit to those lines gives just its own commands. Planning takes about a second and 165 MB.
+- The keys and the screen, and that a draft is kept after Ctrl-C or a signal, even on a slow disk.
+- A rewrite of 90,000 lines is replayed on another router, written separately in Python, and a small edit to those lines gives just its own commands. Planning takes about a second and 165 MB, or three or four seconds if all those lines are one ordered list that's shuffled. Tangles of 30,000 names are planned too.
 
 ## The code
 
