@@ -96,3 +96,7 @@ test "with any indentation, Enter after a header starts a line in its section" {
     expect outline.parse(typed) is [header] and header.children.size == 2
   }
 }
+
+test "holding Tab down doesn't use up the undo history" {
+  expect after("|a", "b" + "\t".repeat(5000) + ctrl('z').repeat(5001)) == "|a"
+}
