@@ -111,17 +111,16 @@ fn Document.break_line(edit self) {
 // A step is a tab if the indentation ends in one, and otherwise two spaces.
 fn Document.indent(edit self) {
   blanks = copy indentation(@line())
-  @set_indentation(blanks + if blanks.ends_with("\t") { "\t" } else { "  " })
+  end = @line_start() + blanks.size
+  step = if blanks.ends_with("\t") { "\t" } else { "  " }
+  @splice(end, end, step, cursor: @cursor() + step.size)
 }
 
 fn Document.outdent(edit self) {
   blanks = copy indentation(@line())
-  @set_indentation(blanks.strip_suffix("\t") else blanks.trim_suffix(" ").trim_suffix(" "))
-}
-
-fn Document.set_indentation(edit self, blanks: Str) {
-  (start, size) = (@line_start(), indentation(@line()).size)
-  @splice(start, start + size, blanks, cursor: max(start, @cursor() + blanks.size - size))
+  end = @line_start() + blanks.size
+  removed = if blanks.ends_with("  ") { 2 } else { min(blanks.size, 1) }
+  @splice(end - removed, end, "", cursor: max(@line_start(), @cursor() - removed))
 }
 
 fn Document.move_line_up(edit self) {
