@@ -167,3 +167,16 @@ test "however a session is cut short, a slow machine keeps its edits" with scena
     expect editor.wait_for_exit(5s) is not none and kept_text() == "hostname a"
   })
 }
+
+test "replace rules that disagree about a name are refused, with both lines" with scenarios {
+  rule_file = each(
+    "replace address +address = <prefix>\nreplace address <name> = range <from> <to>",
+    "replace peer +peer = at <address>\nreplace peer|host +host = off",
+  )
+
+  with_files("", () => {
+    write_file("rules", rule_file)
+    outcome = run_command("edge.conf rules")
+    expect outcome.exit_code == 1 and outcome.stderr.contains("lines 1 and 2")
+  })
+}

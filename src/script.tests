@@ -1,13 +1,16 @@
 import ./router { Router }
+import ./rules { Rules }
 import ./samples
 
 // Returns the commands on one line, once the router has shown that they work.
-fn commands(before: Str, after: Str) -> Text {
-  (was, now) = (samples.parsed(before), samples.parsed(after))
+fn commands_under(dialect: Rules, before: Str, after: Str) -> Text {
+  (was, now) = (Config.parse(before, dialect), Config.parse(after, dialect))
   script = Script.between(was, now)
-  expect Router.new(was).after(script.text(), samples.dialect()).holds(now)
+  expect Router.new(was).after(script.text(), dialect).holds(now)
   script.rows.map(row => row.command.text()).join("; ")
 }
+
+fn commands(before: Str, after: Str) -> Text { commands_under(samples.dialect(), before, after) }
 
 test "a script is indented like the configuration" {
   after = samples.parsed(samples.edge.replace("64501", "64502"))
@@ -75,4 +78,15 @@ test "a deny outlasts the permit below it, when both are deleted" {
   before = "acl A\n deny ip any bad\n permit ip any all"
   expect commands(before, "acl A\n permit ip any good")
     == "acl A; permit ip any good; delete 2 permit ip any all; delete 1 deny ip any bad; exit"
+}
+
+test "a line replaces one that follows another rule, if they're the same before the =" {
+  dialect = Rules.parse("""
+    replace address +address = <prefix>
+    replace address +address = range <from> <to>
+    """)
+
+  (single, range) = ("address A 10.0.0.1", "address A range 10.0.0.1 10.0.0.9")
+  expect commands_under(dialect, single, range) == range
+  expect commands_under(dialect, range, single) == single
 }
