@@ -28,7 +28,8 @@ fn rules(edit rng: Rng, count: Size, levels: Int) -> List<Rule> {
     if kind is :replace and words[key_size else 0..].any(word => word[0] == '+') { continue }
 
     inner_count = if kind is :section and levels > 0 { rng.below(6) } else { 0 }
-    made.push(Rule { kind, words, key_size, inner: rules(edit rng, inner_count, levels - 1) })
+    rule = Rule { kind, words, key_size, inner: rules(edit rng, inner_count, levels - 1) }
+    if not made.any(other => other.conflicts_with(rule)) { made.push(rule) }
   }
 
   made

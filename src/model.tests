@@ -56,11 +56,30 @@ fn Rule.read(self, path: [Text], text: Str) -> Setting? {
   before_equals = words[..@key_size else 0].join(" ")
   key = match @kind {
     :section | :accumulate => "line {text}"
-    :replace => "value {before_equals}, defining {defines else "nothing"}"
+    :replace => "value {before_equals}"
     :ordered => "list {before_equals}"
   }
 
   Setting { place: Place { path, key }, rule: self, text, defines, needs }
+}
+
+// Whether a rule file is refused for having both rules in one section.
+pub fn Rule.conflicts_with(self, other: Rule) -> Bool {
+  if @kind is not :replace or other.kind is not :replace { return false }
+  if @key_size != other.key_size { return false }
+
+  var define_alike = true
+  for at in 0..(@key_size else 0) {
+    pair = [@words[at], other.words[at]]
+    is_open = pair.any(word => word[0] is '<' | '+' | '@')
+    if not is_open and not pair[0].split('|').any(word => pair[1].split('|').has(word)) {
+      return false
+    }
+
+    if pair.any(word => word[0] == '+') and pair[0] != pair[1] { define_alike = false }
+  }
+
+  not define_alike
 }
 
 // Returns false, and changes nothing, if the router refuses the command.
