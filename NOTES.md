@@ -4,7 +4,6 @@
 - The spec leaves the dialect, the rule file and the router's commands to be made up. README.md defines all three. Would the owner rather follow one vendor's?
 - Should a line that no rule describes be passed through? It's refused, since guessing whether it replaces or accumulates could make the reverse script wrong.
 - Can the order of sections matter? Here only lines can be ordered, so such sections need a sequence number in their headers.
-- If two `replace` rules have the same words before the `=`, but only one defines a name, or they define different kinds, should their lines replace each other? Here they're separate settings, since one command would otherwise remove an object that may be in use. A router that did replace them would refuse the script's `no`.
 - Must traffic be unaffected partway through a script? Only names, and the first match in a list, are looked after. An existing ACL can be put on an interface before its own edits are made, and two aliases that swap places name each other for one command.
 - Should a second save start from the first? Here each starts from the original, so running both on the router would add an ordered line twice. After running a script, open its `edited.conf` as the new original.
 
@@ -15,6 +14,7 @@
 4. No command uses a named object before it's created, or removes one that's still in use.
 5. The two scripts that I save are a pair, and are for the text that's on my screen.
 6. Saving never damages my configuration, or the scripts that I saved before.
+7. No accepted configuration has two `replace` lines in one section with the same words before the `=`.
 
 ## Other rules
 - Spacing between words doesn't matter, even in a description, but case does. A tab indents to the next multiple of eight columns. Indenting with any other blank, such as a no-break space, is a problem.

@@ -31,7 +31,7 @@ In both files, a line belongs to the nearest one above it that's indented less, 
 |-|-|
 | `section interface <name>` | The line opens a section. The rules for its lines are indented below. |
 | `accumulate ntp server <address>` | Such lines add up, in no order. |
-| `replace filter in\|out = @acl` | A line replaces the one that has the same words before the `=`, unless they differ in which object they define. |
+| `replace filter in\|out = @acl` | A line replaces the one that has the same words before the `=`. |
 | `ordered remark <text>...` | A section's ordered lines are one list, whose order matters. |
 | `ordered prefix-list +prefix-list = <match>...` | Lines that have the same words before the `=` are a list of their own. |
 
@@ -42,6 +42,8 @@ In both files, a line belongs to the nearest one above it that's indented less, 
 | `+acl` | a name, which this line defines as an `acl`. The object exists while any line defines it |
 | `@acl` | the name of an `acl`, which this line uses |
 | `...` at the end of the last word | that word, one or more times |
+
+If two `replace` rules of one section could match the same words before the `=`, then both must define the same kind at the same word, or neither may define a name. Otherwise the rule file is refused.
 
 ## The router's commands
 

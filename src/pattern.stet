@@ -74,6 +74,25 @@ pub fn Pattern.defines_in_value(self) -> Bool {
   @key_size is some(size) and @words[size..].any(word => word is :definition(_))
 }
 
+// Whether the two could match the same words before the `=`, but don't define the same kind at the
+// same word there.
+pub fn Pattern.conflicts_with(self, other: Pattern) -> Bool {
+  size = @key_size else 0
+  @key_size == other.key_size
+    and (every at in 0..size { @words[at].overlaps(other.words[at]) })
+    and any at in 0..size { @words[at].defined_kind() != other.words[at].defined_kind() }
+}
+
+fn Word.overlaps(self, other: Word) -> Bool {
+  :one_of(choices) = self else return true
+  :one_of(others) = other else return true
+  choices.any(choice => others.has(choice))
+}
+
+fn Word.defined_kind(self) -> Str? {
+  if self is :definition(kind) { kind } else { none }
+}
+
 fn Pattern.word_at(self, at: Size) -> read Word { @words[min(at, @words.size - 1)] }
 
 // Whether the line has a word for each of the pattern's, and each is one that's allowed there.

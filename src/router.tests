@@ -16,10 +16,10 @@ test "a line replaces, accumulates or goes last, as its rule says" {
   expect gives("name-server a", "name-server b", "name-server a\nname-server b")
 }
 
-test "a line doesn't replace one that defines a different object" {
-  dialect = Rules.parse("replace peer +peer = at <address>\nreplace peer <name> = off")
+test "a line replaces one with the same key, whichever rule each follows" {
+  dialect = Rules.parse("replace peer +peer = at <address>\nreplace peer +peer = off")
   start = Router.new(Config.parse("peer P at a", dialect))
-  expect start.after("peer P off", dialect).holds(Config.parse("peer P at a\npeer P off", dialect))
+  expect start.after("peer P off", dialect).holds(Config.parse("peer P off", dialect))
 }
 
 test "settings differ by a value, an order, a repeat or an empty section" {

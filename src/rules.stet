@@ -12,9 +12,9 @@ pub type Rules { list: List<Rule> }
 // Where the router keeps a line within its section. The order of slots never matters.
 pub type Slot =
   | section(header: Text)
-  | member(line: Text)                  // A line that accumulates.
-  | value(key: Text, defines: Object?)  // A new line replaces the one that's here.
-  | list(key: Text)                     // Holds any number of lines, in order.
+  | member(line: Text)  // A line that accumulates.
+  | value(key: Text)    // A new line replaces the one that's here.
+  | list(key: Text)     // Holds any number of lines, in order.
 
 // A line and what the rules say about it. Its words have one space between them.
 pub data Line { text: Text, slot: Slot, defines: Object?, needs: List<Object> }
@@ -33,7 +33,23 @@ const command_words = ["no", "exit", "insert", "delete"]
 
 pub fn Rules.parse(text: Str) -> Rules { parse_rules(outline.parse(text)) }
 
-fn parse_rules(nodes: [Node]) -> Rules fails Problem { Rules { list: nodes.map(parse_rule) } }
+fn parse_rules(nodes: [Node]) -> Rules fails Problem {
+  list = nodes.map(parse_rule)
+  for at, rule in list {
+    earlier = list[..at].find_where(other => rule.conflicts_with(other)) else continue
+    number = nodes[at].number
+    message = "the replace rules on lines {nodes[earlier].number} and {number} can match the same"
+      + " words before the =, so both must define the same kind at the same word, or neither"
+    fail Problem { number, message }
+  }
+
+  Rules { list }
+}
+
+// Whether a line of one could replace a line of the other, and so remove an object that's in use.
+fn Rule.conflicts_with(self, other: Rule) -> Bool {
+  @kind is :replace and other.kind is :replace and @pattern.conflicts_with(other.pattern)
+}
 
 fn parse_rule(node: Node) -> Rule fails Problem {
   number = node.number
@@ -73,8 +89,7 @@ spec fn Rule.describes(self, words: [Str], line: Line) -> Bool {
     and match line.slot {
       :section(header) => @kind is :section and header == line.text
       :member(whole) => @kind is :accumulate and whole == line.text
-      :value(key, defines) =>
-        @kind is :replace and key == words[..size].join(" ") and defines == line.defines
+      :value(key) => @kind is :replace and key == words[..size].join(" ")
       :list(key) => @kind is :ordered and key == words[..size].join(" ")
     }
 }
@@ -104,7 +119,7 @@ pub fn Rules.classify(self, source: Str) -> Classified {
     slot: Slot = match rule.kind {
       :section => :section(text)
       :accumulate => :member(text)
-      :replace => :value(found.key, found.defines)
+      :replace => :value(found.key)
       :ordered => :list(found.key)
     }
 

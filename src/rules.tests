@@ -10,7 +10,7 @@ const sample = """
 fn slot_of(source: Str) -> Slot { Rules.parse(sample).classify(source).line.slot }
 
 test "each kind of rule gives its own kind of slot" {
-  expect slot_of("hostname edge") == :value("hostname", none)
+  expect slot_of("hostname edge") == :value("hostname")
   expect slot_of("ntp \t 10.0.0.1") == :member("ntp 10.0.0.1")
   expect slot_of("acl WEB") == :section("acl WEB")
   expect slot_of("prefix OURS 10.0.0.0/8") == :list("prefix OURS")
@@ -19,7 +19,7 @@ test "each kind of rule gives its own kind of slot" {
 test "a section has its own rules, and the first that matches wins" {
   rules = Rules.parse(sample)
   acl = rules.classify("acl WEB").inner
-  expect acl.classify("default deny").line.slot == :value("default", none)
+  expect acl.classify("default deny").line.slot == :value("default")
   expect acl.classify("hostname edge").line.slot == :list("")
   expect slot_of("default deny") fails LineError.unknown
 }
@@ -47,4 +47,14 @@ test "a mistake in the rules is reported with its line" {
   }
 
   panic("the rule was accepted")
+}
+
+test "replace rules conflict only with other replace rules of their own section" {
+  (defining, plain) = ("replace a +x = b", "replace a <name> = c")
+  apart = each("{defining}\nsection s\n {plain}", "{defining}\nordered a <name> = c")
+  expect Rules.parse(apart) succeeds
+  expect Rules.parse("section s\n {defining}\n accumulate d\n {plain}") fails Problem {
+    message,
+    ..,
+  } and message.contains("lines 2 and 4")
 }
