@@ -90,3 +90,97 @@ test "a line replaces one that follows another rule, if they're the same before 
   expect commands_under(dialect, single, range) == range
   expect commands_under(dialect, range, single) == single
 }
+
+// Checks the script and its reverse, with the top-level parts of the text in each order. Each part
+// is its old text and its new.
+fn check_any_layout(dialect: Rules, parts: [(Str, Str)], apply: Str, revert: Str) {
+  var mixed = List<(Str, Str)>()
+  for part in parts { mixed.insert(each(0..=mixed.size), part) }
+  (before, after) = (mixed.map(part => part.0).join("\n"), mixed.map(part => part.1).join("\n"))
+  expect commands_under(dialect, before, after) == apply
+  expect commands_under(dialect, after, before) == revert
+}
+
+test "a filter is finished before it's attached, and detached before it's edited" {
+  check_any_layout(
+    samples.dialect(),
+    [
+      ("interface eth0", "interface eth0\n filter in MGMT"),
+      ("acl MGMT\n deny ip any log", "acl MGMT\n permit tcp any port 22\n deny ip any log"),
+    ],
+    "acl MGMT; insert 1 permit tcp any port 22; exit; interface eth0; filter in MGMT; exit",
+    "interface eth0; no filter in MGMT; exit; acl MGMT; delete 1 permit tcp any port 22; exit",
+  )
+}
+
+test "one filter replaces another after its own edits, and before the other's" {
+  (permit, deny) = ("permit tcp any port 22", "deny ip any log")
+  (insert, delete) = ("insert 1 {permit}; exit", "delete 1 {permit}; exit")
+  check_any_layout(
+    samples.dialect(),
+    [
+      ("acl A\n {permit}\n {deny}", "acl A\n {deny}"),
+      ("acl B\n {deny}", "acl B\n {permit}\n {deny}"),
+      ("interface eth0\n filter in A", "interface eth0\n filter in B"),
+      ("interface eth1\n filter in A", "interface eth1\n filter in A"),
+    ],
+    "acl B; {insert}; interface eth0; filter in B; exit; acl A; {delete}",
+    "acl A; {insert}; interface eth0; filter in A; exit; acl B; {delete}",
+  )
+}
+
+test "a filter isn't finished until the addresses that it uses are" {
+  acl = "acl MGMT\n permit tcp from OFFICE port 22\n deny ip any log"
+  check_any_layout(
+    samples.dialect(),
+    [
+      ("interface eth0", "interface eth0\n filter in MGMT"),
+      (acl, acl),
+      ("address OFFICE 10.1.0.0/16", "address OFFICE 10.2.0.0/16"),
+    ],
+    "address OFFICE 10.2.0.0/16; interface eth0; filter in MGMT; exit",
+    "interface eth0; no filter in MGMT; exit; address OFFICE 10.1.0.0/16",
+  )
+}
+
+test "deleting one of the lines that define an object is an edit of it" {
+  (ours, anyone) = ("prefix-list OURS permit 203.0.113.0/24", "prefix-list OURS permit 0.0.0.0/0")
+  check_any_layout(
+    samples.dialect(),
+    [
+      ("{ours}\n{anyone}", ours),
+      ("policy EXPORT\n reject all", "policy EXPORT\n accept prefix-list OURS\n reject all"),
+    ],
+    "delete 2 {anyone}; policy EXPORT; insert 1 accept prefix-list OURS; exit",
+    "policy EXPORT; delete 1 accept prefix-list OURS; exit; {anyone}",
+  )
+}
+
+test "two aliases that swap places never name each other" {
+  check_any_layout(
+    Rules.parse("replace alias +alias = to @alias\nreplace alias +alias = host <address>"),
+    [("alias A host 10.0.0.1", "alias A to B"), ("alias B to A", "alias B host 10.0.0.1")],
+    "alias B host 10.0.0.1; alias A to B",
+    "alias A host 10.0.0.1; alias B to A",
+  )
+}
+
+fn comes_before(script: Str, first: Str, second: Str) -> Bool {
+  script.cut_text(first).1 is some(rest) and rest.contains(second)
+}
+
+test "filters that are exchanged are finished first, and their clash excuses nothing else" {
+  before = "interface eth0\ninterface eth1\n filter in A\ninterface eth2\n filter in B\n"
+    + "acl A\nacl B\nacl MGMT\n deny ip any log"
+  after = "acl MGMT\n permit tcp any port 22\n deny ip any log\ninterface eth0\n filter in MGMT\n"
+    + "interface eth1\n filter in B\ninterface eth2\n filter in A\nacl A\n remark a\nacl B\n remark b"
+
+  (apply, revert) = (commands(before, after), commands(after, before))
+  for script in [apply, revert] {
+    expect comes_before(script, "remark a", "filter in A")
+    expect comes_before(script, "remark b", "filter in B")
+  }
+
+  expect comes_before(apply, "insert 1 permit", "filter in MGMT")
+  expect comes_before(revert, "no filter in MGMT", "delete 1 permit")
+}
