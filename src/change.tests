@@ -2,6 +2,7 @@
 import random { Rng }
 import ./generate
 import ./model
+import ./order_model
 import ./samples
 
 // A line of a random configuration. Lines with the same `key` can't both be there, unless they're
@@ -286,5 +287,24 @@ test "under any two rules that are accepted, lines with the same key replace eac
 
       expect not one.conflicts_with(other)
     }
+  }
+}
+
+// Makes a few random edits, and has the plain judge look at the order of both scripts.
+fn check_order(edit rng: Rng, empty: model.Router, spread: Int) {
+  before = generate.filled(edit rng, empty, tries: 30, spread)
+  var after = copy before
+  for _ in 0..30 { generate.edit_once(edit rng, edit after, spread) }
+
+  planned = check_plan(edit rng, before, after)
+  expect order_model.needless_faults(before, planned.apply.text()) == []
+  expect order_model.needless_faults(after, planned.revert.text()) == []
+}
+
+test "objects are finished before use and released before edits, wherever they can be" (seed: u64) {
+  var rng = random.new(seed)
+  for spread in [2, 3] {
+    check_order(edit rng, generate.layered_router(), spread)
+    check_order(edit rng, generate.router(edit rng), spread)
   }
 }

@@ -35,6 +35,33 @@ fn rules(edit rng: Rng, count: Size, levels: Int) -> List<Rule> {
   made
 }
 
+// Returns an empty router whose objects use each other in layers, as a real one's do.
+pub fn layered_router() -> Router {
+  filter = rule_of(:replace, "filter in|out = @acl")
+  Router {
+    rules: [
+      rule_of(:replace, "address +address = <any>"),
+      rule_of(:ordered, "prefixes +prefixes = <any>"),
+      rule_of(:accumulate, "route @prefixes"),
+      rule_of(:section, "acl +acl", [
+        rule_of(:ordered, "from @address"),
+        rule_of(:ordered, "to @prefixes"),
+        rule_of(:ordered, "any"),
+      ]),
+      rule_of(:section, "interface <any>", [filter]),
+      rule_of(:section, "bgp <any>", [
+        rule_of(:section, "group +group", [filter]),
+        rule_of(:replace, "peer <any> = @group"),
+      ]),
+    ],
+  }
+}
+
+fn rule_of(kind: Kind, pattern: Str, take inner: List<Rule> = []) -> Rule {
+  words = pattern.words().map(word => copy word)
+  Rule { kind, words: words.filter(word => word != "="), key_size: words.find("="), inner }
+}
+
 pub fn rule_file(list: [Rule], indent: Str = "") -> Text {
   var text = ""
   for rule in list {

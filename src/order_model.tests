@@ -1,0 +1,198 @@
+// A slow, plain judge of a script's order, written from README.md. Like `model`, it imports none of
+// the program. It lists each pair of commands that a rule wants in order, and where the script has
+// one the other way round, it searches for an order that does better.
+import graph
+import ./model { Router, Setting }
+
+// The strongest is first. The rule for names is stronger still, since the router enforces it.
+type Rank = first_match | finish | add_first | release
+
+// What a command did. `line` is the one that it names.
+data Effect { command: Text, line: Setting, added: List<Setting>, removed: List<Setting> }
+
+data Wish { rank: Rank, first: Int, then: Int }
+
+data Run { start: Router, end: Router, effects: List<Effect> }
+
+// Describes each wish that the script breaks, though some working order keeps it, along with every
+// other that's at least as strong and that the script keeps.
+pub fn needless_faults(start: Router, script: Str) -> List<Text> {
+  run = Run.of(start, script)
+  wishes = run.wishes()
+  var faults = List<Text>()
+  for wish in wishes.filter(wish => wish.first > wish.then) {
+    kept = wishes.filter(other => other.first < other.then and Int(other.rank) <= Int(wish.rank))
+    if run.has_order_for(kept + [wish]) {
+      (first, then) = (run.effects[wish.first].command, run.effects[wish.then].command)
+      faults.push("{wish.rank.name}: `{first}` could come before `{then}`")
+    }
+  }
+
+  faults
+}
+
+fn Run.of(start: Router, script: Str) -> Run {
+  var end = copy start, effects = List<Effect>()
+  for command in script.lines() {
+    was = copy end.held
+    expect end.obey(command)
+    (added, removed) = (without(end.held, was), without(was, end.held))
+    line = copy ((added + removed).min_by(setting => setting.place.path.size) else continue)
+    effects.push(Effect { command: command.trim(), line, added, removed })
+  }
+
+  Run { start, end, effects }
+}
+
+fn without(take settings: List<Setting>, unwanted: [Setting]) -> List<Setting> {
+  for setting in unwanted {
+    if settings.find(setting) is some(at) { _ = settings.remove(at) }
+  }
+
+  settings
+}
+
+fn Run.wishes(self) -> List<Wish> {
+  var wishes = @first_match_wishes()
+  edited =
+    @effects.map(effect => (effect.added + effect.removed).flat_map(line => owners(@start, line)))
+  for at, effect in @effects {
+    (given, taken) =
+      (reach(@end, effect.added, effect.removed), reach(@start, effect.removed, effect.added))
+    for other_at, other in @effects {
+      if edited[other_at].any(name => given.has(name)) {
+        wishes.push(Wish { rank: :finish, first: other_at, then: at })
+      }
+
+      if edited[other_at].any(name => taken.has(name)) {
+        wishes.push(Wish { rank: :release, first: at, then: other_at })
+      }
+
+      is_beside = effect.line.place.path == other.line.place.path
+      if is_beside and effect.removed.is_empty() and other.added.is_empty() {
+        wishes.push(Wish { rank: :add_first, first: at, then: other_at })
+      }
+    }
+  }
+
+  wishes
+}
+
+// The names that a line defines, or that the headers around it do.
+fn owners(version: Router, line: Setting) -> List<Text> {
+  path = line.inner_path()
+  List.filled_by(path.size, at => at).filter_map(at => version.read(path[..at], path[at])?.defines)
+}
+
+// An object, and all that it uses in turn.
+fn used_in_turn(version: Router, name: Text) -> Set<Text> {
+  graph.reachable([name], user => {
+    version.held
+      .filter(line => not line.needs.is_empty() and owners(version, line).has(user))
+      .flat_map(line => line.needs)
+  })
+}
+
+// The objects that `lines` use and `others` don't, and all that those use in turn. It leaves out
+// any that's in a circle with a line's own object.
+fn reach(version: Router, lines: [Setting], others: [Setting]) -> Set<Text> {
+  var found = Set<Text>()
+  for line in lines {
+    for name in line.needs.filter(name => not others.any(other => other.needs.has(name))) {
+      for used in used_in_turn(version, name) {
+        if not used_in_turn(version, used).has_any(Set.of(owners(version, line))) {
+          found.add(used)
+        }
+      }
+    }
+  }
+
+  found
+}
+
+// Each list's new lines go in from the top down, and then its old ones go from the bottom up.
+fn Run.first_match_wishes(self) -> List<Wish> {
+  var wishes = List<Wish>()
+  ordered = @effects.filter(effect => effect.line.rule.kind is :ordered)
+  for place in Set.of(ordered.map(effect => effect.line.place)) {
+    commands = @commands_down_list(place)
+    inserts = commands.filter(at => @effects[at].removed.is_empty())
+    chain = inserts + commands.filter(at => not inserts.has(at)).reversed()
+    for at in 1..chain.size {
+      wishes.push(Wish { rank: :first_match, first: chain[at - 1], then: chain[at] })
+    }
+  }
+
+  wishes
+}
+
+// A line that a list has or once had, and the command that added or deleted it.
+data Seat { command: Int? = none, is_present: Bool = true }
+
+// The commands for a list, in the order of their lines.
+fn Run.commands_down_list(self, place: model.Place) -> List<Int> {
+  var seats = List.filled(@start.held.count(line => line.place == place), Seat {})
+  for command, effect in @effects {
+    if effect.line.place != place { continue }
+
+    present = List.filled_by(seats.size, at => at).filter(at => seats[at].is_present)
+    at = if effect.command.words().list() is ["insert" | "delete", position, ..] {
+      present[(position.to_int() else panic("the router took it")) - 1]
+    } else {
+      seats.size
+    }
+
+    if effect.added.is_empty() {
+      seats[at] = Seat { command, is_present: false }
+    } else {
+      seats.insert(at, Seat { command })
+    }
+  }
+
+  seats.filter_map(seat => seat.command)
+}
+
+// Tries every order. A state has a flag for each command that has been run.
+fn Run.has_order_for(self, wishes: [Wish]) -> Bool {
+  commands = List.filled_by(@effects.size, at => at)
+  pairs = wishes.map(wish => (wish.then, wish.first))
+  if graph.dependency_order(commands, pairs) is :cycle(_) { return false }
+
+  start = commands.map(_ => false)
+  graph.first_reachable(
+    [start],
+    done => not done.has(false),
+    done => {
+      var states = List<List<Bool>>()
+      for next, effect in @effects {
+        is_due = not done[next] and wishes.all(wish => wish.then != next or done[wish.first])
+        if not is_due or not @accepts(done, effect) { continue }
+
+        state = commands.map(at => done[at] or at == next)
+        can_hinder = effect.added.any(line => not line.needs.is_empty())
+          or effect.removed.any(line => line.defines is not none)
+        if not can_hinder { return [state] }
+        states.push(state)
+      }
+
+      states
+    },
+  ) is not none
+}
+
+// Whether a router would take this command after those that are done.
+fn Run.accepts(self, done: [Bool], next: Effect) -> Bool {
+  var held = copy @start.held
+  for at, effect in @effects {
+    if done[at] { held = without(held, effect.removed) + effect.added }
+  }
+
+  left = without(held, next.removed) + next.added
+  next.added.all(line => fits(line, held)) and left.all(line => fits(line, left))
+}
+
+// Whether a line's section, and the names that it uses, are there.
+fn fits(line: Setting, held: [Setting]) -> Bool {
+  (line.place.path.is_empty() or held.any(other => other.inner_path() == line.place.path))
+    and line.needs.all(name => held.any(other => other.defines == name))
+}
