@@ -3,10 +3,11 @@ import graph { Graph }
 import ./config { Entry }
 import ./outline { LineNumber }
 import ./pattern { Object }
+import ./rules { Line }
 
 // An entry, and the headers of the sections around it. If it isn't whole, the piece is just its
 // first line, and its children are pieces of their own.
-pub data Piece { path: List<Text>, entry: Frozen<Entry>, is_whole: Bool = true }
+pub data Piece { path: List<Frozen<Line>>, entry: Frozen<Entry>, is_whole: Bool = true }
 
 // Each of these lines uses a name that can only be defined after another of them.
 pub data Deadlock { numbers: List<LineNumber> }
@@ -96,7 +97,12 @@ fn Piece.children(self) -> List<Piece> {
   @entry.children.map(entry => Piece { path: @inner_path(), entry })
 }
 
-pub fn Piece.inner_path(self) -> List<Text> { @path + [@entry.line.text] }
+pub fn Piece.inner_path(self) -> List<Frozen<Line>> { @path + [@entry.line] }
+
+// The entry's first line and each that's below it, from the top down.
+pub fn Piece.lines(self) -> List<Piece> {
+  [Piece { ..self, is_whole: false }] + @children().flat_map(child => child.lines())
+}
 
 // Groups the pieces that depend on each other, and puts each group after those that it uses.
 fn dependency_groups(take pieces: List<Piece>) -> List<List<Piece>> {

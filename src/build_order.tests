@@ -39,7 +39,7 @@ test "after any number of rounds, each line comes once, after its header and nam
   settings = Config.parse(generate.document(edit rng, plain.held), dialect)
   pieces = settings.entries.map(entry => Piece { path: [], entry })
 
-  var objects = Set<Object>(), sections = Set<List<Text>>(), numbers = Set<Int>()
+  var objects = Set<Object>(), sections = Set<List<Frozen<Line>>>(), numbers = Set<Int>()
   for piece in arrange(pieces, Set(), max_rounds: each(0, 1, 8)) {
     expect piece.path.is_empty() or sections.has(piece.path)
     _ = sections.add(piece.inner_path())

@@ -3,7 +3,7 @@ import diff
 import ./build_order { Piece }
 import ./config { Config, Entry, lines_in, same_settings }
 import ./positions { Positions }
-import ./rules { Slot }
+import ./rules { Line, Slot }
 
 pub type Action = add | replace | remove
 
@@ -22,7 +22,7 @@ pub fn between(before: Config, after: Config, edit lists: Positions) -> List<Edi
 }
 
 fn compare(
-  path: [Text],
+  path: [Frozen<Line>],
   before: [Frozen<Entry>],
   after: [Frozen<Entry>],
   edit lists: Positions,
@@ -40,8 +40,9 @@ fn compare(
       continue
     }
 
-    if entry.line.slot is :section(header) {
-      found.append(compare(path + [header], before[partner].children, entry.children, edit lists))
+    if entry.line.slot is :section(_) {
+      inside = path + [entry.line]
+      found.append(compare(inside, before[partner].children, entry.children, edit lists))
     } else if entry.line.text != before[partner].line.text {
       found.push(Edit { action: :replace, piece: Piece { path, entry } })
     }

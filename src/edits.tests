@@ -4,7 +4,7 @@ fn edits_between(before: Str, after: Str) -> List<Text> {
   (was, now) = (samples.parsed(before), samples.parsed(after))
   var lists = Positions.new()
   between(was, now, edit lists).map(found => {
-    place = found.piece.inner_path().join("/")
+    place = found.piece.inner_path().map(line => line.text).join("/")
     "{found.action.name} {place}"
   })
 }

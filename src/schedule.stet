@@ -19,7 +19,13 @@ pub fn order(take found: List<Edit>, before: Config, after: Config) -> List<Edit
 
   first = build_onto(before, creations).map(piece => Edit { action: :add, piece })
   last = tear_down_to(after, removals).map(piece => Edit { action: :remove, piece })
-  first + others + last
+  (first + others + last).flat_map(one_per_command)
+}
+
+// A new section takes a command for each of its lines, but an old one goes in one.
+fn one_per_command(step: Edit) -> List<Edit> {
+  if step.action is not :add or not step.piece.is_whole { return [step] }
+  step.piece.lines().map(piece => Edit { action: :add, piece })
 }
 
 fn build_onto(base: Config, take pieces: List<Piece>) -> List<Piece> {

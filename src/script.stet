@@ -4,6 +4,7 @@ import ./config { Config, Entry, same_settings }
 import ./edits { Action, Edit }
 import ./outline { LineNumber }
 import ./positions { Positions }
+import ./rules { Line }
 import ./schedule
 
 // `action` is none if the command only enters or leaves a section. `source` is the line of the new
@@ -34,23 +35,22 @@ fn Writer.write(edit self, step: Edit) {
   piece = step.piece
   @move_to(piece.path)
   match step.action {
-    :add | :replace if piece.is_whole => @add_whole(piece.entry, step.action)
     :add | :replace => @add_line(piece.entry, step.action)
     :remove => @remove(piece.entry)
   }
 }
 
 // Leaves and enters as few sections as it can.
-fn Writer.move_to(edit self, path: [Text]) {
+fn Writer.move_to(edit self, path: [Frozen<Line>]) {
   claim if path.is_empty() and (old @open).is_empty() { @rows.size == old @rows.size }
 
   var shared = 0
-  while shared < min(@open.size, path.size) and @open[shared] == path[shared] { shared += 1 }
+  while shared < min(@open.size, path.size) and @open[shared] == path[shared].text { shared += 1 }
   @leave_to(shared)
 
   for header in path[shared..] {
-    @rows.push(Row { depth: @open.size, command: :set(header) })
-    @open.push(header)
+    @rows.push(Row { depth: @open.size, command: :set(header.text) })
+    @open.push(header.text)
   }
 }
 
@@ -58,15 +58,6 @@ fn Writer.leave_to(edit self, depth: Size) {
   while @open.size > depth {
     @open.pop()
     @rows.push(Row { depth: @open.size, command: :exit })
-  }
-}
-
-fn Writer.add_whole(edit self, entry: Entry, action: Action) {
-  @add_line(entry, action)
-  depth = @open.size
-  for child in entry.children {
-    @leave_to(depth)
-    @add_whole(child, action)
   }
 }
 
