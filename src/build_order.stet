@@ -99,9 +99,11 @@ fn Piece.children(self) -> List<Piece> {
 
 pub fn Piece.inner_path(self) -> List<Frozen<Line>> { @path + [@entry.line] }
 
-// The entry's first line and each that's below it, from the top down.
-pub fn Piece.lines(self) -> List<Piece> {
-  [Piece { ..self, is_whole: false }] + @children().flat_map(child => child.lines())
+// The entry's first line and each that's below it, from the top down, without the entries that
+// begin at the lines in `except`.
+pub fn Piece.lines(self, except: Set<LineNumber> = Set()) -> List<Piece> {
+  children = @children().filter(child => not except.has(child.entry.number))
+  [Piece { ..self, is_whole: false }] + children.flat_map(child => child.lines(except))
 }
 
 // Groups the pieces that depend on each other, and puts each group after those that it uses.

@@ -5,6 +5,7 @@ import ./edits { Action, Edit }
 import ./outline { LineNumber }
 import ./positions { Positions }
 import ./rules { Line }
+import ./safe_order
 import ./schedule
 
 // `action` is none if the command only enters or leaves a section. `source` is the line of the new
@@ -21,7 +22,8 @@ pub fn Script.between(before: Config, after: Config) -> Script {
 
   var writer = Writer { lists: Positions.new() }
   found = edits.between(before, after, edit writer.lists)
-  for step in schedule.order(found, before, after) { writer.write(step) }
+  working = schedule.order(found, before, after)
+  for step in safe_order.arrange(working, before, after) { writer.write(step) }
 
   writer.move_to([])
   Script { rows: writer.rows }

@@ -1,0 +1,114 @@
+// Reorders a working script, so that no object is in force while it's half edited.
+import ./config { Config }
+import ./edits { Edit }
+import ./effect
+import ./lifetimes
+import ./precedence { Precedence }
+import ./rules { Line }
+import ./usage { Usage }
+
+// Takes an edit for each command, in an order that the router accepts.
+pub fn arrange(steps: [Edit], before: Config, after: Config) -> List<Edit> {
+  claim if steps.is_empty() { result.is_empty() }
+
+  if steps.size <= 1 { return steps }
+
+  effects = effect.of_each(steps)
+  edited = effects.map(found => found.edited[..])
+  (given, taken) = (
+    effects.map(found => found.added.references[..]),
+    effects.map(found => found.removed.references[..]),
+  )
+  dismantled = edited.map(objects => objects.filter(object => not after.objects.has(object)))
+  (was, now) = (Usage.of(before), Usage.of(after))
+
+  strongest_first = [
+    first_match(steps),
+    // Finish before use.
+    now.edits_before_uses(edited, given),
+    adding_before_removing(steps),
+    // Release before editing, and above all before an object is taken apart to be removed.
+    was.edits_before_uses(dismantled.map(objects => objects[..]), taken).reversed(),
+    was.edits_before_uses(edited, taken).reversed(),
+  ]
+
+  working = List.filled_by(steps.size, step => step)
+  names = lifetimes.links(before, effects, working, allows_gaps: false)
+  var order = copy working, links = nesting(steps)
+  for rule in strongest_first {
+    links = links.plus(rule)
+    order = (copy links).plus(names).improve(order)
+  }
+
+  // Only now can the order show which objects may be missing for a while.
+  links = links.plus(lifetimes.links(before, effects, order, allows_gaps: true))
+  order = links.improve(order)
+  if order != working { order = regroup(steps, links, order) }
+  order.map(step => copy steps[step])
+}
+
+// A section is created before its lines are added, and removed after any that go by themselves.
+fn nesting(steps: [Edit]) -> Precedence {
+  var links = Precedence.new(steps.size), headers = Map<Text, Int>()
+  for at, step in steps {
+    if step.piece.entry.line.slot is :section(_) { headers[place(step.piece.inner_path())] = at }
+  }
+
+  for at, step in steps {
+    for depth in 1..=step.piece.path.size {
+      header = headers.get(place(step.piece.path[..depth])) else continue
+      if step.action is :remove { links.link(at, header) } else { links.link(header, at) }
+    }
+  }
+
+  links
+}
+
+// A list's lines are added from the top down, and then deleted from the bottom up.
+fn first_match(steps: [Edit]) -> Precedence {
+  var links = Precedence.new(steps.size), lists = Map<(Text, Text), List<Int>>()
+  for at, step in steps {
+    :list(key) = step.piece.entry.line.slot else continue
+    lists.get_or_insert((place(step.piece.path), key), []).push(at)
+  }
+
+  for _, members in lists {
+    top_down = members.sorted_by(at => steps[at].piece.entry.number)
+    deletions = top_down.filter(at => steps[at].action is :remove)
+    links.chain(top_down.filter(at => steps[at].action is :add) + deletions.reversed())
+  }
+
+  links
+}
+
+fn adding_before_removing(steps: [Edit]) -> Precedence {
+  var links = Precedence.new(steps.size), milestones = Map<Text, Int>()
+  for at, step in steps {
+    all_added = milestones.get_or_insert_by(place(step.piece.path), () => links.add_milestone())
+    match step.action {
+      :add => links.link(at, all_added)
+      :replace => {}
+      :remove => links.link(all_added, at)
+    }
+  }
+
+  links
+}
+
+// Brings the commands that shared a visit to a section together again, where that loses no link.
+fn regroup(steps: [Edit], take links: Precedence, take order: List<Int>) -> List<Int> {
+  paths = steps.map(step => step.piece.inner_path())
+  for depth in reverse 1..(paths.map(path => path.size).max() else 0) {
+    for at in 1..steps.size {
+      if paths[at].size > depth and paths[at - 1].starts_with(paths[at][..depth]) {
+        links.chain([at - 1, at, at - 1])
+      }
+    }
+
+    order = links.gather_circles(order)
+  }
+
+  order
+}
+
+fn place(path: [Frozen<Line>]) -> Text { path.map(header => header.text[..]).join("\n") }
