@@ -4,45 +4,67 @@
 // its followers, loses no link. It gains the link from each later step that isn't a follower, and
 // the links from followers can never be gained. So each step has to be moved only once.
 import graph { Graph }
+import random
 
 // One pass over the order tries this many steps, with a bit of a u64 for each.
 pub const batch_size = 64
 
+// `kept` leads from a step to its followers, and `broken` to the later steps that it should follow.
+type Clash { order: List<Int>, kept: Sweep, broken: Sweep }
+
 // Takes the steps in their present order, and the milestones that are in the circle with them.
 pub fn settle(whole: Graph, steps: [Int], milestones: [Int]) -> List<Int> {
   next = subgraph(whole, steps + milestones)
-  var forward = Marks.new(next, steps.size), backward = Marks.new(next.reversed(), steps.size)
-  var order = List.filled_by(steps.size, step => step), untried = order.reversed()
-  var batch = List<Int>()
-  while not (batch.is_empty() and untried.is_empty()) {
-    while batch.size < batch_size and untried.pop() is some(step) { batch.push(step) }
-
-    // For each step, those of the batch that it is or follows.
-    var leaders = List.filled(steps.size, u64(0))
-    for at, step in batch { leaders[step] = u64(1) << at }
-
-    var can_gain: u64 = 0
-    forward.clear()
-    backward.clear()
-    for step in order {
-      backward.send(step, leaders[step])
-      leaders[step] |= forward.received(step)
-      forward.send(step, leaders[step])
-      can_gain |= backward.received(step) & ~leaders[step]
-    }
-
-    // This moves them all, but only the last is sure to reach the end, so they're tried again.
-    if can_gain != 0 { order.sort_by(step => leaders[step] & can_gain) }
-
-    var moved = List<Int>()
-    for at, step in reverse batch {
-      if (can_gain >> at) & 1 == 1 { moved.push(step) }
-    }
-
-    batch = moved
+  order = List.filled_by(steps.size, step => step)
+  var clash = Clash {
+    kept: Sweep.new(next, order),
+    broken: Sweep.new(next.reversed(), order),
+    order,
   }
 
-  order.map(step => steps[step])
+  clash.move_in_bulk()
+  clash.move_each()
+  clash.order.map(step => steps[step])
+}
+
+// This is only for speed. Moving large groups at random gains most of a long circle's links.
+fn Clash.move_in_bulk(edit self) {
+  var rng = random.new(0), early = @order.filter(step => @broken.leads_on(step))
+  while early.size > batch_size {
+    count = early.size
+    rng.shuffle(edit early)
+    @sort_by(@kept.spread(early))
+    early.retain(step => @broken.leads_on(step))
+    if count - early.size < batch_size { break }
+  }
+}
+
+fn Clash.move_each(edit self) {
+  var untried = @order.reversed()
+  while not untried.is_empty() {
+    var batch = List<Int>()
+    while batch.size < batch_size and untried.pop() is some(step) {
+      if @broken.leads_on(step) { batch.push(step) }
+    }
+
+    (follows, is_late_for) = (@kept.spread(batch), @broken.spread(batch))
+    var can_gain: u64 = 0
+    for step in 0..@order.size { can_gain |= is_late_for[step] & ~follows[step] }
+    if can_gain == 0 { continue }
+
+    // Of those that move, only the last is sure to reach the end, so they're all tried again.
+    @sort_by(follows.map(bits => bits & can_gain))
+    for at, step in batch {
+      if (can_gain >> at) & 1 == 1 { untried.push(step) }
+    }
+  }
+}
+
+// A step's followers have all of its bits, so they stay behind it.
+fn Clash.sort_by(edit self, bits: [u64]) {
+  @order.sort_by(step => bits[step])
+  @kept.set_order(@order)
+  @broken.set_order(@order)
 }
 
 // The links among these nodes, which are numbered again from 0.
@@ -54,36 +76,69 @@ fn subgraph(whole: Graph, nodes: [Int]) -> Graph {
   )
 }
 
-// Carries bits from a step to the steps that it's linked to, through any milestones on the way.
-type Marks { sources: Graph, to_milestones: Graph, bits: List<u64>, pending: List<Int> = [] }
-
-fn Marks.new(links: Graph, step_count: Size) -> Marks {
-  Marks {
-    sources: links.reversed(),
-    to_milestones: links.filter_edges((_, edge) => edge.target >= step_count),
-    bits: List.filled(links.node_count, u64(0)),
-  }
+// Finds what a step leads to, by the links that go from an earlier step to a later one.
+type Sweep {
+  links: Graph,
+  sources: Graph,
+  milestone_sources: Graph,
+  // The steps in their order, with each milestone just before the first step that it leads to.
+  nodes: List<u32> = [],
+  // Each node's index in that list, and for a milestone, that of the last step that it leads to.
+  turns: List<Turns> = [],
 }
 
-fn Marks.clear(edit self) { @bits.fill(0) }
+data Turns { first: Int = 0, last: Int = 0 }
 
-fn Marks.send(edit self, step: Int, bits: u64) {
-  if bits == 0 { return }
+fn Sweep.new(take links: Graph, order: [Int]) -> Sweep {
+  sources = links.reversed()
+  milestone_sources = sources.filter_edges((_, edge) => edge.target >= order.size)
+  var sweep = Sweep { links, sources, milestone_sources }
+  sweep.set_order(order)
+  sweep
+}
 
-  @bits[step] = bits
-  @pending.push(step)
-  while @pending.pop() is some(node) {
-    for milestone in @to_milestones.successors(node) {
-      if bits & ~@bits[milestone] == 0 { continue }
-
-      @bits[milestone] |= bits
-      @pending.push(milestone)
+fn Sweep.set_order(edit self, order: [Int]) {
+  // allow(slow-guard): the search visits every step anyway.
+  @nodes = @milestone_sources.postorder(order)
+  @turns = List.filled(@links.node_count, Turns {})
+  for turn, node in reverse @nodes {
+    last = max(@turns[node].last, turn)
+    @turns[node] = Turns { first: turn, last }
+    for source in @milestone_sources.successors(node) {
+      @turns[source].last = max(@turns[source].last, last)
     }
   }
 }
 
-fn Marks.received(self, step: Int) -> u64 {
-  var bits: u64 = 0
-  for source in @sources.successors(step) { bits |= @bits[source] }
+fn Sweep.leads_on(self, step: Int) -> Bool {
+  @links.successors(step).any(then => @turns[then].last > @turns[step].first)
+}
+
+// Gives each node a bit for each of `starts` that is it or leads to it. More than a batch share
+// bits.
+fn Sweep.spread(self, starts: [Int]) -> List<u64> {
+  var own = List.filled(@links.node_count, u64(0))
+  for at, step in starts { own[step] = u64(1) << (at % batch_size) }
+
+  var bits = List.filled(@links.node_count, u64(0)), pending = List<u32>()
+  for turn in (starts.map(step => @turns[step].first).min() else 0)..@nodes.size {
+    node = @nodes[turn]
+    var carried = own[node]
+    for source in @sources.successors(node) { carried |= bits[source] }
+    if carried == 0 { continue }
+
+    // A milestone that has had its turn may still lead to later steps.
+    bits[node] = carried
+    pending.push(node)
+    while pending.pop() is some(from) {
+      for then in @links.successors(from) {
+        if @turns[then].first < turn < @turns[then].last and carried & ~bits[then] != 0 {
+          bits[then] |= carried
+          pending.push(then)
+        }
+      }
+    }
+  }
+
   bits
 }

@@ -4,80 +4,133 @@ import ./effect { Effect }
 import ./pattern { Object }
 import ./precedence { Precedence }
 
-// Where a script adds and removes an object's definitions and uses, as positions in its order.
-data Lifetime {
-  first_added: Int? = none,
-  last_removed: Int? = none,
-  new_uses: List<Int> = [],
-  lost_uses: List<Int> = [],
-  kept_definitions: Int = 0,
-  kept_uses: Int = 0,
-}
+// The steps that add and remove an object's definitions, or its uses, and how many stay throughout.
+data Turnover { added: List<Int> = [], removed: List<Int> = [], kept: Int = 0 }
 
-// Returns links that the working `order` keeps. No order that keeps them leaves a name dangling.
-//
-// An object may lose all its definitions, and get others. The old and the new then overlap, unless
-// `allows_gaps` is set and `order` shows that nothing needs them to.
-pub fn links(before: Config, effects: [Effect], order: [Int], allows_gaps: Bool) -> Precedence {
-  var found = Precedence.new(order.size)
-  for _, life in lifetimes(before, effects, order) {
-    if life.kept_definitions > 0 { continue }
+data Lifetime { definitions: Turnover = Turnover {}, references: Turnover = Turnover {} }
 
-    if life.first_added is some(added) and life.last_removed is some(removed) {
-      needs_overlap = life.kept_uses > 0
-        or life.new_uses.any(at => at <= added)
-        or life.lost_uses.any(at => at > removed)
-      if needs_overlap or not allows_gaps {
-        found.link(order[added], order[removed])
-        continue
-      }
-    }
+// Has just the objects that keep none of their definitions, since no other can be missing.
+pub type Lifetimes { list: List<Lifetime> }
 
-    if life.first_added is some(added) {
-      for at in life.new_uses { found.link(order[added], order[at]) }
-    }
+// Linking one object's steps can leave another dangling. After this many rounds, all are linked.
+const max_rounds = 4
 
-    if life.last_removed is some(removed) {
-      for at in life.lost_uses { found.link(order[at], order[removed]) }
-    }
-  }
-
-  found
-}
-
-fn lifetimes(before: Config, effects: [Effect], order: [Int]) -> Map<Object, Lifetime> {
+pub fn Lifetimes.of(before: Config, effects: [Effect]) -> Lifetimes {
   var lives = Map<Object, Lifetime>()
+  blank = Lifetime {}
   for entry in before.entries {
-    for object in entry.definitions() {
-      lives.get_or_insert(object, Lifetime {}).kept_definitions += 1
-    }
-
-    for object in entry.needs() { lives.get_or_insert(object, Lifetime {}).kept_uses += 1 }
+    for object in entry.definitions() { lives.get_or_insert(object, blank).definitions.kept += 1 }
+    for object in entry.needs() { lives.get_or_insert(object, blank).references.kept += 1 }
   }
 
-  for at, step in order {
-    (added, removed) = (effects[step].added, effects[step].removed)
-    for use in added.references {
-      lives.get_or_insert(use.object, Lifetime {}).new_uses.push(at)
+  for step, found in effects {
+    for object in found.added.definitions {
+      lives.get_or_insert(object, blank).definitions.added.push(step)
     }
 
-    for object in added.definitions {
-      edit life = lives.get_or_insert(object, Lifetime {})
-      life.first_added = life.first_added else at
+    for use in found.added.references {
+      lives.get_or_insert(use.object, blank).references.added.push(step)
     }
 
-    for use in removed.references {
-      edit life = lives.get_or_insert(use.object, Lifetime {})
-      life.kept_uses -= 1
-      life.lost_uses.push(at)
+    for object in found.removed.definitions {
+      lives.get_or_insert(object, blank).definitions.remove(step)
     }
 
-    for object in removed.definitions {
-      edit life = lives.get_or_insert(object, Lifetime {})
-      life.kept_definitions -= 1
-      life.last_removed = at
+    for use in found.removed.references {
+      lives.get_or_insert(use.object, blank).references.remove(step)
     }
   }
 
-  lives
+  Lifetimes { list: lives.values().filter(life => life.definitions.kept == 0) }
+}
+
+fn Turnover.remove(edit self, step: Int) {
+  @removed.push(step)
+  @kept -= 1
+}
+
+// Improves a working order by `links`, as far as it can without leaving a name dangling.
+pub fn Lifetimes.improve(self, take links: Precedence, order: [Int]) -> List<Int> {
+  working = positions_in(order)
+
+  // If several lines define an object, any one will do, and a link would have to choose. So that's
+  // put off until the object is seen to need it.
+  for life in @list {
+    if not life.has_choice() { life.link(edit links, working) }
+  }
+
+  for _ in 0..max_rounds {
+    improved = @stretch(links, links.improve(order))
+    dangling = @dangling_in(improved)
+    if dangling.is_empty() { return improved }
+
+    for life in dangling { life.link(edit links, working) }
+  }
+
+  @secure(links, order).improve(order)
+}
+
+// Gives each dangling object as long a life as it can have, without losing a link that's kept.
+fn Lifetimes.stretch(self, links: Precedence, take order: List<Int>) -> List<Int> {
+  dangling = @dangling_in(order)
+  if dangling.is_empty() { return order }
+
+  var wanted = copy links
+  for life in dangling {
+    wanted.link_all(life.definitions.added, life.references.added + life.definitions.removed)
+    wanted.link_all(life.references.removed, life.definitions.removed)
+  }
+
+  wanted.improve(order)
+}
+
+fn Lifetimes.dangling_in(self, order: [Int]) -> List<Lifetime> {
+  positions = positions_in(order)
+  @list.filter(life => life.dangles(positions))
+}
+
+// Adds links that the working `order` keeps. No order that keeps them leaves a name dangling.
+pub fn Lifetimes.secure(self, take links: Precedence, order: [Int]) -> Precedence {
+  positions = positions_in(order)
+  for life in @list { life.link(edit links, positions) }
+  links
+}
+
+fn positions_in(order: [Int]) -> List<Int> {
+  var positions = List.filled(order.size, 0)
+  for position, step in order { positions[step] = position }
+  positions
+}
+
+fn Lifetime.has_choice(self) -> Bool { @definitions.added.size + @definitions.removed.size > 1 }
+
+// The first step to add a definition, and the last to remove one.
+fn Lifetime.ends(self, positions: [Int]) -> (Int?, Int?) {
+  (
+    @definitions.added.min_by(step => positions[step]),
+    @definitions.removed.max_by(step => positions[step]),
+  )
+}
+
+// Pairs of steps whose order keeps the object from dangling. Either a new definition comes before
+// the old ones have gone, or the old ones outlast the old uses and the new ones precede the new.
+fn Lifetime.pairs(self, positions: [Int]) -> List<(Int, Int)> {
+  (first, last) = @ends(positions)
+  if first is some(added) and last is some(removed) {
+    if @references.kept > 0 or positions[added] < positions[removed] { return [(added, removed)] }
+  }
+
+  var pairs = List<(Int, Int)>()
+  if first is some(added) { pairs.extend(@references.added.map(use => (added, use))) }
+  if last is some(removed) { pairs.extend(@references.removed.map(use => (use, removed))) }
+  pairs
+}
+
+fn Lifetime.dangles(self, positions: [Int]) -> Bool {
+  needs_itself = @ends(positions).0 is some(first) and @references.added.has(first)
+  needs_itself or @pairs(positions).any(((first, then)) => positions[first] > positions[then])
+}
+
+fn Lifetime.link(self, edit links: Precedence, positions: [Int]) {
+  for (first, then) in @pairs(positions) { links.link(first, then) }
 }

@@ -18,6 +18,12 @@ pub fn Precedence.add_milestone(edit self) -> Int {
 
 pub fn Precedence.link(edit self, first: Int, then: Int) { @links.push((first, then)) }
 
+pub fn Precedence.link_all(edit self, earlier: [Int], later: [Int]) {
+  milestone = @add_milestone()
+  for first in earlier { @link(first, milestone) }
+  for then in later { @link(milestone, then) }
+}
+
 pub fn Precedence.chain(edit self, nodes: [Int]) {
   for at in 1..nodes.size { @link(nodes[at - 1], nodes[at]) }
 }

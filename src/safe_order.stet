@@ -2,7 +2,7 @@
 import ./config { Config }
 import ./edits { Edit }
 import ./effect
-import ./lifetimes
+import ./lifetimes { Lifetimes }
 import ./precedence { Precedence }
 import ./rules { Line }
 import ./usage { Usage }
@@ -33,17 +33,14 @@ pub fn arrange(steps: [Edit], before: Config, after: Config) -> List<Edit> {
   ]
 
   working = List.filled_by(steps.size, step => step)
-  names = lifetimes.links(before, effects, working, allows_gaps: false)
+  names = Lifetimes.of(before, effects)
   var order = copy working, links = nesting(steps)
   for rule in strongest_first {
     links = links.plus(rule)
-    order = (copy links).plus(names).improve(order)
+    order = names.improve(copy links, order)
   }
 
-  // Only now can the order show which objects may be missing for a while.
-  links = links.plus(lifetimes.links(before, effects, order, allows_gaps: true))
-  order = links.improve(order)
-  if order != working { order = regroup(steps, links, order) }
+  if order != working { order = regroup(steps, names.secure(links, order), order) }
   order.map(step => copy steps[step])
 }
 

@@ -184,3 +184,15 @@ test "filters that are exchanged are finished first, and their clash excuses not
   expect comes_before(apply, "insert 1 permit", "filter in MGMT")
   expect comes_before(revert, "no filter in MGMT", "delete 1 permit")
 }
+
+test "an object that nothing uses in between is removed before it's defined again" {
+  inside = "\n neighbor n\n  group G\n group G"
+  expect commands("bgp 1{inside}", "bgp 2{inside}")
+    == "bgp 2; exit; no bgp 1; bgp 2; group G; exit; neighbor n; group G; exit; exit"
+}
+
+test "of two old definitions, the one that can wait is the one that outlasts the use" {
+  before = "bgp 1\n group G\n group H\nbgp 2\n group G\n neighbor n\n  group G"
+  expect commands(before, "bgp 2\n group H\n neighbor n\n  group H")
+    == "bgp 2; group H; exit; exit; no bgp 1; bgp 2; neighbor n; group H; exit; no group G; exit"
+}

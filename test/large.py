@@ -172,3 +172,31 @@ for shape, link in [
     links = [link.format(n, n + 1, n + 2) for n in range(LINKS)]
     check_chain(shape, links)
     check_chain(f"{shape}-shuffled", random.Random(0).sample(links, LINKS))
+
+# One clash that takes in a whole long script.
+CLASH_RULES = RULES + "replace alias +alias = host\nreplace alias +alias = to @alias\n"
+
+
+def rotated(turn):
+    return "\n".join(
+        f"interface e{n}\n filter A{(n + turn) % SIZE}\nacl A{n}\n permit {n}.{turn}"
+        for n in range(SIZE)
+    )
+
+
+# Each interface takes the next one's ACL, so just one of those has to be edited while in use.
+for turn, script in zip([1, 0], save("ring", rotated(0), rotated(1), CLASH_RULES)):
+    at = {command.strip(): index for index, command in enumerate(script.splitlines())}
+    in_use = 0
+    for n in range(SIZE):
+        first, last = at[f"permit {n}.{turn}"], at[f"delete 1 permit {n}.{1 - turn}"]
+        assert first < last < at[f"filter A{n}"]
+        in_use += first < at[f"filter A{(n + (1 if turn else -1)) % SIZE}"]
+    assert in_use == 1
+
+# A chain of aliases is turned round, starting from its new end.
+up = ["alias 0 host"] + [f"alias {n + 1} to {n}" for n in range(LINKS)]
+down = [f"alias {LINKS} host"] + [f"alias {n} to {n + 1}" for n in reversed(range(LINKS))]
+scripts = save("aliases", "\n".join(up), "\n".join(sorted(down)), CLASH_RULES)
+for wanted, script in zip([down, up], scripts):
+    assert [command for command in script.splitlines() if "hostname" not in command] == wanted
