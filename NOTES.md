@@ -5,7 +5,6 @@
 - Should a line that no rule describes be passed through? It's refused, since guessing whether it replaces or accumulates could make the reverse script wrong.
 - Can the order of sections matter? Here only lines can be ordered, so such sections need a sequence number in their headers.
 - Must traffic be unaffected partway through a script? Only names, and the first match in a list, are looked after. An existing ACL can be put on an interface before its own edits are made, and two aliases that swap places name each other for one command.
-- Should a second save start from the first? Here each starts from the original, so running both on the router would add an ordered line twice. After running a script, open its `edited.conf` as the new original.
 
 ## Rules that must always hold
 1. Running the script on my original configuration gives the settings that I edited.
@@ -26,7 +25,7 @@
 - A problem in the original or the rule file stops the program with exit code 1. One in the edited text blocks saving, and the last commands stay on screen, marked as out of date.
 - Within a section, new lines are added before old ones are removed.
 - While an ordered list is being edited, its first line to match a packet is the old list's or the new list's. If its lines define names, the order that those need comes first.
-- Every save's scripts start from the original, and not from the save before it.
+- If I save as I quit, and it isn't the session's first save, its message is printed after the screen closes.
 - A save that finds 100 numbers in a row busy gives up, and says so. The edits stay in the editor.
 - Saved files are readable only by their owner, since configurations hold secrets.
 - A command that's wider than its pane goes on in rows that begin with `↳`.

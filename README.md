@@ -23,6 +23,8 @@ Ctrl-S saves, Ctrl-R shows the reverse script, Ctrl-O changes pane and Ctrl-Q qu
 
 Each save makes a new folder, such as `changes/edge.conf-1`, that holds `apply.txt`, `revert.txt` and `edited.conf`. `--out FOLDER` saves somewhere other than `changes`, and `--resume FILE` goes on from an `edited.conf`. After Ctrl-C or a dropped connection, unsaved edits are kept in a folder such as `changes/edge.conf-draft-1`.
 
+Every save starts from the original, so a later script is instead of the earlier ones, and its message says so. Once you've run a script on the router, open its `edited.conf` as the new original.
+
 ## Configurations and rules
 
 In both files, a line belongs to the nearest one above it that's indented less, and a line that begins with `!` is a comment. A rule is a kind and a pattern. Each line of the configuration follows the first rule in its section that matches it.

@@ -13,6 +13,7 @@ pub type App {
   pub document: Document,
   original: Frozen<Original>,
   saved_text: Text,
+  pub readonly save_count: Int = 0,
   // `verdict` is about `seen_text`, and `latest` is for the last text that was valid.
   seen_text: Text,
   pub readonly verdict: Verdict = :pending,
@@ -90,9 +91,11 @@ pub fn App.save(edit self) -> Path {
 
   // Edits count as saved only once they're on the disk.
   claim if succeeds { Destination.save_change returned _ } else { @saved_text == old @saved_text }
+  claim @save_count == old @save_count + if succeeds { 1 } else { 0 }
 
   text = @document.text()
   folder = @destination.save_change(@original.change_to(text))
   @saved_text = text
+  @save_count += 1
   folder
 }

@@ -132,7 +132,15 @@ fn main() -> u8 {
     return io.report(1, "confedit: can't use the terminal: {e}")
   }
 
-  if ending is :quit { return 0 }
+  if ending is :quit {
+    // A save on the way out has no screen left to say that it's instead of the earlier ones.
+    if state.app.save_count > 1 and state.notice is some(notice) {
+      Log.line(system.unquoted_line(notice.text))
+    }
+
+    return 0
+  }
+
   rescue_edits(state.app)
   130  // as a shell reports Ctrl-C
 }

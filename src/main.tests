@@ -69,6 +69,8 @@ test "each save is a new folder, with scripts that start from the original" with
     press(editor, "{keys.end}b{ctrl('s')}", "Saved in changes/edge.conf-1")
     editor.type_text("c{ctrl('q')}s")
     expect editor.wait_for_exit(5s) == 0
+    after_screen = editor.terminal_output().cut_text("\x1b[?1049l").1.map(text => copy text) else ""
+    expect after_screen.contains("edge.conf-2 (this script is instead of the earlier saves)")
 
     for (number, name) in [(1, "ab"), (2, "abc")] {
       expect read_file("changes/edge.conf-{number}/apply.txt") == "hostname {name}\n"

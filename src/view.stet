@@ -119,7 +119,10 @@ fn save(edit screen: Screen) -> Bool {
     return false
   }
 
-  screen.notice = tui.Run { text: "Saved in {folder.display()}", style: Style { color: :green } }
+  // Every save starts from the original, so running two of them would repeat commands.
+  var text = "Saved in {folder.display()}"
+  if screen.app.save_count > 1 { text += " (this script is instead of the earlier saves)" }
+  screen.notice = tui.Run { text, style: Style { color: :green } }
   true
 }
 

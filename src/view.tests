@@ -94,8 +94,35 @@ test "a save that fails is reported, leaves nothing, and can be tried again" {
   expect Fs.files.is_empty() and user.screen.app.has_unsaved_edits()
 
   Fs.free_bytes = 1000
-  expect user.press(ctrl('s')).contains("Saved in changes/edge.conf-1")
+  expect notice_in(user.press(ctrl('s'))) == "Saved in changes/edge.conf-1"
   expect not user.press("0").contains("Saved")
+}
+
+fn notice_in(shown: Str) -> Str { shown.trim_end().cut_last('\n').1 else "" }
+
+test "each save after the first says that it's instead of the earlier ones" {
+  var user = open(samples.edge)
+  expect notice_in(user.press("ntp server 192.0.2.12\r{ctrl('s')}"))
+    == "Saved in changes/edge.conf-1"
+
+  _ = user.press("ntp server 192.0.2.13\r")
+  for number in 2..=3 {
+    expect notice_in(user.press(ctrl('s')))
+      == "Saved in changes/edge.conf-{number} (this script is instead of the earlier saves)"
+    expect io.read_text("changes/edge.conf-{number}/apply.txt")
+      == "ntp server 192.0.2.12\nntp server 192.0.2.13\n"
+  }
+
+  var later = open(samples.edge)
+  expect notice_in(later.press(ctrl('s'))) == "Saved in changes/edge.conf-4"
+}
+
+test "a save's message is wrapped, and not cut short" {
+  var user = open("")
+  user.session.resize((40, 24))
+  _ = user.press(ctrl('s'))
+  shown = user.press(ctrl('s')).words().list().join(" ")
+  expect shown.ends_with("changes/edge.conf-2 (this script is instead of the earlier saves)")
 }
 
 test "Ctrl-F goes from match to match, and round to the top" {
