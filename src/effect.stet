@@ -1,7 +1,9 @@
 // What each command does to named objects.
 import ./build_order { Piece }
 import ./edits { Edit }
+import ./outline { LineNumber }
 import ./pattern { Object }
+import ./rules { Line }
 
 // A line's use of an object. `users` are the objects that the line defines or is inside.
 pub data Use { object: Object, users: List<Object> }
@@ -17,33 +19,33 @@ pub data Effect {
 
 // Takes a whole script's edits, with one for each command.
 pub fn of_each(steps: [Edit]) -> List<Effect> {
-  removals = Set.of(steps.filter_map(step => if step.action is :remove {
-    step.piece.entry.number
-  } else {
-    none
-  }))
+  var removals = Set<LineNumber>()
+  for step in steps {
+    if step.action is :remove { removals.add(step.piece.entry.number) }
+  }
 
-  steps.map(step => {
-    piece = step.piece
-    edited = owners(piece)
-    if step.replaced is some(was) {
-      (old_needs, new_needs) = (was.needs, piece.entry.line.needs)
-      added = Mentions {
-        references: uses_by(piece, new_needs.filter(object => not old_needs.has(object))),
-      }
+  steps.map(step => effect_of(step, removals))
+}
 
-      removed = Mentions {
-        references: uses_by(piece, old_needs.filter(object => not new_needs.has(object))),
-      }
+// A section takes its lines with it, apart from the `removals`, which have commands of their own.
+fn effect_of(step: Edit, removals: Set<LineNumber>) -> Effect {
+  piece = step.piece
+  edited = owners(piece)
+  if step.replaced is some(was) {
+    now = piece.entry.line
+    added = Mentions { references: uses_by(piece, needs_of(now, but_not: was)) }
+    removed = Mentions { references: uses_by(piece, needs_of(was, but_not: now)) }
+    return Effect { edited, added, removed }
+  }
 
-      Effect { edited, added, removed }
-    } else if step.action is :add {
-      Effect { edited, added: mentions_in([piece]) }
-    } else {
-      removed = mentions_in(piece.lines(except: removals))
-      Effect { edited: edited + removed.definitions, removed }
-    }
-  })
+  if step.action is :add { return Effect { edited, added: mentions_in([piece]) } }
+
+  removed = mentions_in(piece.lines(except: removals))
+  Effect { edited: edited + removed.definitions, removed }
+}
+
+fn needs_of(line: Line, but_not: Line) -> List<Object> {
+  line.needs.filter(object => not but_not.needs.has(object))
 }
 
 fn mentions_in(lines: [Piece]) -> Mentions {

@@ -15,10 +15,8 @@ pub fn arrange(steps: [Edit], before: Config, after: Config) -> List<Edit> {
 
   effects = effect.of_each(steps)
   edited = effects.map(found => found.edited[..])
-  (given, taken) = (
-    effects.map(found => found.added.references[..]),
-    effects.map(found => found.removed.references[..]),
-  )
+  given = effects.map(found => found.added.references[..])
+  taken = effects.map(found => found.removed.references[..])
   dismantled = edited.map(objects => objects.filter(object => not after.objects.has(object)))
   (was, now) = (Usage.of(before), Usage.of(after))
 
@@ -40,7 +38,11 @@ pub fn arrange(steps: [Edit], before: Config, after: Config) -> List<Edit> {
     order = names.improve(copy links, order)
   }
 
-  if order != working { order = regroup(steps, names.secure(links, order), order) }
+  if order != working {
+    links = names.secure(links, order)
+    order = restore_visits(steps, links, regroup(steps, links, order))
+  }
+
   order.map(step => copy steps[step])
 }
 
@@ -106,6 +108,18 @@ fn regroup(steps: [Edit], take links: Precedence, take order: List<Int>) -> List
   }
 
   order
+}
+
+// Puts the lines of each visit back in their first order, where that loses no link.
+fn restore_visits(steps: [Edit], take links: Precedence, order: [Int]) -> List<Int> {
+  for visit in order.chunks_by(at => section_after(steps[at])) { links.chain(visit.sorted()) }
+  links.gather_circles(order)
+}
+
+// The section that a command leaves the router in.
+fn section_after(step: Edit) -> Text {
+  enters = step.action is :add and step.piece.entry.line.slot is :section(_)
+  if enters { place(step.piece.inner_path()) } else { place(step.piece.path) }
 }
 
 fn place(path: [Frozen<Line>]) -> Text { path.map(header => header.text[..]).join("\n") }

@@ -196,3 +196,65 @@ test "of two old definitions, the one that can wait is the one that outlasts the
   expect commands(before, "bgp 2\n group H\n neighbor n\n  group H")
     == "bgp 2; group H; exit; exit; no bgp 1; bgp 2; neighbor n; group H; exit; no group G; exit"
 }
+
+test "a section that has to wait is still entered once" {
+  (acl, inside) = ("acl A\n remark a", "\n mtu 1\n filter in A\n ip x")
+  expect commands(each("acl A", "interface e\nacl A"), "interface e{inside}\n{acl}")
+    == "acl A; remark a; exit; interface e; mtu 1; filter in A; ip x; exit"
+  expect commands("{acl}\ninterface e{inside}", "acl A")
+    == "no interface e; acl A; delete 1 remark a; exit"
+}
+
+test "adding before removing wins over releasing, but replacing doesn't" {
+  expect commands(
+    "interface e\n filter in A\nacl A",
+    "interface e\n filter out A\nacl A\n remark a",
+  ) == "acl A; remark a; exit; interface e; filter out A; no filter in A; exit"
+
+  before = "interface e\n filter in A\n filter out B\nacl A\nacl B"
+  expect commands(before, "interface e\n filter out A\nacl A\n remark a\nacl B")
+    == "interface e; no filter in A; exit; acl A; remark a; exit; interface e; filter out A; exit"
+}
+
+test "only the line that has to wait is held back from a new section" {
+  after = "acl A\n remark a\ninterface new\n filter in A\n ip x"
+  expect commands("acl A\ninterface old\n filter in A", after)
+    == "interface new; ip x; exit; no interface old; "
+      + "acl A; remark a; exit; interface new; filter in A; exit"
+}
+
+test "a release that can't come before one edit still comes before another" {
+  (a, b, c) =
+    ("acl A\n deny ip from X log", "acl B\n deny ip from X log", "acl C\n deny ip from X log")
+  check_any_layout(
+    samples.dialect(),
+    [
+      ("interface e0\n filter in A", "interface e0\n filter in B"),
+      ("interface e1\n filter in B", "interface e1\n filter in C"),
+      ("{a}\n{c}\n{b}\n remark 1\n remark 2", "{a}\n{c}\n{b}\n remark 1"),
+      ("address X 1", "address X 2"),
+    ],
+    "address X 2; interface e1; filter in C; exit; "
+      + "acl B; delete 3 remark 2; exit; interface e0; filter in B; exit",
+    "address X 1; interface e0; filter in A; exit; "
+      + "acl B; remark 2; exit; interface e1; filter in B; exit",
+  )
+}
+
+test "objects in a circle still wait for one outside it" {
+  (prefix, other) = ("prefix-list P permit a", "policy B\n call A\n accept prefix-list P")
+  before = "policy A\n{other}\n{prefix}\nprefix-list P permit b"
+  expect commands(before, "policy A\n call B\n{other}\n{prefix}")
+    == "delete 2 prefix-list P permit b; policy A; call B; exit"
+}
+
+test "a circle isn't unlinked while it's still in use" {
+  (prefix, user) = ("prefix-list P permit a", "bgp 1\n group G\n  policy in")
+  circle = "policy A\n call B\n accept prefix-list P\npolicy B\n call A"
+  script = commands(
+    "{prefix}\nprefix-list P permit b\n{circle}\n{user} A",
+    "{prefix}\npolicy C\n accept prefix-list P\n{user} C",
+  )
+
+  expect comes_before(script, "policy in C", each("delete 1 call A", "delete 1 call B"))
+}
