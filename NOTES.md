@@ -1,10 +1,7 @@
 # Notes
 
 ## Open questions
-- The spec leaves the dialect, the rule file and the router's commands to be made up. README.md defines all three. Would the owner rather follow one vendor's?
-- Should a line that no rule describes be passed through? It's refused, since guessing whether it replaces or accumulates could make the reverse script wrong.
-- Can the order of sections matter? Here only lines can be ordered, so such sections need a sequence number in their headers.
-- Must traffic be unaffected partway through a script? Only names, and the first match in a list, are looked after. An existing ACL can be put on an interface before its own edits are made, and two aliases that swap places name each other for one command.
+- Should "adding before removing" cover a new section's lines, as well as its header? Here it doesn't, so a release can come between them. Renumbering `bgp 64500` in the example creates the new header, removes the old section, and only then fills the new one, since the old one both defines and uses `group TRANSIT`.
 
 ## Rules that must always hold
 1. Running the script on my original configuration gives the settings that I edited.
@@ -14,6 +11,8 @@
 5. The two scripts that I save are a pair, and are for the text that's on my screen.
 6. Saving never damages my configuration, or the scripts that I saved before.
 7. No accepted configuration has two `replace` lines in one section with the same words before the `=`.
+8. Wherever some order allows it, no script puts an object to a new use before its edits are finished, or edits one while it still has a use that the script takes away. README.md gives the limits.
+9. Any two accepted configurations have a script and a reverse that work.
 
 ## Other rules
 - Spacing between words doesn't matter, even in a description, but case does. A tab indents to the next multiple of eight columns. Indenting with any other blank, such as a no-break space, is a problem.
@@ -23,7 +22,9 @@
 - A name holds throughout the configuration, wherever it's defined. Each kind of object has its own names.
 - Using an undefined name is a problem, as is a circle of lines that each need another to exist first. Sections whose contents use each other are fine: they're created empty, and then filled.
 - A problem in the original or the rule file stops the program with exit code 1. One in the edited text blocks saving, and the last commands stay on screen, marked as out of date.
-- Within a section, new lines are added before old ones are removed.
+- In a script's order, replacing a line is neither adding nor removing one, and a name that's in both lines is neither a new use nor a release. Moving an ordered line is both.
+- Of two releases that clash, one that comes before taking an old object apart wins.
+- A command that has to wait is put off, with the rest of its visit to the section where the rules allow.
 - While an ordered list is being edited, its first line to match a packet is the old list's or the new list's. If its lines define names, the order that those need comes first.
 - If I save as I quit, and it isn't the session's first save, its message is printed after the screen closes.
 - A save that finds 100 numbers in a row busy gives up, and says so. The edits stay in the editor.

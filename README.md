@@ -56,7 +56,23 @@ If two `replace` rules of one section could match the same words before the `=`,
 | `no LINE` | Removes a line that isn't ordered, or a section with all that's in it. |
 | `insert N LINE`, `delete N LINE` | Adds or removes the Nth line of an ordered list, as the list is at that moment. |
 
-The router refuses a command that uses a name which doesn't exist, or removes one that's in use. So a script creates new objects first, then makes the other changes, and removes old objects last.
+The router refuses a command that uses a name which doesn't exist, or removes one that's in use.
+
+## The order of a script
+
+An object's *edits* are the commands that add, replace or remove a line that defines it, or anything inside such a section. Both scripts follow these rules, wherever the lines stand in the text.
+
+1. **Names.** An object is created before it's used, and removed only after its last use.
+2. **A list's first match.** New ordered lines go in from the top down, and then old ones go from the bottom up.
+3. **Finish before use.** A command that gives an object a new use comes after all of that object's edits, and those of every object that it uses in turn, in the version that the script leads to.
+4. **Adding before removing.** In each section, and at the top level, new lines are added before old ones are removed.
+5. **Release before editing.** A command that takes a use away comes before all of that object's edits, and those of every object that it used in turn, in the version that the script starts from.
+
+They have these limits.
+- Where no order gives everything, the script still works, and the earlier rule wins. If two interfaces exchange filters and you edit both, each filter is finished before its new use, so one is edited while it still has its old one.
+- A clash excuses nothing else. Two commands are out of order only if putting them right would break a rule that's at least as strong.
+- Among objects that use each other in a circle, any working order may be given. They still wait for objects outside the circle.
+- If several lines define an object, and none of them is in both versions, the planner doesn't try every way of keeping its name alive. In a tangle of such objects, a later rule can give way to the first though some order would have kept both.
 
 ## How sure is it?
 
@@ -71,7 +87,7 @@ Those proofs start from a command that has been read. Reading a script, carrying
 
 **Also proved.**
 - If the edited configuration differs from the original only in the order of lines whose order doesn't matter, any pair that's returned is empty. This starts from the two parsed configurations.
-- A line follows the first rule that fits it, and is the setting, with the names, that the rule says. A parsed configuration sets nothing twice.
+- A line follows the first rule that fits it, and is the setting, with the names, that the rule says. A parsed configuration sets nothing twice, and a `replace` line's setting is just its words before the `=`.
 - A save's `apply.txt`, `revert.txt` and `edited.conf` are given the script, its reverse and the editor's text at that moment. A save that fails doesn't mark your edits as saved. The proof stops at `add_text`, which hands a name and its text to the library.
 - Commands count as up to date only if they were planned for the text that was last read from the editor. That it's read again after each key is only tested.
 - The program writes only by creating new folders, never asks to replace one, and always asks for files that only their owner can read.
@@ -80,10 +96,12 @@ Those proofs start from a command that has been read. Reading a script, carrying
 - Reading the rule file, and a configuration's indentation and comments. The planner and the simulated router share that code, so the check above can't see a slip in it. Both are compared with a plain router that shares nothing with them, on random rule files, commands and configurations.
 - A configuration is accepted just when some order of commands could build it, and there are working scripts between any two. That's tried on unrelated pairs, on reorderings, and on small edits to a few hundred lines. Settings that weren't edited are never disturbed, even partway through a script.
 - After each command, an edited list's first match is the old list's or the new list's. That's tried on lists whose lines all use one name, or all define one.
+- Rules 2 to 5 of a script's order. Wherever a random script breaks one, a plain judge searches for a better order. In a run by hand of 40,000 scripts it found one for 7, all under random rule files. That's the last limit above.
+- Which pairs of `replace` rules are refused, and that the lines of any other pair replace each other. That's tried on every shape of key of up to two words.
 - A save is whole or absent after a kill, a power cut or a disk error, and two editors can save at once. The files hold the text that they were given, and really are private.
 - The keys and the screen, and that a draft is kept after Ctrl-C or a signal, even on a slow disk.
-- A rewrite of 90,000 lines is replayed on another router, written separately in Python, and a small edit to those lines gives just its own commands. Planning takes about a second and 165 MB, or three or four seconds if all those lines are one ordered list that's shuffled. Tangles of 30,000 names are planned too.
+- A rewrite of 90,000 lines is replayed on another router, written separately in Python, and a small edit to those lines gives just its own commands. Planning takes one or two seconds and about 230 MB, or three or four seconds if all those lines are one ordered list that's shuffled. Tangles of 30,000 names are planned too, and so are 10,000 filters that are edited and passed round in a ring. The time for a single clash can grow as the square of its size, and was 2 to 8 seconds for 60,000 commands.
 
 ## The code
 
-`outline`, `pattern`, `rules` and `config` read the files. `edits` finds the differences, `schedule` and `build_order` order them, and `script` and `positions` write the commands. `change` checks those on `router`, which keeps its `name_counts`, and `saving` writes them. `document` and `app` hold the editor's state, and `view` and `editor_pane` draw it. For the tests, `model` is the plain router, and `generate` makes random rules and configurations.
+`outline`, `pattern`, `rules` and `config` read the files. `edits` finds the differences, and `schedule` and `build_order` put them in an order that works. `safe_order` improves that by the rules above, using `effect`, `usage` and `lifetimes` to find which command should follow which, and `precedence` and `clash` to sort them. `script` and `positions` write the commands. `change` checks those on `router`, which keeps its `name_counts`, and `saving` writes them. `document` and `app` hold the editor's state, and `view` and `editor_pane` draw it. For the tests, `model` is the plain router, `order_model` is the plain judge, and `generate` makes random rules and configurations.
