@@ -1,7 +1,8 @@
 # Notes
 
 ## Open questions
-- Should "adding before removing" cover a new section's lines, as well as its header? Here it doesn't, so a release can come between them. Renumbering `bgp 64500` in the example creates the new header, removes the old section, and only then fills the new one, since the old one both defines and uses `group TRANSIT`.
+- When I carry over the removal of a section, should CONFIG's comments inside it stay? Here they go with it, since they'd otherwise seem to be about the section above. Comments above its header stay.
+- Is an indented `=======` a marker? Here it isn't, so that a banner which has such a line still opens. The other two markers count wherever they stand.
 
 ## Rules that must always hold
 1. Running the script on my original configuration gives the settings that I edited.
@@ -13,6 +14,9 @@
 7. No accepted configuration has two `replace` lines in one section with the same words before the `=`.
 8. Wherever some order allows it, no script puts an object to a new use before its edits are finished, or edits one while it still has a use that the script takes away. README.md gives the limits.
 9. Any two accepted configurations have a script and a reverse that work.
+10. When edits are carried over, no change to a setting, the router's or mine, is lost or undone, unless I settle a conflict that way or edit it myself.
+11. Exchanging the router's version and mine gives the same conflicts, with their sides exchanged, and otherwise the same settings. If only one side changed any setting, there's no conflict, and the result has that side's settings.
+12. No script is saved while a conflict's marker remains.
 
 ## Other rules
 - Spacing between words doesn't matter, even in a description, but case does. A tab indents to the next multiple of eight columns. Indenting with any other blank, such as a no-break space, is a problem.
@@ -22,6 +26,7 @@
 - A name holds throughout the configuration, wherever it's defined. Each kind of object has its own names.
 - Using an undefined name is a problem, as is a circle of lines that each need another to exist first. Sections whose contents use each other are fine: they're created empty, and then filled.
 - A problem in the original or the rule file stops the program with exit code 1. One in the edited text blocks saving, and the last commands stay on screen, marked as out of date.
+- "Adding before removing" covers a new section's header and not its lines, so a release can come between them.
 - In a script's order, replacing a line is neither adding nor removing one, and a name that's in both lines is neither a new use nor a release. Moving an ordered line is both.
 - Of two releases that clash, one that comes before taking an old object apart wins.
 - A command that has to wait is put off, with the rest of its visit to the section where the rules allow.
@@ -34,3 +39,10 @@
 - After a signal, the program finishes any plan or save that's under way, and then keeps a draft. If that plan or save takes ten more minutes, it ends without one.
 - Tab and Shift-Tab move a line by one tab if its indentation ends in one, and otherwise by two spaces.
 - Ctrl-Z undoes in the editor, and suspends the program anywhere else.
+- `original.conf` is CONFIG as it was read, so it has no byte-order mark or carriage returns.
+- A marker in CONFIG, or in a folder that's carried over, is a problem there too.
+- If I've deleted some of a conflict's markers, the rest are still one problem, and F2 and F3 leave them alone.
+- A comment is new if my text has it more often in that section than the old original did. My side of a conflict brings its new comments too.
+- An added line can follow a line whose value the router has replaced, or a conflict. It goes above any of CONFIG's comments and blank lines that come next.
+- If other settings stand among a conflict's lines, the conflict gathers its lines at the first of them, and the others stay outside.
+- The merged text counts as unsaved only once I edit it, since the same command gives it again.
