@@ -21,7 +21,7 @@ Edit a router's configuration as a document. As you type, a second pane lists th
 
 Ctrl-S saves, Ctrl-R shows the reverse script, Ctrl-O changes pane and Ctrl-Q quits. F1 lists the other keys.
 
-Each save makes a new folder, such as `changes/edge.conf-1`, that holds `apply.txt`, `revert.txt` and `edited.conf`. `--out FOLDER` saves somewhere other than `changes`, and `--resume FILE` goes on from an `edited.conf`. After Ctrl-C or a dropped connection, unsaved edits are kept in a folder such as `changes/edge.conf-draft-1`.
+Each save makes a new folder, such as `changes/edge.conf-1`, that holds `apply.txt`, `revert.txt`, `edited.conf`, and `original.conf`, which is the configuration as you opened it. `--out FOLDER` saves somewhere other than `changes`, and `--resume FILE` goes on from an `edited.conf`. After Ctrl-C or a dropped connection, unsaved edits are kept, with their `original.conf`, in a folder such as `changes/edge.conf-draft-1`.
 
 Every save starts from the original, so a later script is instead of the earlier ones, and its message says so. Once you've run a script on the router, open its `edited.conf` as the new original.
 

@@ -82,11 +82,18 @@ pub fn App.has_unsaved_edits(self) -> Bool { @document.text() != @saved_text }
 // Returns the folder that holds the scripts.
 pub fn App.save(edit self) -> Path {
   // What's saved is for the text as it is now, and not for the last one that was valid.
-  claim before Destination.save_change(_, planned) { planned.edited_text == (old @document).text() }
+  claim before Destination.save_change(_, planned, _) {
+    planned.edited_text == (old @document).text()
+  }
 
   // Its scripts are the ones that were checked against this session's original.
-  claim before Destination.save_change(_, planned) {
+  claim before Destination.save_change(_, planned, _) {
     identical(planned, (old @original).change_to((old @document).text()))
+  }
+
+  // A later merge has to start from the same original as the scripts.
+  claim before Destination.save_change(_, _, original_text) {
+    original_text == (old @original).text
   }
 
   // Edits count as saved only once they're on the disk.
@@ -94,8 +101,17 @@ pub fn App.save(edit self) -> Path {
   claim @save_count == old @save_count + if succeeds { 1 } else { 0 }
 
   text = @document.text()
-  folder = @destination.save_change(@original.change_to(text))
+  folder = @destination.save_change(@original.change_to(text), @original.text)
   @saved_text = text
   @save_count += 1
   folder
+}
+
+// Keeps the text as it is, problems and all. Returns the file that holds it.
+pub fn App.save_draft(self) -> Path {
+  claim before Destination.save_draft(_, text, original_text) {
+    text == @document.text() and original_text == @original.text
+  }
+
+  @destination.save_draft(@document.text(), @original.text)
 }

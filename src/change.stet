@@ -5,7 +5,7 @@ import ./rules { Rules }
 import ./script { Script }
 
 // The configuration that the router has now.
-pub type Original { dialect: Rules, settings: Config }
+pub type Original { pub readonly text: Text, dialect: Rules, settings: Config }
 
 pub type Change {
   pub readonly edited_text: Text,
@@ -17,8 +17,10 @@ pub type Change {
 pub data Unverified {}
 
 pub fn Original.parse(text: Str, take dialect: Rules) -> Original {
+  claim if succeeds { result.text == text }
+
   settings = Config.parse(text, dialect)
-  Original { dialect, settings }
+  Original { text, dialect, settings }
 }
 
 pub fn Original.change_to(self, edited_text: Str) -> Change {

@@ -105,9 +105,8 @@ fn run_on_screen(edit state: Screen) -> ui.Ending {
 fn rescue_edits(state: App) {
   if not state.has_unsaved_edits() { return }
 
-  text = state.document.text()
-  draft = state.destination.save_draft(text) catch e {
-    for line in text.lines() {
+  draft = state.save_draft() catch e {
+    for line in state.document.text().lines() {
       Console.print(line.split('\t').map(printf.replace_control_chars).join("\t"))
     }
 

@@ -76,6 +76,7 @@ test "each save is a new folder, with scripts that start from the original" with
       expect read_file("changes/edge.conf-{number}/apply.txt") == "hostname {name}\n"
       expect read_file("changes/edge.conf-{number}/revert.txt") == "hostname a\n"
       expect read_file("changes/edge.conf-{number}/edited.conf") == "hostname {name}"
+      expect read_file("changes/edge.conf-{number}/original.conf") == "hostname a"
     }
 
     expect read_file("edge.conf") == "hostname a"
@@ -110,6 +111,19 @@ test "unfinished edits survive Ctrl-C or a signal, and can be resumed" with scen
     second = start_editor("--resume changes/edge.conf-draft-1/edited.conf")
     press(second, "{keys.end} a{ctrl('s')}", "Saved")
     expect read_file("changes/edge.conf-1/apply.txt") == "hostname a\n"
+  })
+}
+
+test "a save and a draft hold the configuration as it was opened" with scenarios {
+  (key, folder) = each(("{ctrl('q')}s", "edge.conf-1"), (ctrl('c'), "edge.conf-draft-1"))
+  with_files("! old\r\nhostname a\r\n", () => {
+    write_file("resumed", "hostname b\n")
+    editor = start_editor("--resume resumed")
+    write_file("edge.conf", "hostname later\n")
+    editor.type_text("{keys.end}c{key}")
+    expect editor.wait_for_exit(5s) is not none
+    expect read_file("changes/{folder}/original.conf") == "! old\nhostname a\n"
+    expect read_file("changes/{folder}/edited.conf") == "hostname bc\n"
   })
 }
 

@@ -13,20 +13,21 @@ const max_numbers_tried = 100
 pub data Destination { folder: Path, name: Text }
 
 // Returns the new folder.
-pub fn Destination.save_change(self, planned: Change) -> Path {
+pub fn Destination.save_change(self, planned: Change, original_text: Str) -> Path {
   // Each file gets its own text, and no other file is written.
   claim before add_text(_, name, text) {
     match name {
       "apply.txt" => text == planned.apply.text()
       "revert.txt" => text == planned.revert.text()
       "edited.conf" => text == planned.edited_text
+      "original.conf" => text == original_text
       else => false
     }
   }
 
-  // A save that succeeds has left out none of the three.
+  // A save that succeeds has left out none of the four.
   claim if succeeds {
-    every wanted in ["apply.txt", "revert.txt", "edited.conf"] {
+    every wanted in ["apply.txt", "revert.txt", "edited.conf", "original.conf"] {
       any add_text(_, name, _) returned _ { name == wanted }
     }
   }
@@ -35,15 +36,24 @@ pub fn Destination.save_change(self, planned: Change) -> Path {
     ("apply.txt", planned.apply.text()),
     ("revert.txt", planned.revert.text()),
     ("edited.conf", planned.edited_text),
+    ("original.conf", original_text),
   ])
 }
 
-// Keeps text that may not be valid yet, with no scripts. Returns the file.
-pub fn Destination.save_draft(self, text: Str) -> Path {
-  claim before add_text(_, name, saved) { name == "edited.conf" and saved == text }
-  claim if succeeds { add_text returned _ }
+// Keeps text that may not be valid yet, with no scripts. Returns the file that holds it.
+pub fn Destination.save_draft(self, text: Str, original_text: Str) -> Path {
+  claim before add_text(_, name, saved) {
+    (name == "edited.conf" and saved == text)
+      or (name == "original.conf" and saved == original_text)
+  }
 
-  folder = @save_folder("{@name}-draft", [("edited.conf", text)])
+  claim if succeeds {
+    every wanted in ["edited.conf", "original.conf"] {
+      any add_text(_, name, _) returned _ { name == wanted }
+    }
+  }
+
+  folder = @save_folder("{@name}-draft", [("edited.conf", text), ("original.conf", original_text)])
   "{folder}/edited.conf"
 }
 

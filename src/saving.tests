@@ -18,7 +18,7 @@ fn save_or_list() -> u8 {
 
 fn save_sample() {
   planned = Original.parse("vlan 1", samples.dialect()).change_to("")
-  _ = Destination { folder: "out", name: "edge" }.save_change(planned)
+  _ = Destination { folder: "out", name: "edge" }.save_change(planned, "vlan 1")
 }
 
 // Prints the files of each different save. Its number is left out, since a fault can skip one.
@@ -53,7 +53,7 @@ test "a kill, a power cut or a bad disk never leaves part of a save" with scenar
 test "only the owner can read a save or a draft"
     with Fs, Disk, FileInfo, FileControl = FakeDisk.new(), Process = FakeProcess.new() {
   save_sample()
-  _ = Destination { folder: "out", name: "edge" }.save_draft("secret")
+  _ = Destination { folder: "out", name: "edge" }.save_draft("secret", "old secret")
   for folder in io.list_names("out") {
     expect file_details.metadata("out/{folder}", follow: false)?.mode == 0o700
     for name in io.list_names("out/{folder}") {
@@ -61,7 +61,7 @@ test "only the owner can read a save or a draft"
     }
   }
 
-  expect Fs.files.size == 4
+  expect Fs.files.size == 6
 }
 
 test "a save gives up on a disk that's always busy, and works once it's mended"

@@ -197,9 +197,10 @@ test "after any keys, the commands shown and saved are for the text on screen" (
     expect io.read_text("changes/edge.conf-{saves}/apply.txt") == planned.apply.text()
     expect io.read_text("changes/edge.conf-{saves}/revert.txt") == planned.revert.text()
     expect io.read_text("changes/edge.conf-{saves}/edited.conf") == text
+    expect io.read_text("changes/edge.conf-{saves}/original.conf") == start
   }
 
-  expect Fs.files.size == 3 * saves
+  expect Fs.files.size == 4 * saves
 }
 
 test "the rest of a long command doesn't look like another command" {

@@ -125,7 +125,8 @@ def save(name, original, edited, rules=RULES):
     saved = pathlib.Path(f"saved/{name}-1")
     assert saved.stat().st_mode & 0o777 == 0o700
     modes = {path.name: path.stat().st_mode & 0o777 for path in saved.iterdir()}
-    assert modes == {"apply.txt": 0o600, "revert.txt": 0o600, "edited.conf": 0o600}
+    assert modes == dict.fromkeys(["apply.txt", "revert.txt", "edited.conf", "original.conf"], 0o600)
+    assert (saved / "original.conf").read_text() == original
     return (saved / "apply.txt").read_text(), (saved / "revert.txt").read_text()
 
 
