@@ -1,5 +1,6 @@
 // A configuration that a router could hold.
 import ./build_order { Piece }
+import ./conflict
 import ./outline { LineNumber, Node, Problem }
 import ./pattern { Object }
 import ./rules { Line, Rules, Slot }
@@ -76,6 +77,10 @@ pub proof fn moving_keeps_settings(
 }
 
 pub fn Config.parse(text: Str, dialect: Rules) -> Config {
+  // A rule could take a marker for a setting, and a conflict's two sides would seem to repeat one.
+  unsettled = conflict.problems(text)
+  if not unsettled.is_empty() { fail Invalid { problems: unsettled } }
+
   nodes = outline.parse(text) catch problem { fail Invalid { problems: [problem] } }
   var problems = List<Problem>()
   entries = read_entries(nodes, dialect, edit problems)

@@ -1,0 +1,46 @@
+// The markers around a setting that the router and I have changed in different ways.
+import ./outline { Problem }
+
+pub table Marker | text: Str {
+  opening        | "<<<<<<< router"
+  divider        | "======="
+  closing        | ">>>>>>> mine"
+}
+
+// The rows of its markers, which count from 0. It has fewer than three if some have been deleted.
+data Conflict { rows: List<Size> } where rows.size > 0
+
+// Spacing doesn't hide a marker, except that an indented row of `=` may be part of a banner.
+pub fn marker_in(line: Str) -> Marker? {
+  // This runs on every line at every key, and few lines get past it.
+  if line.trim_start().bytes is not ['<' | '=' | '>', ..] { return none }
+
+  words = line.words().list().join(" ")
+  found = try Marker.all.first_where(marker => marker.text == words)
+  if found is :divider and not line.starts_with("=") { none } else { found }
+}
+
+// A marker belongs with the one above it if that's the order that they're written in.
+fn find_all(lines: [Str]) -> List<Conflict> {
+  var found = List<Conflict>(), previous = Marker.closing
+  for row, line in lines {
+    marker = marker_in(line) else continue
+    earlier: List<Size> = if Int(marker) > Int(previous) { found.pop()?.rows else [] } else { [] }
+    found.push(Conflict { rows: earlier + [row] })
+    previous = marker
+  }
+
+  found
+}
+
+// Each conflict is one problem, at its first marker.
+pub fn problems(text: Str) -> List<Problem> {
+  find_all(text.lines()).map(conflict => Problem {
+    number: conflict.rows[0] + 1,
+    message: if conflict.rows.size == Marker.all.size {
+      "conflict: F2 keeps the router's side, and F3 keeps mine"
+    } else {
+      "delete this conflict's other markers (F2 and F3 need all three)"
+    },
+  })
+}
