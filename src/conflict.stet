@@ -7,6 +7,8 @@ pub table Marker | text: Str {
   closing        | ">>>>>>> mine"
 }
 
+pub type Side = router | mine
+
 // The rows of its markers, which count from 0. It has fewer than three if some have been deleted.
 data Conflict { rows: List<Size> } where rows.size > 0
 
@@ -43,4 +45,24 @@ pub fn problems(text: Str) -> List<Problem> {
       "delete this conflict's other markers (F2 and F3 need all three)"
     },
   })
+}
+
+// Rows `first` to `last` give way to the lines in `kept`.
+pub data Settlement { first: Size, last: Size, kept: [Str] }
+
+// How to settle the conflict that `row` is in. Without all three markers, its sides aren't known.
+pub fn settlement(lines: [Str], row: Int, side: Side) -> Settlement? {
+  for conflict in find_all(lines) {
+    [first, divider, last] = conflict.rows else continue
+    if not first <= row <= last { continue }
+
+    kept = match side {
+      :router => lines[first + 1..divider]
+      :mine => lines[divider + 1..last]
+    }
+
+    return Settlement { first, last, kept }
+  }
+
+  none
 }

@@ -1,5 +1,6 @@
 // The text that's being edited. This adds keys for whole lines to tui's line editor.
 import extra/tui { Editor, Event }
+import ./conflict { Side }
 import ./outline { indent_width, indentation }
 
 pub type Document {
@@ -58,6 +59,8 @@ pub fn Document.handle(edit self, event: Event, page_rows: Size) -> Bool {
     :key(:end, :ctrl) => @editor.set_cursor(@text().size)
     :key(:char('x'), :ctrl) => @cut_line()
     :key(:char('v'), :ctrl) => @paste_lines()
+    :key(:function(2), :plain) => @settle_conflict(:router)
+    :key(:function(3), :plain) => @settle_conflict(:mine)
     :key(:char('z'), :ctrl) => _ = @editor.undo()
     :key(:char('y'), :ctrl) => _ = @editor.redo()
     :key(:char('f'), :ctrl) => return false  // This is for Find, but the line editor would take it.
@@ -147,4 +150,14 @@ fn Document.cut_line(edit self) {
 // Puts the lines that were cut above this one.
 fn Document.paste_lines(edit self) {
   @splice(@line_start(), @line_start(), @clipboard, cursor: @cursor() + @clipboard.size)
+}
+
+// Keeps one side of the conflict that the cursor is in, if it's in one.
+fn Document.settle_conflict(edit self, side: Side) {
+  text = @text()
+  lines = text.split('\n').list()
+  found = conflict.settlement(lines, @row(), side) else return
+  from = lines[..found.first].sum(line => line.size + 1)
+  to = min(lines[..found.last + 1].sum(line => line.size + 1), text.size)
+  @splice(from, to, found.kept.map(line => "{line}\n").join(""), cursor: from)
 }

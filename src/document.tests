@@ -100,3 +100,39 @@ test "with any indentation, Enter after a header starts a line in its section" {
 test "holding Tab down doesn't use up the undo history" {
   expect after("|a", "b" + "\t".repeat(5000) + ctrl('z').repeat(5001)) == "|a"
 }
+
+const two_sides = "<<<<<<< router\n  é\n=======\n\tb\n\tc\n>>>>>>> mine"
+
+// Each place that the cursor can be in the text.
+fn each_cursor(text: Str) -> Text {
+  at = each(0..=text.size)
+  "{text.first_bytes(at)}|{text[text.first_bytes(at).size..]}"
+}
+
+test "anywhere in a conflict, F2 keeps the router's side and F3 keeps mine" {
+  start = "{two_sides}\n{each_cursor(two_sides)}\nz"
+  expect after(start, keys.f2) == "{two_sides}\n|  é\nz"
+  expect after(start, keys.f3) == "{two_sides}\n|\tb\n\tc\nz"
+}
+
+test "a side can be empty, and a conflict can end the text" {
+  start = "a\n|<<<<<<< router\n=======\nb\n>>>>>>> mine"
+  expect after(start, keys.f2) == "a\n|" and after(start, keys.f3) == "a\n|b\n"
+}
+
+test "F2 and F3 change nothing outside a whole conflict" {
+  start = each(
+    "a|\n{two_sides}",
+    "{two_sides}\n|\n{two_sides}",
+    "|{two_sides.replace("=======\n", "")}",
+    "|{two_sides.replace("\tc", "=======")}",
+  )
+
+  expect after(start, each(keys.f2, keys.f3)) == start
+}
+
+test "settling a conflict is one step to undo, even in the midst of typing" {
+  typed = "x{each(keys.f2, keys.f3)}y"
+  expect after(two_sides.replace("é", "é|"), typed + ctrl('z').repeat(2)).replace("|", "")
+    == two_sides.replace("é", "éx")
+}

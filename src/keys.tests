@@ -11,6 +11,8 @@ pub const page_up = "\x1b[5~"
 pub const page_down = "\x1b[6~"
 pub const shift_tab = "\x1b[Z"
 pub const f1 = "\x1bOP"
+pub const f2 = "\x1bOQ"
+pub const f3 = "\x1bOR"
 pub const escape = "\x1b"
 pub const backspace = "\x7f"
 

@@ -35,6 +35,8 @@ const help_text = """
   Ctrl-O           go to the other pane
   Ctrl-F           find
   Ctrl-G           go to the next problem
+  F2               in a conflict, keep the router's
+  F3               in a conflict, keep mine
   Tab, Shift-Tab   indent or outdent the line
   Alt-Up, Down     move the line
   Ctrl-X, Ctrl-V   cut lines, and paste them

@@ -144,9 +144,24 @@ test "Ctrl-G visits each problem in turn" {
   }
 }
 
+test "a conflict blocks saving until it's settled" {
+  var user = open("hostname a")
+  user.session.send_event(:paste("<<<<<<< router\nvlan 1\n=======\nvlan 2\n>>>>>>> mine\n"))
+  shown = user.press(ctrl('s'))
+  expect shown.contains("1 problem") and shown.contains("Not saved") and Fs.files.is_empty()
+  expect shown.contains("line 1: conflict: F2 keeps the router's side, and F3 keeps mine")
+
+  expect user.press(ctrl('g') + ctrl('o') + keys.f2).contains("1 problem")
+  expect user.press(ctrl('g') + keys.f3 + ctrl('s')).contains("Saved")
+  expect io.read_text("changes/edge.conf-1/apply.txt") == "vlan 2\nexit\n"
+}
+
 test "F1 lists the keys" {
   var user = open("")
-  expect user.press(keys.f1).contains("undo and redo")
+  shown = user.press(keys.f1)
+  expect shown.contains("undo and redo") and shown.contains("has a problem")
+  expect shown.contains("F2               in a conflict, keep the router's")
+  expect shown.contains("F3               in a conflict, keep mine")
   expect not user.press(keys.escape).contains("undo and redo")
 }
 
