@@ -21,6 +21,23 @@ pub fn between(before: Config, after: Config, edit lists: Positions) -> List<Edi
   compare([], before.entries, after.entries, edit lists)
 }
 
+// Whether the two differ in nothing but the order of lines whose order doesn't matter.
+pub fn are_same(before: [Frozen<Entry>], after: [Frozen<Entry>]) -> Bool {
+  claim result == same_settings(before, after)
+
+  for slot, (was, now) in by_slot(before, after) {
+    if was.map(at => before[at].line) != now.map(at => after[at].line) { return false }
+    if slot is :section(_)
+        and not was.all(
+          one => now.all(other => are_same(before[one].children, after[other].children))
+        ) {
+      return false
+    }
+  }
+
+  true
+}
+
 fn compare(
   path: [Frozen<Line>],
   before: [Frozen<Entry>],

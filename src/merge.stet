@@ -1,0 +1,124 @@
+// Decides what becomes of each setting, when the router and I have both changed a configuration.
+import diff
+import ./config { Entry, same_settings }
+import ./conflict { Side }
+import ./edits { are_same }
+import ./rules { Slot }
+import ./stretches { Entries, Versions }
+
+// Something that the merged section holds, with the entries that stand for it in the router's
+// version and in mine. Only a conflict has more than one on a side.
+pub data Item { outcome: Outcome, router: Entries, mine: Entries }
+
+pub type Outcome =
+  | kept                // The router's entry stays as it is.
+  | carried             // Mine is added, or replaces the router's.
+  | shared(List<Item>)  // Both have the section, and these are inside it.
+  | conflict
+
+// Merges the entries of one section, or of the top level. What's removed has no item. The items of
+// an ordered list are in its order.
+pub fn section(entries: Versions<Entries>) -> List<Item> {
+  var items = List<Item>()
+  for slot, setting in by_slot(entries) {
+    if slot is :list(_) {
+      for stretch in stretches.cut(setting) { items.append(merge_stretch(stretch)) }
+    } else if merge_setting(slot, setting) is some(item) {
+      items.push(item)
+    }
+  }
+
+  items
+}
+
+fn by_slot(entries: Versions<Entries>) -> Map<Slot, Versions<Entries>> {
+  var slots = Map<Slot, Versions<Entries>>()
+  absent = Versions<Entries> { base: [], router: [], mine: [] }
+  for entry in entries.base {
+    slots.get_or_insert(entry.line.slot, absent).base.push(entry)
+  }
+
+  for entry in entries.router {
+    slots.get_or_insert(entry.line.slot, absent).router.push(entry)
+  }
+
+  for entry in entries.mine {
+    slots.get_or_insert(entry.line.slot, absent).mine.push(entry)
+  }
+
+  slots
+}
+
+// The side whose state a setting takes, or none if they conflict.
+fn winner(setting: Versions<Entries>) -> Side? {
+  spec router_changed = not same_settings(setting.base, setting.router)
+  spec mine_changed = not same_settings(setting.base, setting.mine)
+  spec sides_agree = same_settings(setting.router, setting.mine)
+
+  // A side gives way only if it changed nothing, or made the same change.
+  claim if result == :router { not mine_changed or sides_agree }
+  claim if result == :mine { not router_changed }
+
+  // There's a conflict just when they made different changes.
+  claim (result is none) == (router_changed and mine_changed and not sides_agree)
+
+  if are_same(setting.base, setting.mine) or are_same(setting.router, setting.mine) {
+    return :router
+  }
+
+  if are_same(setting.base, setting.router) { :mine } else { none }
+}
+
+// For a slot that holds one entry at most.
+fn merge_setting(slot: Slot, setting: Versions<Entries>) -> Item? {
+  (router, mine) = (setting.router, setting.mine)
+  if slot is :section(_) and router is [theirs] and mine is [ours] {
+    base = setting.base.flat_map(entry => entry.children)
+    inside = section(Versions { base, router: theirs.children, mine: ours.children })
+    return Item { outcome: :shared(inside), router, mine }
+  }
+
+  outcome: Outcome = match winner(setting) {
+    some(:router) => if router.is_empty() { return none } else { :kept }
+    some(:mine) => if mine.is_empty() { return none } else { :carried }
+    none => :conflict
+  }
+
+  Item { outcome, router, mine }
+}
+
+fn merge_stretch(stretch: Versions<Entries>) -> List<Item> {
+  match winner(stretch) {
+    some(:router) => keep_routers(stretch.router, stretch.mine)
+    some(:mine) => carry_mine(stretch.router, stretch.mine)
+    none => [Item { outcome: :conflict, router: stretch.router, mine: stretch.mine }]
+  }
+}
+
+// A line of mine is still there if the router has only moved it.
+fn keep_routers(router: Entries, mine: Entries) -> List<Item> {
+  var unpaired = Map<Text, Entries>(), items = List<Item>()
+  for entry in reverse mine { unpaired.get_or_insert(entry.line.text, []).push(entry) }
+  for entry in router {
+    partner = unpaired.get_or_insert(entry.line.text, []).pop()
+    items.push(Item {
+      outcome: :kept,
+      router: [entry],
+      mine: if partner is some(found) { [found] } else { [] },
+    })
+  }
+
+  items
+}
+
+// The lines that I haven't moved stay as the router has them.
+fn carry_mine(router: Entries, mine: Entries) -> List<Item> {
+  changes = diff.items(texts(router), texts(mine))
+  changes.filter_map(change => match change {
+    :same(theirs, ours) => Item { outcome: :kept, router: [router[theirs]], mine: [mine[ours]] }
+    :added(ours) => Item { outcome: :carried, router: [], mine: [mine[ours]] }
+    :removed(_) => none
+  })
+}
+
+fn texts(entries: [Frozen<Entry>]) -> List<Str> { entries.map(entry => entry.line.text[..]) }
