@@ -8,13 +8,20 @@ import ./placing
 import ./stretches { Versions }
 
 // `step` is what a section adds to its lines' indentation, if the router has no lines there.
-type Writer { router: read Layout, mine: read Layout, step: Text, rows: List<Text> = [] }
+type Writer {
+  router: read Layout,
+  mine: read Layout,
+  step: Text,
+  new_comments: Map<LineNumber, List<Text>>,
+  rows: List<Text> = [],
+}
 
 pub fn merged_text(base: Layout, router: Layout, mine: Layout) -> Text {
   if router.text == base.text { return mine.text }
 
   items = merge.section(Versions { base: base.entries, router: router.entries, mine: mine.entries })
-  var writer = Writer { router, mine, step: router.indent_step() else mine.indent_step() else "" }
+  step = router.indent_step() else mine.indent_step() else ""
+  var writer = Writer { router, mine, step, new_comments: mine.new_comments(base) }
   writer.section(items, router.entries, mine.entries, from: 0, to: router.rows.size, indent: "")
 
   text = writer.rows.map(row => "{row}\n").join("")
@@ -100,6 +107,7 @@ fn Writer.keep(edit self, theirs: Entry) {
 }
 
 fn Writer.add(edit self, ours: Entry, indent: Str) {
+  for comment in @new_comments.get(ours.number) else [] { @rows.push("{indent}{comment}") }
   @rows.push("{indent}{@mine.line(ours)}")
   for child in ours.children { @add(child, "{indent}{@step}") }
 }

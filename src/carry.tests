@@ -80,3 +80,27 @@ test "a conflict gathers its lines, with their comments, and leaves other settin
   expect carried("", "  {a}/  vlan 1/! for b/{b}", c) == "</  {a}/! for b/  {b}/=/  {c}/>/  vlan 1"
   expect carried(a, "", "{b}/vlan 1/{c}/vlan 2") == "</=/{b}/{c}/>/vlan 1/vlan 2/"
 }
+
+test "an added line brings the new comments directly above it, and my others are dropped" {
+  mine = "! a/hostname b/! b//! c/  ! d/vlan 1/ ! e/ name a/ ! f"
+  expect carried("hostname a", "hostname a/bgp 1/\tgroup G", mine)
+    == "hostname b/! c/! d/vlan 1/\t! e/\tname a/bgp 1/\tgroup G"
+}
+
+test "an old comment isn't brought, even if the router has dropped it" {
+  (base, mine) = ("vlan 1/! old/vlan 3", "vlan 1/! old/! new/vlan 2/vlan 3")
+  expect carried(base, "{base}/", mine) == "vlan 1/! new/vlan 2/! old/vlan 3/"
+  expect carried(base, "vlan 1/vlan 3", mine) == "vlan 1/! new/vlan 2/vlan 3"
+  expect carried("vlan 1/ ! old", "vlan 1", "vlan 1/ ! old/ name a") == "vlan 1/ name a"
+}
+
+test "a comment is new if it's another copy, or in another section" {
+  expect carried("!/vlan 1", "!/vlan 1/", "!/vlan 1/!/vlan 2") == "!/vlan 1/!/vlan 2/"
+  expect carried("vlan 1/ ! a/ name a", "vlan 1/ ! a/ name a/", "vlan 2/ ! a/ name a")
+    == "vlan 2/ ! a/ name a/"
+}
+
+test "my side of a conflict brings its new comments" {
+  expect carried("", "name-server a", "! b/name-server b")
+    == "</name-server a/=/! b/name-server b/>"
+}
