@@ -1,3 +1,10 @@
+import random { Rng }
+import ./conflict { Side }
+import ./generate
+import ./merge_model { Dispute, Merge, state }
+import ./model { Router, Setting }
+import ./outline { Node }
+import ./rules { Rules }
 import ./samples
 
 // A `/` parts the lines, and the markers are cut short.
@@ -103,4 +110,124 @@ test "a comment is new if it's another copy, or in another section" {
 test "my side of a conflict brings its new comments" {
   expect carried("", "name-server a", "! b/name-server b")
     == "</name-server a/=/! b/name-server b/>"
+}
+
+// Random settings, and two versions that are a few edits away. They may share some of those.
+fn random_versions(edit rng: Rng) -> Versions<Router> {
+  (empty, spread) = match rng.below(3) {
+    0 => (generate.router(edit rng), 3)
+    1 => (generate.layered_router(), 2)
+    else => (generate.listing_router(), 3 + rng.below(20))
+  }
+
+  base = generate.filled(edit rng, empty, tries: 25, spread)
+  var router = copy base
+  for _ in 0..rng.below(4) { generate.edit_once(edit rng, edit router, spread) }
+
+  var mine = if rng.chance(0.3) { copy router } else { copy base }
+  for _ in 0..rng.below(20) {
+    generate.edit_once(edit rng, edit router, spread)
+    generate.edit_once(edit rng, edit mine, spread)
+  }
+
+  Versions { base, router, mine }
+}
+
+// Writes the settings in a random order, with random indentation and comments.
+fn laid_out(edit rng: Rng, device: Router) -> Layout {
+  Layout.parse(
+    generate.document(edit rng, device.held),
+    Rules.parse(generate.rule_file(device.rules)),
+  )
+}
+
+// Reads the text as the plain router would, after each conflict is settled for one side.
+fn settled(text: Str, side: Side, device: Router) -> List<Setting> {
+  var kept = List<Str>(), within: Side? = none
+  for line in text.lines() {
+    match line {
+      "<<<<<<< router" => within = :router
+      "=======" => within = :mine
+      ">>>>>>> mine" => within = none
+      else => if within is none or within == side { kept.push(line) }
+    }
+  }
+
+  read_settings(outline.parse(kept.join("\n")), [], device)
+}
+
+fn read_settings(nodes: [Node], path: [Text], device: Router) -> List<Setting> {
+  nodes.flat_map(node => {
+    setting = device.read(path, single_spaced(node.text)) else panic("{node.text} is out of place")
+    [setting] + read_settings(node.children, setting.inner_path(), device)
+  })
+}
+
+fn single_spaced(line: Str) -> Text { line.words().list().join(" ") }
+
+fn disputes_in(text: Str) -> List<Dispute> {
+  text.split_text("<<<<<<< router\n").list()[1..].map(rest => {
+    (router, mine) = rest.cut_text(">>>>>>> mine").0.cut_text("=======\n")
+    Dispute {
+      router: setting_lines(router),
+      mine: setting_lines(mine else panic("it has no divider")),
+    }
+  })
+}
+
+fn setting_lines(text: Str) -> List<Text> {
+  text.lines().map(single_spaced).filter(line => line != "" and line != "! note").sorted()
+}
+
+fn in_order(disputes: [Dispute]) -> List<Dispute> { disputes.sorted_by(dispute => "{dispute}") }
+
+test "random versions merge as in a plain model, whichever of them is the router's" (seed: u64) {
+  var rng = random.new(seed)
+  held = random_versions(edit rng)
+  base = laid_out(edit rng, held.base)
+  (router, mine) = (laid_out(edit rng, held.router), laid_out(edit rng, held.mine))
+  (text, exchanged) = (merged_text(base, router, mine), merged_text(base, mine, router))
+  for (side, other) in [(Side.router, Side.mine), (Side.mine, Side.router)] {
+    var plain = Merge { keeps_mine: side is :mine }
+    plain.section([], held.base.held, held.router.held, held.mine.held)
+    expect state(settled(text, side, held.base)) == state(plain.held)
+    expect in_order(disputes_in(text)) == in_order(plain.disputes)
+    expect state(settled(exchanged, other, held.base)) == state(plain.held)
+  }
+
+  turned = disputes_in(exchanged).map(one => Dispute { router: one.mine, mine: one.router })
+  expect in_order(turned) == in_order(disputes_in(text))
+}
+
+test "if only one side changed any setting, the result has that side's" (seed: u64) {
+  var rng = random.new(seed)
+  held = random_versions(edit rng)
+  (base, retyped) = (laid_out(edit rng, held.base), laid_out(edit rng, held.base))
+  changed = laid_out(edit rng, held.mine)
+  text = merged_text(base, retyped, changed)
+  expect disputes_in(text).is_empty()
+  expect state(settled(text, :router, held.base)) == held.mine.settings()
+
+  // There's nothing to carry, or the router already has it all.
+  if changed.text != base.text {
+    expect merged_text(base, changed, retyped) == changed.text
+    expect merged_text(base, changed, laid_out(edit rng, held.mine)) == changed.text
+  }
+}
+
+// This knows nothing of stretches, or of what conflicts.
+test "no change of a side is lost unless a conflict is settled against it" (seed: u64) {
+  var rng = random.new(seed)
+  held = random_versions(edit rng)
+  base = laid_out(edit rng, held.base)
+  text = merged_text(base, laid_out(edit rng, held.router), laid_out(edit rng, held.mine))
+  for (side, own) in [(Side.router, held.router.held), (Side.mine, held.mine.held)] {
+    merged = settled(text, side, held.base)
+    for line in held.base.held + own {
+      copies = own.count(other => other == line)
+      if copies != held.base.held.count(other => other == line) {
+        expect merged.count(other => other == line) == copies
+      }
+    }
+  }
 }

@@ -57,6 +57,12 @@ pub fn layered_router() -> Router {
   }
 }
 
+// Returns an empty router that has lists among other settings, so that its lists grow long.
+pub fn listing_router() -> Router {
+  lines = [rule_of(:ordered, "line <any>"), rule_of(:replace, "value = <any>")]
+  Router { rules: [lines[0], lines[1], rule_of(:section, "part", copy lines)] }
+}
+
 fn rule_of(kind: Kind, pattern: Str, take inner: List<Rule> = []) -> Rule {
   words = pattern.words().map(word => copy word)
   Rule { kind, words: words.filter(word => word != "="), key_size: words.find("="), inner }
