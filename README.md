@@ -25,6 +25,35 @@ Each save makes a new folder, such as `changes/edge.conf-1`, that holds `apply.t
 
 Every save starts from the original, so a later script is instead of the earlier ones, and its message says so. Once you've run a script on the router, open its `edited.conf` as the new original.
 
+## If the router has changed
+
+A script is only right for the configuration that it was made from. If the router has changed since a save or a draft, carry your edits over to its newer configuration:
+
+    tmp/main newer.conf examples/router.rules --carry changes/edge.conf-1
+
+From there `newer.conf` is the original, for the margin, both scripts and later saves. The folder is only read, and needs an `original.conf` and an `edited.conf` that have no problems.
+
+Use `--resume` while CONFIG is still the one that the text was edited from. It takes the text as it is, so on a newer configuration its script would undo the router's changes. It's also the way back into a draft that has problems or conflicts: resume on the draft's `original.conf`, mend it, and save. The two options can't be used together.
+
+**Merging** compares settings, not text, in the old original, the router's version and yours.
+- A setting that one side added, changed or removed takes that side's state. The same change on both sides is made once, and different changes conflict.
+- A section that both sides have is merged inside, even if both added it. If one side removed it and the other changed a setting in it, the whole section is one conflict.
+- In an ordered list, the lines that stand once in each of the three versions cut it into stretches, and each stretch counts as one setting. **If those lines differ in order, or any other line falls in two stretches, the whole list counts as one.** So if either side has moved a line, or the list repeats a `remark` in two stretches, even changes that are far apart conflict.
+- If the merged text uses a name that's no longer defined, it opens with that as an ordinary problem.
+
+**The text** is CONFIG's, with its comments, blank lines and order. A replaced line keeps its place. An added line follows the nearest line above it in your text that its section still holds, or else goes first, as far as its list's order allows. It brings any new comments directly above it, and is indented to suit CONFIG. Your other comments are dropped. But if CONFIG's text is just the old original's, yours opens unchanged.
+
+**A conflict** stands where its setting belongs, and either side may be empty.
+
+    interface eth1
+    <<<<<<< router
+      mtu 4000
+    =======
+      mtu 1500
+    >>>>>>> mine
+
+Each is one problem, and blocks saving. Ctrl-G goes to it, and with the cursor anywhere in it, F2 keeps the router's side and F3 keeps yours. You can also edit it, and delete the markers. Other problems are shown once the conflicts are settled.
+
 ## Configurations and rules
 
 In both files, a line belongs to the nearest one above it that's indented less, and a line that begins with `!` is a comment. A rule is a kind and a pattern. Each line of the configuration follows the first rule in its section that matches it.
@@ -104,4 +133,4 @@ Those proofs start from a command that has been read. Reading a script, carrying
 
 ## The code
 
-`outline`, `pattern`, `rules` and `config` read the files. `edits` finds the differences, and `schedule` and `build_order` put them in an order that works. `safe_order` improves that by the rules above, using `effect`, `usage` and `lifetimes` to find which command should follow which, and `precedence` and `clash` to sort them. `script` and `positions` write the commands. `change` checks those on `router`, which keeps its `name_counts`, and `saving` writes them. `document` and `app` hold the editor's state, and `view` and `editor_pane` draw it. For the tests, `model` is the plain router, `order_model` is the plain judge, and `generate` makes random rules and configurations.
+`outline`, `pattern`, `rules` and `config` read the files. `edits` finds the differences, and `schedule` and `build_order` put them in an order that works. `safe_order` improves that by the rules above, using `effect`, `usage` and `lifetimes` to find which command should follow which, and `precedence` and `clash` to sort them. `script` and `positions` write the commands. `change` checks those on `router`, which keeps its `name_counts`, and `saving` writes them. To carry edits over, `merge` and `stretches` decide each setting, `placing` and `layout` find where lines go, `carry` writes the text, and `conflict` reads its markers. `document` and `app` hold the editor's state, and `view` and `editor_pane` draw it. For the tests, `model` is the plain router, `order_model` is the plain judge, `merge_model` is the plain merge, and `generate` makes random rules and configurations.

@@ -1,4 +1,4 @@
-// confedit CONFIG RULES [--out FOLDER] [--resume FILE]
+// confedit CONFIG RULES [--out FOLDER] [--resume FILE | --carry FOLDER]
 //
 // Edits a router's configuration, and shows the commands that would make the same changes to it.
 import cli
@@ -10,7 +10,9 @@ import system
 import terminal
 import extra/term_ui as ui
 import ./app { App }
+import ./carry
 import ./change { Original }
+import ./layout { Layout }
 import ./outline { Problem }
 import ./rules { Rules }
 import ./saving { Destination }
@@ -38,10 +40,15 @@ data Options {
   rules: cli.File,    // which settings replace, accumulate or depend on order
   out: cli.File?,     // where to save, in place of ./changes
   resume: cli.File?,  // start from this edited text, in place of CONFIG's
-}
+  carry: cli.File?,   // make the edits in this save or draft to CONFIG
+} where resume is none or carry is none, "--carry and --resume can't be used together"
 
 Options is cli.Cli {
-  config as "CONFIG", rules as "RULES", out as "--out FOLDER", resume as "--resume FILE"
+  config as "CONFIG",
+  rules as "RULES",
+  out as "--out FOLDER",
+  resume as "--resume FILE",
+  carry as "--carry FOLDER"
 }
 
 // How long the program has to finish after a signal such as SIGTERM. Unsaved edits are lost if
@@ -50,8 +57,8 @@ const time_to_stop = 10m
 
 data BadFile { name: Text, problems: List<Problem> }
 
-fn read_document(file: cli.File) -> Text {
-  text = io.read_text(file.path())
+fn read_document(path: Path) -> Text {
+  text = io.read_text(path)
   text.trim_prefix("\u{feff}").split('\n').map(without_returns).join("\n")
 }
 
@@ -61,19 +68,37 @@ fn without_returns(line: Str) -> Str {
 }
 
 fn load(options: Options) -> App {
-  rules_text = read_document(options.rules)
+  rules_text = read_document(options.rules.path())
   dialect = Rules.parse(rules_text) catch problem {
     fail BadFile { name: options.rules.text(), problems: [problem] }
   }
 
-  text = read_document(options.config)
+  text = read_document(options.config.path())
   original = Original.parse(text, dialect) catch invalid {
     fail BadFile { name: options.config.text(), problems: invalid.problems }
   }
 
-  start = if options.resume is some(file) { read_document(file) } else { text }
+  start = match (options.resume, options.carry) {
+    (some(file), _) => read_document(file.path())
+    (_, some(saved)) => carry.merged_text(
+      base: read_saved(saved, "original.conf", dialect),
+      router: lay_out(options.config.text(), text, dialect),
+      mine: read_saved(saved, "edited.conf", dialect),
+    )
+    else => text
+  }
+
   folder: Path = if options.out is some(out) { out.path() } else { "changes" }
   App.new(original, start, Destination { folder, name: file_name(options.config.text()) })
+}
+
+fn read_saved(folder: cli.File, name: Str, dialect: Rules) -> Layout {
+  text = read_document("{folder.path()}/{name}")
+  lay_out("{folder.text().trim_suffix("/")}/{name}", text, dialect)
+}
+
+fn lay_out(name: Str, text: Str, dialect: Rules) -> Layout {
+  Layout.parse(text, dialect) catch invalid { fail BadFile { name, problems: invalid.problems } }
 }
 
 fn file_name(path: Str) -> Str { path.cut_last('/').1 else path }
@@ -102,7 +127,7 @@ fn run_on_screen(edit state: Screen) -> ui.Ending {
 }
 
 // For an ending that gave the user no chance to save, such as a dropped connection.
-fn rescue_edits(state: App) {
+fn rescue_edits(state: App, options: Options) {
   if not state.has_unsaved_edits() { return }
 
   draft = state.save_draft() catch e {
@@ -113,7 +138,8 @@ fn rescue_edits(state: App) {
     return Log.line("confedit: can't save your edits, so they're printed above: {e}")
   }
 
-  Log.line("confedit: your edits were kept. To go on, add --resume {draft.display()}")
+  how: LogLine = if options.carry is none { "add" } else { "leave out --carry, and add" }
+  Log.line("confedit: your edits were kept. To go on, {how} --resume {draft.display()}")
 }
 
 fn main() -> u8 {
@@ -127,7 +153,7 @@ fn main() -> u8 {
 
   var state = Screen { app: loaded }
   ending = run_on_screen(edit state) catch e {
-    rescue_edits(state.app)
+    rescue_edits(state.app, options)
     return io.report(1, "confedit: can't use the terminal: {e}")
   }
 
@@ -140,6 +166,6 @@ fn main() -> u8 {
     return 0
   }
 
-  rescue_edits(state.app)
+  rescue_edits(state.app, options)
   130  // as a shell reports Ctrl-C
 }

@@ -196,3 +196,91 @@ test "replace rules that disagree about a name are refused, with both lines" wit
     expect outcome.exit_code == 1 and outcome.stderr.contains("lines 1 and 2")
   })
 }
+
+const first_save = "changes/edge.conf-1"
+
+// Saves `mine` as an edit of the example, and then carries that over to the router's newer text.
+fn with_carried(mine: Str, router: Str, scene: fn(HostProcess)) {
+  with_files(samples.edge, () => {
+    write_file("mine", mine)
+    first = start_editor("--resume mine")
+    first.type_text(ctrl('s') + ctrl('q'))
+    expect first.wait_for_exit(5s) == 0
+
+    write_file("edge.conf", router)
+    scene(start_editor("--carry {first_save}"))
+  })
+}
+
+// Saves, and returns the script and its reverse, with a `/` between their commands.
+fn save_as(editor: HostProcess, number: Int) -> (Text, Text) {
+  folder = "changes/edge.conf-{number}"
+  press(editor, ctrl('s'), "Saved in {folder}")
+  (commands_in("{folder}/apply.txt"), commands_in("{folder}/revert.txt"))
+}
+
+fn commands_in(file: Str) -> Text {
+  (read_file(file) else panic("it wasn't saved")).lines().map(line => line.trim()).join(" / ")
+}
+
+const port_22 = "  permit tcp from OFFICE port 22\n"
+
+fn with_permit(text: Str, port: Int) -> Text {
+  text.replace("  deny ip", "  permit tcp any port {port}\n  deny ip")
+}
+
+fn with_mtu(text: Str, bytes: Int) -> Text { text.replace("mtu 9000", "mtu {bytes}") }
+
+fn with_ntp(text: Str, host: Int) -> Text {
+  text.replace("192.0.2.11\n", "192.0.2.11\nntp server 192.0.2.{host}\n")
+}
+
+test "carried edits give scripts for the router as it is now" with scenarios {
+  mine = with_mtu(with_permit(samples.edge, 80), 1500)
+  router = with_ntp(samples.edge.replace(port_22, ""), 12)
+  with_carried(mine, router, editor => {
+    (apply, revert) = save_as(editor, 2)
+    expect apply
+      == "acl OUTSIDE / insert 2 permit tcp any port 80 / exit / interface eth1 / mtu 1500 / exit"
+    expect revert
+      == "acl OUTSIDE / delete 2 permit tcp any port 80 / exit / interface eth1 / mtu 9000 / exit"
+    expect read_file("changes/edge.conf-2/original.conf") == router
+    expect read_file("changes/edge.conf-2/edited.conf") == with_mtu(with_permit(router, 80), 1500)
+    expect read_file("{first_save}/original.conf") == samples.edge
+    expect read_file("{first_save}/edited.conf") == mine
+  })
+}
+
+test "carrying a save onto its own edited text gives that, and no commands" with scenarios {
+  mine = with_mtu(with_permit(samples.edge, 80), 1500)
+  with_carried(mine, mine, editor => {
+    expect save_as(editor, 2) == ("", "")
+    expect read_file("changes/edge.conf-2/edited.conf") == mine
+  })
+}
+
+test "a folder to carry needs both its files" with scenarios {
+  (present, absent) = each(("edited.conf", "original.conf"), ("original.conf", "edited.conf"))
+  with_files(samples.edge, () => {
+    write_file("old/{present}", samples.edge)
+    outcome = run_command("edge.conf rules --carry old")
+    expect outcome.exit_code == 1 and outcome.stderr.contains("old/{absent}")
+  })
+}
+
+test "a problem in a folder to carry is reported by file and line" with scenarios {
+  (name, line) = (each("original.conf", "edited.conf"), each("bogus", "======="))
+  with_files("hostname a", () => {
+    for file in ["original.conf", "edited.conf"] { write_file("draft/{file}", "hostname a") }
+    write_file("draft/{name}", "hostname a\n{line}")
+    outcome = run_command("edge.conf rules --carry {each("draft", "draft/")}")
+    expect outcome.exit_code == 1 and outcome.stderr.starts_with("draft/{name}:2: ")
+  })
+}
+
+test "--carry with --resume is a usage error" with scenarios {
+  with_files("", () => {
+    outcome = run_command("edge.conf rules --carry old --resume edge.conf")
+    expect outcome.exit_code == 2 and outcome.stderr.contains("--carry and --resume")
+  })
+}
