@@ -284,3 +284,110 @@ test "--carry with --resume is a usage error" with scenarios {
     expect outcome.exit_code == 2 and outcome.stderr.contains("--carry and --resume")
   })
 }
+
+// Ends the session with a comment typed at the top, and returns the rest of its draft.
+fn drafted(editor: HostProcess) -> Text {
+  editor.type_text("{keys.ctrl_home}! later\r{ctrl('c')}")
+  expect editor.wait_for_exit(5s) == 130
+  draft = read_file("changes/edge.conf-draft-1/edited.conf") else panic("there's no draft")
+  draft.strip_prefix("! later\n") else panic("the comment is missing")
+}
+
+fn in_conflict(router: Str, mine: Str) -> Text {
+  "<<<<<<< router\n{router}=======\n{mine}>>>>>>> mine\n"
+}
+
+fn with_two_mtus(scene: fn(HostProcess)) {
+  with_carried(with_ntp(with_mtu(samples.edge, 1500), 13), with_mtu(samples.edge, 4000), scene)
+}
+
+const my_mtu_script = "ntp server 192.0.2.13 / interface eth1 / mtu 1500 / exit"
+
+test "a conflict is settled one way, undone, and settled the other" with scenarios {
+  with_two_mtus(editor => {
+    press(editor, "", "1 problem")
+    press(editor, ctrl('s'), "Not saved")
+    expect read_file("changes/edge.conf-2/apply.txt") is none
+
+    editor.type_text(ctrl('g') + keys.f2)
+    expect save_as(editor, 2).0 == "ntp server 192.0.2.13"
+
+    press(editor, ctrl('z'), "1 problem")
+    editor.type_text(ctrl('g') + keys.f3)
+    expect save_as(editor, 3)
+      == (my_mtu_script, "interface eth1 / mtu 4000 / exit / no ntp server 192.0.2.13")
+  })
+}
+
+test "a draft resumes with its conflict" with scenarios {
+  with_two_mtus(editor => {
+    both = in_conflict("  mtu 4000\n", "  mtu 1500\n")
+    expect drafted(editor) == with_ntp(samples.edge, 13).replace("  mtu 9000\n", both)
+    expect read_file("changes/edge.conf-draft-1/original.conf") == with_mtu(samples.edge, 4000)
+    flag = "--resume changes/edge.conf-draft-1/edited.conf"
+    expect editor.terminal_output().contains("leave out --carry, and add {flag}")
+
+    resumed = start_editor(flag)
+    press(resumed, ctrl('s'), "Not saved")
+    resumed.type_text(ctrl('g') + keys.f3)
+    expect save_as(resumed, 2).0 == my_mtu_script
+  })
+}
+
+test "deleting just the markers keeps both sides' lines" with scenarios {
+  with_carried(with_permit(samples.edge, 80), with_permit(samples.edge, 25), editor => {
+    press(editor, "", "1 problem")
+    editor.type_text(ctrl('g') + [ctrl('x'), ctrl('x'), ctrl('x')].join(keys.down))
+    expect save_as(editor, 2).0 == "acl OUTSIDE / insert 4 permit tcp any port 80 / exit"
+  })
+}
+
+test "if either side has moved a line, its whole list is one conflict" with scenarios {
+  (port_443, deny) = ("  permit tcp any port 443\n", "  deny ip any log\n")
+  (list, exchanged) = ("{port_22}{port_443}{deny}", "{port_443}{port_22}{deny}")
+  (router, mine) = each((exchanged, with_permit(list, 80)), ("{port_443}{deny}", exchanged))
+  with_carried(samples.edge.replace(list, mine), samples.edge.replace(list, router), editor => {
+    expect drafted(editor) == samples.edge.replace(list, in_conflict(router, mine))
+  })
+}
+
+const eth1 = "interface eth1\n  mtu 9000\n  vlan 10\n  vlan 20\n"
+
+test "a section that I removed and the router changed is one conflict" with scenarios {
+  with_carried(samples.edge.replace(eth1, ""), with_mtu(samples.edge, 4000), editor => {
+    editor.type_text(ctrl('g') + keys.f3)
+    expect save_as(editor, 2)
+      == ("no interface eth1", "interface eth1 / mtu 4000 / vlan 10 / vlan 20 / exit")
+
+    editor.type_text(ctrl('z'))
+    expect drafted(editor) == samples.edge.replace(eth1, in_conflict(with_mtu(eth1, 4000), ""))
+  })
+}
+
+test "a section that the router has only rearranged is removed" with scenarios {
+  router = samples.edge.replace("  vlan 10\n  vlan 20\n", "  vlan 20\n  ! staff\n  vlan 10\n")
+  with_carried(samples.edge.replace(eth1, ""), router, editor => {
+    expect save_as(editor, 2).0 == "no interface eth1"
+  })
+}
+
+test "the router's new use of a name that I removed is an ordinary problem" with scenarios {
+  mine = samples.edge.replace("vlan 20\n  name guests\n", "").replace("  vlan 20\n", "")
+  with_carried(mine, samples.edge + "interface eth2\n  vlan 20\n", editor => {
+    press(editor, "", "line 39: vlan 20 isn't defined")
+    press(editor, ctrl('s'), "Not saved")
+    editor.type_text(ctrl('g') + ctrl('x'))
+    expect save_as(editor, 2).0
+      == "interface eth1 / no vlan 20 / exit / interface eth2 / no vlan 20 / exit / no vlan 20"
+  })
+}
+
+test "a section that both added is merged, with the router's indentation" with scenarios {
+  mine = samples.edge + "interface eth2\n  ! for the lab\n  mtu 1500\n"
+  tabbed = samples.edge.replace("  ", "\t") + "interface eth2\n"
+  with_carried(mine, tabbed + "\tdescription spare\n", editor => {
+    expect save_as(editor, 2).0 == "interface eth2 / mtu 1500 / exit"
+    expect read_file("changes/edge.conf-2/edited.conf")
+      == tabbed + "\t! for the lab\n\tmtu 1500\n\tdescription spare\n"
+  })
+}
