@@ -2,6 +2,7 @@
 """Edits a 90,000-line configuration in the built program, $PROGRAM, and replays what it saves on a
 second simulated router, which shares no code with the program's."""
 import collections
+import contextlib
 import fcntl
 import os
 import pathlib
@@ -104,22 +105,29 @@ def press(keyboard, keys, expected):
     print(f"{expected.decode()} after {time.monotonic() - started:.2f} s")
 
 
+@contextlib.contextmanager
+def editor(name, *flags):
+    """Runs the program on a terminal of its own, and gives that terminal's keyboard."""
+    keyboard, terminal = pty.openpty()
+    fcntl.ioctl(terminal, termios.TIOCSWINSZ, struct.pack("4H", 24, 80, 0, 0))
+    command = [os.environ["PROGRAM"], name, "rules", *flags, "--out", "saved"]
+    program = subprocess.Popen(command, stdin=terminal, stdout=terminal, umask=0)
+    os.close(terminal)
+    try:
+        yield keyboard
+    finally:
+        program.kill()
+        program.wait()
+
+
 def save(name, original, edited, rules=RULES):
     """Has the program save a change, with a hostname typed in, and returns its two scripts."""
     for file, text in [("rules", rules), (name, original), ("edited", edited)]:
         pathlib.Path(file).write_text(text)
 
-    keyboard, terminal = pty.openpty()
-    fcntl.ioctl(terminal, termios.TIOCSWINSZ, struct.pack("4H", 24, 80, 0, 0))
-    command = [os.environ["PROGRAM"], name, "rules", "--resume", "edited", "--out", "saved"]
-    program = subprocess.Popen(command, stdin=terminal, stdout=terminal, umask=0)
-    os.close(terminal)
-    try:
+    with editor(name, "--resume", "edited") as keyboard:
         press(keyboard, b"", b"commands")
         press(keyboard, b"hostname core-router-one\r\x13", b"Saved")
-    finally:
-        program.kill()
-        program.wait()
 
     # Even with no umask, only the owner can read a save.
     saved = pathlib.Path(f"saved/{name}-1")
@@ -201,3 +209,42 @@ down = [f"alias {LINKS} host"] + [f"alias {n} to {n + 1}" for n in reversed(rang
 scripts = save("aliases", "\n".join(up), "\n".join(sorted(down)), CLASH_RULES)
 for wanted, script in zip([down, up], scripts):
     assert [command for command in script.splitlines() if "hostname" not in command] == wanted
+
+
+def carry(name, base, router, mine, shown=b"commands", keys=b""):
+    """Has the program carry my edits over, and returns the script that it saves after those keys."""
+    folder = pathlib.Path(f"{name}-earlier")
+    folder.mkdir()
+    (folder / "original.conf").write_text(base)
+    (folder / "edited.conf").write_text(mine)
+    pathlib.Path(name).write_text(router)
+    pathlib.Path("rules").write_text(RULES)
+    started = time.monotonic()
+    with editor(name, "--carry", str(folder)) as keyboard:
+        press(keyboard, b"", shown)
+        assert time.monotonic() - started < 10
+        press(keyboard, keys + b"\x13", b"Saved")
+
+    assert sorted(path.name for path in folder.iterdir()) == ["edited.conf", "original.conf"]
+    return pathlib.Path(f"saved/{name}-1/apply.txt").read_text()
+
+
+def acls(count, ports):
+    return "".join(
+        f"acl A{n}\n" + "".join(f"  permit {n}.{port}\n" for port in ports) for n in range(count)
+    )
+
+
+# I add a line at the top of each ACL, and the router has one more at the bottom.
+for count, size in [(20_000, 4), (1, 90_000)]:
+    versions = [range(size), [*range(size), "last"], ["first", *range(size)]]
+    script = carry(f"acls{count}", *(acls(count, ports) for ports in versions))
+    assert script == "".join(f"acl A{n}\n  insert 1 permit {n}.first\nexit\n" for n in range(count))
+
+# The router has shuffled that long ACL, so all of it is one conflict. F3 keeps my side.
+base, shuffled, mine = range(90_000), random.Random(0).sample(range(90_000), 90_000), range(1, 90_000)
+versions = [acls(1, ports) for ports in [base, shuffled, mine]]
+script = carry("shuffled", *versions, shown=b"F3", keys=b"\x07\x1bOR")
+router = Router(versions[1])
+router.run(script)
+assert router.sections == Router(versions[2]).sections
