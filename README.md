@@ -117,7 +117,9 @@ Those proofs start from a command that has been read. Reading a script, carrying
 **Also proved.**
 - If the edited configuration differs from the original only in the order of lines whose order doesn't matter, any pair that's returned is empty. This starts from the two parsed configurations.
 - A line follows the first rule that fits it, and is the setting, with the names, that the rule says. A parsed configuration sets nothing twice, and a `replace` line's setting is just its words before the `=`.
-- A save's `apply.txt`, `revert.txt` and `edited.conf` are given the script, its reverse and the editor's text at that moment. A save that fails doesn't mark your edits as saved. The proof stops at `add_text`, which hands a name and its text to the library.
+- A save's `apply.txt`, `revert.txt`, `edited.conf` and `original.conf` are given the script, its reverse, the editor's text at that moment and the original's text. A draft gets the last two. A save that fails doesn't mark your edits as saved. The proof stops at `add_text`, which hands a name and its text to the library.
+- No script is saved while a line of the text is one of the three markers. That a marker still counts with other spacing is only tested.
+- Given the three versions of one setting, stretch or removed section, a side gives way only if it changed nothing there, or made the same change. There's a conflict just when they made different changes, whichever side is the router's. Cutting a list into stretches keeps all its lines, in order. Finding those three versions, where a list is cut, and writing the outcome as text are only tested.
 - Commands count as up to date only if they were planned for the text that was last read from the editor. That it's read again after each key is only tested.
 - The program writes only by creating new folders, never asks to replace one, and always asks for files that only their owner can read.
 
@@ -127,6 +129,7 @@ Those proofs start from a command that has been read. Reading a script, carrying
 - After each command, an edited list's first match is the old list's or the new list's. That's tried on lists whose lines all use one name, or all define one.
 - Rules 2 to 5 of a script's order. Wherever a random script breaks one, a plain judge searches for a better order. In a run by hand of 40,000 scripts it found one for 7, all under random rule files. That's the last limit above.
 - Which pairs of `replace` rules are refused, and that the lines of any other pair replace each other. That's tried on every shape of key of up to two words.
+- A whole merge. On random versions under random rules, its text has the settings and conflicts of a plain merge that shares nothing with it, with the sides exchanged too. No change is lost, and if only one side changed anything, the result has that side's settings. Where lines and comments go is tested on examples. Carrying edits over 20,000 lists, or one of 90,000 lines, opens in about a second.
 - A save is whole or absent after a kill, a power cut or a disk error, and two editors can save at once. The files hold the text that they were given, and really are private.
 - The keys and the screen, and that a draft is kept after Ctrl-C or a signal, even on a slow disk.
 - A rewrite of 90,000 lines is replayed on another router, written separately in Python, and a small edit to those lines gives just its own commands. Planning takes one or two seconds and about 230 MB, or three or four seconds if all those lines are one ordered list that's shuffled. Tangles of 30,000 names are planned too, and so are 10,000 filters that are edited and passed round in a ring. The time for a single clash can grow as the square of its size, and was 2 to 8 seconds for 60,000 commands.

@@ -1,6 +1,7 @@
 // The state of an editing session. This module knows nothing about the screen.
 import ./change { Change, Original, Unverified }
 import ./config { Invalid }
+import ./conflict
 import ./document { Document }
 import ./outline { Problem }
 import ./saving { Destination }
@@ -90,6 +91,9 @@ pub fn App.save(edit self) -> Path {
   claim before Destination.save_change(_, planned, _) {
     identical(planned, (old @original).change_to((old @document).text()))
   }
+
+  // No script is saved while a conflict's marker remains.
+  claim before Destination.save_change(_, planned, _) { conflict.is_settled(planned.edited_text) }
 
   // A later merge has to start from the same original as the scripts.
   claim before Destination.save_change(_, _, original_text) {

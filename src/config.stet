@@ -77,6 +77,8 @@ pub proof fn moving_keeps_settings(
 }
 
 pub fn Config.parse(text: Str, dialect: Rules) -> Config {
+  claim if succeeds { conflict.is_settled(text) }
+
   // A rule could take a marker for a setting, and a conflict's two sides would seem to repeat one.
   unsettled = conflict.problems(text)
   if not unsettled.is_empty() { fail Invalid { problems: unsettled } }

@@ -12,8 +12,17 @@ pub type Side = router | mine
 // The rows of its markers, which count from 0. It has fewer than three if some have been deleted.
 data Conflict { rows: List<Size> } where rows.size > 0
 
+// No line is one of the three markers.
+pub spec fn is_settled(text: Str) -> Bool {
+  every line in text.lines() {
+    line != "<<<<<<< router" and line != "=======" and line != ">>>>>>> mine"
+  }
+}
+
 // Spacing doesn't hide a marker, except that an indented row of `=` may be part of a banner.
-pub fn marker_in(line: Str) -> Marker? {
+fn marker_in(line: Str) -> Marker? {
+  claim if line is "<<<<<<< router" | "=======" | ">>>>>>> mine" { result is not none }
+
   // This runs on every line at every key, and few lines get past it.
   if line.trim_start().bytes is not ['<' | '=' | '>', ..] { return none }
 
@@ -24,6 +33,8 @@ pub fn marker_in(line: Str) -> Marker? {
 
 // A marker belongs with the one above it if that's the order that they're written in.
 fn find_all(lines: [Str]) -> List<Conflict> {
+  claim result.is_empty() == every line in lines { marker_in(line) is none }
+
   var found = List<Conflict>(), previous = Marker.closing
   for row, line in lines {
     marker = marker_in(line) else continue
@@ -37,6 +48,8 @@ fn find_all(lines: [Str]) -> List<Conflict> {
 
 // Each conflict is one problem, at its first marker.
 pub fn problems(text: Str) -> List<Problem> {
+  claim if result.is_empty() { is_settled(text) }
+
   find_all(text.lines()).map(conflict => Problem {
     number: conflict.rows[0] + 1,
     message: if conflict.rows.size == Marker.all.size {

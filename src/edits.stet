@@ -25,13 +25,34 @@ pub fn between(before: Config, after: Config, edit lists: Positions) -> List<Edi
 pub fn are_same(before: [Frozen<Entry>], after: [Frozen<Entry>]) -> Bool {
   claim result == same_settings(before, after)
 
-  for slot, (was, now) in by_slot(before, after) {
+  slots = by_slot(before, after)
+  for slot, (was, now) in slots {
+    invariant every done: Slot {
+      _rest.has(done) or lines_in(before, done) == lines_in(after, done)
+    }
+
+    prove was == indexes_in(before, slot) and now == indexes_in(after, slot)
+    prove was.map(at => before[at].line) == lines_in(before, slot)
+    prove now.map(at => after[at].line) == lines_in(after, slot)
     if was.map(at => before[at].line) != now.map(at => after[at].line) { return false }
-    if slot is :section(_)
-        and not was.all(
-          one => now.all(other => are_same(before[one].children, after[other].children))
-        ) {
-      return false
+  }
+
+  for at, one in before {
+    invariant every done in before[..at] {
+      every other in after {
+        if done.line.slot is :section(_) and done.line.slot == other.line.slot {
+          same_settings(done.children, other.children)
+        }
+      }
+    }
+
+    if one.line.slot is not :section(_) { continue }
+    (_, now) = slots.get(one.line.slot) else panic("every entry has its slot")
+    prove now == indexes_in(after, one.line.slot)
+    for rank, other in now {
+      invariant every done in now[..rank] { same_settings(one.children, after[done].children) }
+
+      if not are_same(one.children, after[other].children) { return false }
     }
   }
 

@@ -69,8 +69,23 @@ fn winner(setting: Versions<Entries>) -> Side? {
   if are_same(setting.base, setting.router) { :mine } else { none }
 }
 
+// Whether a setting conflicts doesn't depend on which side is the router's.
+pub proof fn conflicts_are_mutual(setting: Versions<Entries>, exchanged: Versions<Entries>) {
+  require identical(exchanged, Versions { ..setting, router: setting.mine, mine: setting.router })
+  claim (winner(setting) is none) == (winner(exchanged) is none)
+
+  config.sameness_is_mutual(setting.router, setting.mine)
+  config.sameness_is_mutual(setting.mine, setting.router)
+}
+
 // For a slot that holds one entry at most.
 fn merge_setting(slot: Slot, setting: Versions<Entries>) -> Item? {
+  // A setting that either side has is dropped only if the other removed it, and it's unchanged.
+  claim if result is none {
+    (setting.router.is_empty() or same_settings(setting.base, setting.router))
+      and (setting.mine.is_empty() or same_settings(setting.base, setting.mine))
+  }
+
   (router, mine) = (setting.router, setting.mine)
   if slot is :section(_) and router is [theirs] and mine is [ours] {
     base = setting.base.flat_map(entry => entry.children)
