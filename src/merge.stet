@@ -75,7 +75,6 @@ pub proof fn conflicts_are_mutual(setting: Versions<Entries>, exchanged: Version
   claim (winner(setting) is none) == (winner(exchanged) is none)
 
   config.sameness_is_mutual(setting.router, setting.mine)
-  config.sameness_is_mutual(setting.mine, setting.router)
 }
 
 // For a slot that holds one entry at most.
