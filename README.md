@@ -33,7 +33,7 @@ A script is only right for the configuration that it was made from. If the route
 
 From there `newer.conf` is the original, for the margin, both scripts and later saves. The folder is only read, and needs an `original.conf` and an `edited.conf` that have no problems.
 
-Use `--resume` while CONFIG is still the one that the text was edited from. It takes the text as it is, so on a newer configuration its script would undo the router's changes. It's also the way back into a draft that has problems or conflicts: resume on the draft's `original.conf`, mend it, and save. The two options can't be used together.
+Use `--resume` while CONFIG is still the one that the text was edited from. It takes the text as it is, so on a newer configuration its script would undo the router's changes. It's also the only way back into a draft that has problems or conflicts. If the router has changed since that draft, resume it with its `original.conf` as CONFIG, mend the text, save, and carry that save over. The two options can't be used together.
 
 **Merging** compares settings, not text, in the old original, the router's version and yours.
 - A setting that one side added, changed or removed takes that side's state. The same change on both sides is made once, and different changes conflict.
@@ -119,13 +119,13 @@ Those proofs start from a command that has been read. Reading a script, carrying
 - A line follows the first rule that fits it, and is the setting, with the names, that the rule says. A parsed configuration sets nothing twice, and a `replace` line's setting is just its words before the `=`.
 - A save's `apply.txt`, `revert.txt`, `edited.conf` and `original.conf` are given the script, its reverse, the editor's text at that moment and the original's text. A draft gets the last two. A save that fails doesn't mark your edits as saved. The proof stops at `add_text`, which hands a name and its text to the library.
 - No script is saved while a line of the text is one of the three markers. That a marker still counts with other spacing is only tested.
-- Given the three versions of one setting, stretch or removed section, a side gives way only if it changed nothing there, or made the same change. There's a conflict just when they made different changes, whichever side is the router's. Cutting a list into stretches keeps all its lines, in order. Finding those three versions, where a list is cut, and writing the outcome as text are only tested.
+- In deciding between the three versions of one setting, stretch or removed section, a side gives way only if it changed nothing there, or made the same change. It's a conflict just when they made different changes, whichever side is the router's. Cutting a list into stretches keeps all its lines, in order. Finding those three versions, where a list is cut, and carrying the decision out in the text are only tested.
 - Commands count as up to date only if they were planned for the text that was last read from the editor. That it's read again after each key is only tested.
 - The program writes only by creating new folders, never asks to replace one, and always asks for files that only their owner can read.
 
 **Only tested.**
 - Reading the rule file, and a configuration's indentation and comments. The planner and the simulated router share that code, so the check above can't see a slip in it. Both are compared with a plain router that shares nothing with them, on random rule files, commands and configurations.
-- A configuration is accepted just when some order of commands could build it, and there are working scripts between any two. That's tried on unrelated pairs, on reorderings, and on small edits to a few hundred lines. Settings that weren't edited are never disturbed, even partway through a script.
+- A configuration with no markers is accepted just when some order of commands could build it, and there are working scripts between any two. That's tried on unrelated pairs, on reorderings, and on small edits to a few hundred lines. Settings that weren't edited are never disturbed, even partway through a script.
 - After each command, an edited list's first match is the old list's or the new list's. That's tried on lists whose lines all use one name, or all define one.
 - Rules 2 to 5 of a script's order. Wherever a random script breaks one, a plain judge searches for a better order. In a run by hand of 40,000 scripts it found one for 7, all under random rule files. That's the last limit above.
 - Which pairs of `replace` rules are refused, and that the lines of any other pair replace each other. That's tried on every shape of key of up to two words.
