@@ -1,8 +1,7 @@
 # Notes
 
 ## Open questions
-- When I carry over the removal of a section, should CONFIG's comments inside it stay? Here they go with it, since they'd otherwise seem to be about the section above. Comments above its header stay.
-- Is an indented `=======` a marker? Here it isn't, so that a banner which has such a line still opens. The other two markers count wherever they stand.
+- When a section is replaced, what if a line outside it goes on using a name that's defined inside? Removing the old section first would break rules 4 and 9. Here the new one comes first in that case, and the screen warns of it. The same goes where a list's first match or "finish before use" needs that. Would you rather the script took such lines away and put them back, though you didn't edit them? This can't arise under the example rules.
 
 ## Rules that must always hold
 1. Running the script on my original configuration gives the settings that I edited.
@@ -17,6 +16,8 @@
 10. When edits are carried over, no change to a setting, the router's or mine, is lost or undone, unless I settle a conflict that way or edit it myself.
 11. Exchanging the router's version and mine gives the same conflicts, with their sides exchanged, and otherwise the same settings. If only one side changed any setting, there's no conflict, and the result has that side's settings.
 12. No script is saved while a conflict's marker remains.
+13. No accepted configuration has two sections that replace each other.
+14. A rule file with no `=` in a `section` rule gives the same scripts as it did before that was allowed.
 
 ## Other rules
 - Spacing between words doesn't matter, even in a description, but case does. A tab indents to the next multiple of eight columns. Indenting with any other blank, such as a no-break space, is a problem.
@@ -27,6 +28,7 @@
 - Using an undefined name is a problem, as is a circle of lines that each need another to exist first. Sections whose contents use each other are fine: they're created empty, and then filled.
 - A problem in the original or the rule file stops the program with exit code 1. One in the edited text blocks saving, and the last commands stay on screen, marked as out of date.
 - "Adding before removing" covers a new section's header and not its lines, so a release can come between them.
+- A replaced section is removed before its replacement is created, but see the open question. That's part of "adding before removing", so it wins over "release before editing".
 - In a script's order, replacing a line is neither adding nor removing one, and a name that's in both lines is neither a new use nor a release. Moving an ordered line is both.
 - Of two releases that clash, one that comes before taking an old object apart wins.
 - A command that has to wait is put off, with the rest of its visit to the section where the rules allow.
@@ -41,6 +43,9 @@
 - Ctrl-Z undoes in the editor, and suspends the program anywhere else.
 - `original.conf` is CONFIG as it was read, so it has no byte-order mark or carriage returns.
 - A marker in CONFIG, or in a folder that's carried over, is a problem there too.
+- An indented `=======` isn't a marker, so that a banner which has such a line still opens. The other two markers count wherever they stand.
+- When I carry over the removal of a section, CONFIG's comments inside it go with it. Those above its header stay.
+- Ctrl-G shows a conflict as far as the last marker that it still has.
 - If I've deleted some of a conflict's markers, the rest are still one problem, and F2 and F3 leave them alone.
 - A comment is new if my text has it more often in that section than the old original did. My side of a conflict brings its new comments too.
 - An added line can follow a line whose value the router has replaced, or a conflict. It goes above any of CONFIG's comments and blank lines that come next.
