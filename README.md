@@ -52,7 +52,7 @@ Use `--resume` while CONFIG is still the one that the text was edited from. It t
       mtu 1500
     >>>>>>> mine
 
-Each is one problem, and blocks saving. Ctrl-G goes to it, and with the cursor anywhere in it, F2 keeps the router's side and F3 keeps yours. You can also edit it, and delete the markers. Other problems are shown once the conflicts are settled.
+Each is one problem, and blocks saving. Ctrl-G goes to it and brings all of it into view, or puts its first marker on the top row if it doesn't fit. With the cursor anywhere in it, F2 keeps the router's side and F3 keeps yours. You can also edit it, and delete the markers. Other problems are shown once the conflicts are settled.
 
 ## Configurations and rules
 

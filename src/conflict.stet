@@ -60,6 +60,15 @@ pub fn problems(text: Str) -> List<Problem> {
   })
 }
 
+// The row of the last marker of the conflict that begins at row `first`, if one does.
+pub fn last_row(lines: [Str], first: Size) -> Size? {
+  for conflict in find_all(lines) {
+    if conflict.rows[0] == first { return conflict.rows.last() }
+  }
+
+  none
+}
+
 // Rows `first` to `last` give way to the lines in `kept`.
 pub data Settlement { first: Size, last: Size, kept: [Str] }
 

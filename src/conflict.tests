@@ -38,6 +38,11 @@ test "a stray marker doesn't join the conflict beside it" {
   expect problem_lines(spelled_out("<<=>>")) == [1, 2, 5]
 }
 
+test "a conflict ends at the last marker that it has" {
+  text = spelled_out("a<b=c>d<e=f")
+  expect [0, 1, 3, 7].map(row => last_row(text.lines(), row)) == [none, 5, none, 9]
+}
+
 test "spacing doesn't hide a marker" {
   expect problem_lines(each("======= ", "<<<<<<<\trouter", "  >>>>>>>  mine ")) == [1]
 }

@@ -2,11 +2,13 @@
 import extra/term_ui as ui
 import extra/tui { Frame, Style }
 import ./app { App }
+import ./conflict
 import ./edits { Action }
 import ./outline
 
-// The first row and column that are in view.
-pub data Viewport { top: Size = 0, left: Size = 0 }
+// The first row and column that are in view. `follows_conflict` asks to see all of any conflict
+// that begins on the cursor's row.
+pub data Viewport { top: Size = 0, left: Size = 0, follows_conflict: Bool = false }
 
 pub table action_mark(action: Action) -> (Str, Style) {
   :add     => ("+", Style { color: :green })
@@ -26,7 +28,8 @@ pub fn show(edit state: App, edit viewport: Viewport) {
     lines = text.split('\n').list()
     gutter = "{lines.size} + ".size
     (row, column) = (state.document.row(), state.document.column())
-    viewport.top = start_to_show(row, min(viewport.top, max(lines.size - rows, 0)), rows)
+    last = if viewport.follows_conflict { conflict.last_row(lines, row) else row } else { row }
+    viewport.top = start_to_show_all(row, last, min(viewport.top, max(lines.size - rows, 0)), rows)
     viewport.left = start_to_show(column, 0, columns - gutter)
 
     ui.canvas((edit frame) => {
@@ -44,6 +47,15 @@ fn start_to_show(target: Size, start: Size, size: Int) -> Size {
   claim if size > 0 { result <= target < result + size }
 
   min(target, max(start, target - size + 1))
+}
+
+// The same for all of `first` to `last`. If they don't fit, the window starts at `first`.
+fn start_to_show_all(first: Size, last: Size, start: Size, size: Int) -> Size {
+  claim if size > 0 { result <= first < result + size }
+  claim if 0 <= last - first < size { last < result + size }
+  claim if last - first >= size >= 0 { result == first }
+
+  start_to_show(first, start_to_show(last, start, size), size)
 }
 
 fn draw_lines(edit frame: Frame, lines: [Str], viewport: Viewport, gutter: Size, cursor_row: Size) {

@@ -17,10 +17,10 @@ fn with_files(config: Str, scene: fn()) {
 }
 
 // Types the keys, and waits for the screen to show the text.
-fn press(editor: HostProcess, typed: Str, expected: Str) {
+fn press(editor: HostProcess, typed: Str, expected: Str, columns: Size = 80) {
   editor.type_text(typed)
   expect becomes_true(5s, () => {
-    var pane = tui.Pane.new(80, 24, 0)
+    var pane = tui.Pane.new(columns, 24, 0)
     _ = pane.push(editor.terminal_output().bytes)
     pane.frame(0).text().contains(expected)
   })
@@ -316,6 +316,18 @@ test "a conflict is settled one way, undone, and settled the other" with scenari
     editor.type_text(ctrl('g') + keys.f3)
     expect save_as(editor, 3)
       == (my_mtu_script, "interface eth1 / mtu 4000 / exit / no ntp server 192.0.2.13")
+  })
+}
+
+test "Ctrl-G brings a whole conflict into view, with the cursor on its first line" with scenarios {
+  with_carried(with_mtu(samples.edge, 1500), with_mtu(samples.edge, 4000), editor => {
+    editor.resize(100, 24)
+    press(editor, ctrl('g'), "35   >>>>>>> mine", columns: 100)
+    for row in ["31 ? <<<<<<< router", "32     mtu 4000", "33   =======", "34     mtu 1500"] {
+      press(editor, "", row, columns: 100)
+    }
+
+    press(editor, "!", "!<<<<<<< router", columns: 100)
   })
 }
 

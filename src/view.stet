@@ -50,6 +50,7 @@ const help_text = """
 pub fn show(edit screen: Screen) {
   ui.intercept_keys(_ => {
     screen.notice = none
+    screen.viewport.follows_conflict = false
     screen.key_count += 1
     false
   })
@@ -98,6 +99,7 @@ fn shortcuts(edit screen: Screen) {
 
   if ui.is_pressed(:char('g'), mods: :ctrl) {
     screen.app.go_to_next_problem()
+    screen.viewport.follows_conflict = true
     ui.focus("document")
   }
 

@@ -156,6 +156,33 @@ test "a conflict blocks saving until it's settled" {
   expect io.read_text("changes/edge.conf-1/apply.txt") == "vlan 2\nexit\n"
 }
 
+// The conflict begins at line 41, and has this many lines on my side.
+fn open_conflict(size: Int) -> User {
+  var user = open("")
+  (padding, mine) = ("!\n".repeat(40), "name-server a\n".repeat(size))
+  user.session.send_event(:paste("{padding}<<<<<<< router\n=======\n{mine}>>>>>>> mine\n{padding}"))
+  user
+}
+
+test "Ctrl-G shows a whole conflict, or else starts the pane with it" {
+  // The pane has 18 rows.
+  size = each(0, 2, 15, 16, 60)
+  var user = open_conflict(size)
+  _ = user.press(each(keys.ctrl_home, keys.ctrl_end))
+  shown = user.press(ctrl('g'))
+  expect user.screen.app.document.row() == 40 and shown.contains("41 ? <<<<<<< router")
+  expect shown.contains(">>>>>>> mine") == (size <= 15)
+  if size >= 15 { expect shown.lines()[1].contains("<<<<<<< router") }
+}
+
+test "only Ctrl-G scrolls to the end of a conflict, even if the cursor needn't move" {
+  var user = open_conflict(2)
+  expect not user.press(keys.ctrl_home + keys.down.repeat(40)).contains("=======")
+  expect user.press(ctrl('g')).contains(">>>>>>> mine")
+  expect user.press(keys.down).contains(">>>>>>> mine")
+  expect not user.press(keys.ctrl_home + keys.down.repeat(40)).contains("=======")
+}
+
 test "F1 lists the keys" {
   var user = open("")
   shown = user.press(keys.f1)
