@@ -125,6 +125,7 @@ fn read_entries(
   claim sets_nothing_twice(result)
 
   var entries = List<Frozen<Entry>>(), filled_by = Map<Slot, LineNumber>()
+  var keyed_by = Map<Text, LineNumber>()
   for node in nodes {
     invariant every entry in entries {
       entry.line.slot is :list(_) or filled_by.has(entry.line.slot)
@@ -136,12 +137,14 @@ fn read_entries(
       continue
     }
 
-    slot = found.line.slot
-    earlier = filled_by.get(slot)
+    (slot, section_key) = (found.line.slot, found.line.section_key)
+    rival = if section_key is some(key) { keyed_by.get(key) } else { none }
+    earlier = filled_by.get(slot) else rival
     if earlier is some(first) {
       problems.push(Problem { number, message: "line {first} already sets this" })
     } else if slot is not :list(_) {
       filled_by[slot] = number
+      if section_key is some(key) { keyed_by[key] = number }
     }
 
     if slot is not :section(_) and node.children.first() is some(child) {

@@ -2,8 +2,10 @@ import random
 import ./generate
 import ./samples
 
-fn problems_in(text: Str) -> List<Text> {
-  _ = samples.parsed(text) catch Invalid(invalid) {
+fn problems_in(text: Str) -> List<Text> { problems_under(samples.dialect(), text) }
+
+fn problems_under(dialect: Rules, text: Str) -> List<Text> {
+  _ = Config.parse(text, dialect) catch Invalid(invalid) {
     return invalid.problems.map(problem => "{problem.number}: {problem.message}")
   }
 
@@ -31,6 +33,30 @@ test "only an ordered line can be repeated" {
   expect problems_in("acl A\n remark --\n remark --").is_empty()
 }
 
+test "two sections that replace each other are a problem, whichever rule each follows" {
+  dialect = Rules.parse("section bgp = <as>\nsection bgp = <as> view <name>")
+  expect problems_under(dialect, "bgp 1\nbgp 2\nbgp 1 view a\nbgp 1")
+    == [2, 3, 4].map(number => "{number}: line 1 already sets this")
+}
+
+test "sections replace each other only in one place, and by the same words before an =" {
+  dialect = Rules.parse("""
+    section vrf <name>
+      section ospf v2|v3 = <process>
+    section ospf v2
+    section ospf v2 defaults
+    replace ospf v2 = off
+    section ospf v2|v3 = <process>
+    """)
+
+  text = each(
+    "ospf v2 3\nvrf RED\n ospf v2 1\n ospf v3 1\nvrf BLUE\n ospf v2 2",
+    "ospf v2 1\nospf v2\nospf v2 defaults\nospf v2 off",
+  )
+
+  expect problems_under(dialect, text).is_empty()
+}
+
 test "a name has to be defined, above or below, as the right kind" {
   expect problems_in("interface a\n filter in A\nacl A").is_empty()
   expect problems_in("interface a\n filter in A\npolicy A") == ["2: acl A isn't defined"]
@@ -48,7 +74,7 @@ test "lines that each need the other to exist first are refused" {
   expect problems_in("pool A includes B\npool B includes A\npool B").is_empty()
 }
 
-test "under any rules, a configuration is valid just when commands could build it" (seed: u64) {
+test "under any rules, a configuration is valid just when a plain router says so" (seed: u64) {
   var rng = random.new(seed)
   empty = generate.router(edit rng)
   dialect = Rules.parse(generate.rule_file(empty.rules))
@@ -56,7 +82,7 @@ test "under any rules, a configuration is valid just when commands could build i
     var plain = generate.filled(edit rng, empty, tries: 20, spread: 3)
     generate.scatter(edit rng, edit plain, tries: 3, spread: 3)
     text = generate.document(edit rng, plain.held)
-    if plain.can_be_built() {
+    if plain.is_valid() {
       expect Config.parse(text, dialect) succeeds
     } else {
       expect Config.parse(text, dialect) fails Invalid { .. }

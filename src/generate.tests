@@ -18,7 +18,7 @@ fn rules(edit rng: Rng, count: Size, levels: Int) -> List<Rule> {
     var words: List<Text> = [pick(edit rng, first_words)]
     for _ in 0..rng.below(4) { words.push(pick(edit rng, later_words)) }
 
-    has_equals = kind is :replace or (kind is :ordered and rng.chance(0.5))
+    has_equals = kind is :replace or (kind is :ordered | :section and rng.chance(0.5))
     key_size: Size? = if has_equals { rng.below(words.size + 1) } else { none }
     last = words.size - 1
     if rng.chance(0.2) and key_size != words.size and words[last][0] != '+' { words[last] += "..." }
@@ -145,13 +145,19 @@ pub fn scatter(edit rng: Rng, edit device: Router, tries: Int, spread: Int) {
 pub fn filled(edit rng: Rng, empty: Router, tries: Int, spread: Int) -> Router {
   var device = copy empty
   scatter(edit rng, edit device, tries, spread)
+  var held = List<Setting>()
+  for setting in device.held {
+    if not held.any(other => other.is_rival_of(setting)) { held.push(setting) }
+  }
+
+  device.held = held
   Router { ..device, held: device.buildable_part() }
 }
 
 // Tries one command in a random section, and keeps it if the settings are still valid.
 pub fn edit_once(edit rng: Rng, edit device: Router, spread: Int) {
   var edited = Router { ..device, path: section(edit rng, device) }
-  if edited.obey(command(edit rng, edited, spread)) and edited.can_be_built() {
+  if edited.obey(command(edit rng, edited, spread)) and edited.is_valid() {
     device.held = edited.held
   }
 }

@@ -16,6 +16,16 @@ pub data Router { rules: List<Rule>, held: List<Setting> = [], path: List<Text> 
 
 pub fn Setting.inner_path(self) -> List<Text> { @place.path + [@text] }
 
+// Whether these are the headers of two sections that replace each other.
+pub fn Setting.is_rival_of(self, other: Setting) -> Bool {
+  (some(size), some(other_size)) = (@rule.key_size, other.rule.key_size) else return false
+  @rule.kind is :section
+    and other.rule.kind is :section
+    and @place.path == other.place.path
+    and @text != other.text
+    and @text.split(' ').list()[..size] == other.text.split(' ').list()[..other_size]
+}
+
 pub fn Router.rules_at(self, path: [Text]) -> List<Rule> {
   var rules = copy @rules
   for header in path {
@@ -142,8 +152,12 @@ pub fn Router.settings(self) -> Map<Place, List<Text>> {
   lines
 }
 
-// Whether some order of commands gives an empty router these settings.
-pub fn Router.can_be_built(self) -> Bool { @buildable_part().size == @held.size }
+pub fn Router.has_rivals(self) -> Bool {
+  @held.any(one => one.rule.kind is :section and @held.any(other => one.is_rival_of(other)))
+}
+
+// Whether some order of commands gives an empty router these settings, and no section has a rival.
+pub fn Router.is_valid(self) -> Bool { @buildable_part().size == @held.size and not @has_rivals() }
 
 // Leaves out the lines that an empty router would refuse, in whatever order they came.
 pub fn Router.buildable_part(self) -> List<Setting> {

@@ -97,8 +97,9 @@ test "it agrees with a plain router, on any rules and commands" (seed: u64) {
 
     simulated = simulated.after(script, dialect)
     for other in [was, plain] {
-      // Commands can leave a circle of names, which no configuration may have.
-      if not other.can_be_built() { continue }
+      // Commands can leave a circle of names or two rival sections, which no configuration may
+      // have.
+      if not other.is_valid() { continue }
       settings = Config.parse(generate.document(edit rng, other.held), dialect)
       expect simulated.holds(settings) == (other.settings() == plain.settings())
     }

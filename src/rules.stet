@@ -17,7 +17,15 @@ pub type Slot =
   | list(key: Text)     // Holds any number of lines, in order.
 
 // A line and what the rules say about it. Its words have one space between them.
-pub data Line { text: Text, slot: Slot, defines: Object?, needs: List<Object> }
+pub data Line {
+  text: Text,
+  slot: Slot,
+  // A header's words before the `=`, if its rule has one. Sections that share them replace each
+  // other, though each has a slot of its own.
+  section_key: Text?,
+  defines: Object?,
+  needs: List<Object>,
+}
 
 // `inner` is the rules for the lines below it, if it's a section.
 pub data Classified { line: Frozen<Line>, inner: read Rules }
@@ -71,7 +79,7 @@ fn rule_fault(kind: Kind, shape: Pattern, has_children: Bool) -> Text? {
   has_key = shape.key_size is not none
   match kind {
     :accumulate | :replace | :ordered if has_children => "only a section can have rules below it"
-    :section | :accumulate if has_key => "only replace and ordered rules can have an ="
+    :accumulate if has_key => "only section, replace and ordered rules can have an ="
     :replace if not has_key => "a replace rule needs an = before the part that's replaced"
     // One command would then remove an object and create another, with no time to move its users.
     :replace if shape.defines_in_value() => "a replace rule has to define its name before the ="
@@ -86,6 +94,11 @@ spec fn Rule.describes(self, words: [Str], line: Line) -> Bool {
     and @pattern.finds_needs(words, line.needs)
     and @pattern.finds_definition(words, line.defines)
     and size <= words.size
+    and match line.section_key {
+      some(key) =>
+        @kind is :section and @pattern.key_size is not none and key == words[..size].join(" ")
+      none => @kind is not :section or @pattern.key_size is none
+    }
     and match line.slot {
       :section(header) => @kind is :section and header == line.text
       :member(whole) => @kind is :accumulate and whole == line.text
@@ -123,7 +136,9 @@ pub fn Rules.classify(self, source: Str) -> Classified {
       :ordered => :list(found.key)
     }
 
-    line = Line { text, slot, defines: found.defines, needs: found.needs }
+    is_replaceable = rule.kind is :section and rule.pattern.key_size is not none
+    section_key: Text? = if is_replaceable { found.key } else { none }
+    line = Line { text, slot, section_key, defines: found.defines, needs: found.needs }
     return Classified { line: Frozen.of(line), inner: rule.inner }
   }
 

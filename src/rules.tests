@@ -16,6 +16,12 @@ test "each kind of rule gives its own kind of slot" {
   expect slot_of("prefix OURS 10.0.0.0/8") == :list("prefix OURS")
 }
 
+test "only a section whose rule has an = has a section key" {
+  dialect = Rules.parse("{sample}\nsection ospf v2|v3 = <process>")
+  expect dialect.classify("ospf  v3 1").line.section_key == "ospf v3"
+  expect dialect.classify(each("acl A", "hostname a", "prefix P a")).line.section_key is none
+}
+
 test "a section has its own rules, and the first that matches wins" {
   rules = Rules.parse(sample)
   acl = rules.classify("acl WEB").inner
@@ -37,7 +43,7 @@ test "a mistake in the rules is reported with its line" {
     ("swap a = <b>", "begins with"),
     ("replace a <b>", "needs an ="),
     ("replace a = +b", "before the ="),
-    ("section a = <b>", "only replace and ordered"),
+    ("accumulate a = <b>", "only section, replace and ordered"),
     ("ordered a\n  ordered b", "only a section"),
     ("accumulate", "needs a pattern"),
   )
