@@ -29,7 +29,8 @@ section interface <name>
   accumulate vlan @vlan
   accumulate shutdown
 
-section bgp <as-number>
+! There's only one BGP process, so a section with another AS number replaces it.
+section bgp = <as-number>
   section group +group
     replace policy in|out = @policy
   section neighbor <address>

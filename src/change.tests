@@ -103,7 +103,7 @@ fn shuffled(lines: [Draft], edit rng: Rng) -> List<Draft> {
 
 test "there are working scripts between any two configurations" (seed: u64) {
   var rng = random.new(seed)
-  dialect = samples.dialect()
+  dialect = samples.many_bgp_dialect()
   original = Original.parse(written(random_config(edit rng, dialect)), dialect)
   for _ in 0..10 {
     edited = written(random_config(edit rng, dialect))
@@ -113,7 +113,7 @@ test "there are working scripts between any two configurations" (seed: u64) {
 
 test "reordering lines whose order doesn't matter produces no commands" (seed: u64) {
   var rng = random.new(seed)
-  dialect = samples.dialect()
+  dialect = samples.many_bgp_dialect()
   lines = random_config(edit rng, dialect)
   planned = Original.parse(written(lines), dialect).change_to(written(shuffled(lines, edit rng)))
   expect planned.apply.text() == "" and planned.revert.text() == ""

@@ -5,7 +5,7 @@ import graph
 import ./model { Router, Setting }
 
 // The strongest is first. The rule for names is stronger still, since the router enforces it.
-type Rank = first_match | finish | add_first | release
+type Rank = first_match | finish | old_first | add_first | release
 
 // What a command did. `line` is the one that it names.
 data Effect { command: Text, line: Setting, added: List<Setting>, removed: List<Setting> }
@@ -70,7 +70,13 @@ fn Run.wishes(self) -> List<Wish> {
 
       is_beside = effect.line.place.path == other.line.place.path
       if is_beside and effect.removed.is_empty() and other.added.is_empty() {
-        wishes.push(Wish { rank: :add_first, first: at, then: other_at })
+        wishes.push(
+          if effect.line.is_rival_of(other.line) {
+            Wish { rank: :old_first, first: other_at, then: at }
+          } else {
+            Wish { rank: :add_first, first: at, then: other_at }
+          }
+        )
       }
     }
   }

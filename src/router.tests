@@ -61,10 +61,10 @@ test "an object can be removed only after its last use" {
 test "a section can't be removed while a name inside it is used outside it" {
   start = "bgp 1\n group G\n neighbor n\n  group G"
   expect gives(start, "no bgp 1", "")
-  expect run(start + "\nbgp 2\n neighbor n\n  group G", "no bgp 1") fails Refused {
-    reason: :in_use(_),
-    ..,
-  }
+
+  dialect = samples.many_bgp_dialect()
+  device = Router.new(Config.parse(start + "\nbgp 2\n neighbor n\n  group G", dialect))
+  expect device.after("no bgp 1", dialect) fails Refused { reason: :in_use(_), .. }
 }
 
 test "an object lasts until the last line that defines it goes" {

@@ -5,6 +5,7 @@ import ./effect
 import ./lifetimes { Lifetimes }
 import ./precedence { Precedence }
 import ./rules { Line }
+import ./swap { Swap }
 import ./usage { Usage }
 
 // Takes an edit for each command, in an order that the router accepts.
@@ -19,12 +20,14 @@ pub fn arrange(steps: [Edit], before: Config, after: Config) -> List<Edit> {
   taken = effects.map(found => found.removed.references[..])
   dismantled = edited.map(objects => objects.filter(object => not after.objects.has(object)))
   (was, now) = (Usage.of(before), Usage.of(after))
+  swaps = swap.find_all(steps)
 
-  strongest_first = [
+  strongest_first: List<Precedence?> = [
     first_match(steps),
     // Finish before use.
     now.edits_before_uses(edited, given),
-    adding_before_removing(steps),
+    old_before_new(steps, swaps),
+    adding_before_removing(steps, swaps),
     // Release before editing, and above all before an object is taken apart to be removed.
     was.edits_before_uses(dismantled.map(objects => objects[..]), taken).reversed(),
     was.edits_before_uses(edited, taken).reversed(),
@@ -34,7 +37,7 @@ pub fn arrange(steps: [Edit], before: Config, after: Config) -> List<Edit> {
   names = Lifetimes.of(before, effects)
   var order = copy working, links = nesting(steps)
   for rule in strongest_first {
-    links = links.plus(rule)
+    links = links.plus(rule else continue)
     order = names.improve(copy links, order)
   }
 
@@ -80,14 +83,38 @@ fn first_match(steps: [Edit]) -> Precedence {
   links
 }
 
-fn adding_before_removing(steps: [Edit]) -> Precedence {
+// With no swap there's no such rule, since even a pass that adds no link can move commands.
+fn old_before_new(steps: [Edit], swaps: [Swap]) -> Precedence? {
+  if swaps.is_empty() { return none }
+
+  var links = Precedence.new(steps.size)
+  for pair in swaps { links.link(pair.removal, pair.creation) }
+  links
+}
+
+// In each section, swaps come after the other additions, and before the other removals.
+fn adding_before_removing(steps: [Edit], swaps: [Swap]) -> Precedence {
   var links = Precedence.new(steps.size), milestones = Map<Text, Int>()
+  var all_swapped = Map<Text, Int>(), swapped = Set<Int>()
+  for pair in swaps {
+    section = place(steps[pair.creation].piece.path)
+    milestone = all_swapped.get_or_insert_by(section, () => links.add_milestone())
+    links.link(pair.creation, milestone)
+    swapped.extend([pair.removal, pair.creation])
+  }
+
   for at, step in steps {
-    all_added = milestones.get_or_insert_by(place(step.piece.path), () => links.add_milestone())
+    section = place(step.piece.path)
+    all_added = milestones.get_or_insert_by(section, () => links.add_milestone())
     match step.action {
-      :add => links.link(at, all_added)
+      :add => if not swapped.has(at) { links.link(at, all_added) }
       :replace => {}
-      :remove => links.link(all_added, at)
+      :remove => {
+        links.link(all_added, at)
+        if not swapped.has(at) and all_swapped.get(section) is some(milestone) {
+          links.link(milestone, at)
+        }
+      }
     }
   }
 

@@ -12,6 +12,10 @@ fn commands_under(dialect: Rules, before: Str, after: Str) -> Text {
 
 fn commands(before: Str, after: Str) -> Text { commands_under(samples.dialect(), before, after) }
 
+fn many_bgp_commands(before: Str, after: Str) -> Text {
+  commands_under(samples.many_bgp_dialect(), before, after)
+}
+
 test "a script is indented like the configuration" {
   after = samples.parsed(samples.edge.replace("64501", "64502"))
   expect Script.between(samples.parsed(samples.edge), after).text()
@@ -70,7 +74,7 @@ test "a section that only uses its own names goes in one command" {
 
 test "a definition can move to another section while it's in use" {
   before = "bgp 1\n group G\nbgp 2\n neighbor n\n  group G"
-  expect commands(before, "bgp 2\n neighbor n\n  group G\n group G")
+  expect many_bgp_commands(before, "bgp 2\n neighbor n\n  group G\n group G")
     == "bgp 2; group G; exit; exit; no bgp 1"
 }
 
@@ -187,13 +191,13 @@ test "filters that are exchanged are finished first, and their clash excuses not
 
 test "an object that nothing uses in between is removed before it's defined again" {
   inside = "\n neighbor n\n  group G\n group G"
-  expect commands("bgp 1{inside}", "bgp 2{inside}")
+  expect many_bgp_commands("bgp 1{inside}", "bgp 2{inside}")
     == "bgp 2; exit; no bgp 1; bgp 2; group G; exit; neighbor n; group G; exit; exit"
 }
 
 test "of two old definitions, the one that can wait is the one that outlasts the use" {
   before = "bgp 1\n group G\n group H\nbgp 2\n group G\n neighbor n\n  group G"
-  expect commands(before, "bgp 2\n group H\n neighbor n\n  group H")
+  expect many_bgp_commands(before, "bgp 2\n group H\n neighbor n\n  group H")
     == "bgp 2; group H; exit; exit; no bgp 1; bgp 2; neighbor n; group H; exit; no group G; exit"
 }
 
@@ -257,4 +261,89 @@ test "a circle isn't unlinked while it's still in use" {
   )
 
   expect comes_before(script, "policy in C", each("delete 1 call A", "delete 1 call B"))
+}
+
+const renumbered: Text = samples.edge.replace("bgp 64500", "bgp 64510")
+
+fn renumbering(from: Int, to: Int) -> Text {
+  "no bgp {from}; bgp {to}; group TRANSIT; policy out EXPORT; exit; "
+    + "neighbor 198.51.100.1; remote-as 64501; group TRANSIT; exit; exit"
+}
+
+test "a section is removed before the one that replaces it is created" {
+  expect commands(samples.edge, renumbered) == renumbering(64500, 64510)
+  expect commands(renumbered, samples.edge) == renumbering(64510, 64500)
+  expect many_bgp_commands(samples.edge, renumbered).starts_with("bgp 64510; exit; no bgp 64500")
+}
+
+test "an = makes no difference to editing, adding or removing a section" {
+  without_bgp = samples.edge.cut_text("bgp 64500").0
+  expect commands(samples.edge, without_bgp) == "no bgp 64500"
+
+  edited: Text = each(copy without_bgp, samples.edge.replace("64501", "64502"))
+  expect commands(samples.edge, edited) == many_bgp_commands(samples.edge, edited)
+  expect commands(edited, samples.edge) == many_bgp_commands(edited, samples.edge)
+}
+
+test "other lines are still added before a section is replaced, and removed after" {
+  expect commands(samples.edge, renumbered.replace("192.0.2.11", "192.0.2.12"))
+    == "ntp server 192.0.2.12; {renumbering(64500, 64510)}; no ntp server 192.0.2.11"
+}
+
+test "a policy that both sections use is edited while neither does" {
+  inside = "\n group G\n  policy in P"
+  expect commands("policy P\nbgp 1{inside}", "policy P\n reject all\nbgp 2{inside}")
+    == "no bgp 1; policy P; reject all; exit; bgp 2; group G; policy in P; exit; exit"
+}
+
+const vrf_rules = """
+  section vrf <name>
+    section ospf v2|v3 = <process>
+      replace cost = <n>
+  """
+
+test "a section is replaced inside another, and its neighbors are left alone" {
+  others = "\n  cost 10\n ospf v3 1\nvrf BLUE\n ospf v2 1"
+  (from, to) = each((1, 7), (7, 1))
+  (before, after) = ("vrf RED\n ospf v2 {from}{others}", "vrf RED\n ospf v2 {to}{others}")
+  expect commands_under(Rules.parse(vrf_rules), before, after)
+    == "vrf RED; no ospf v2 {from}; ospf v2 {to}; cost 10; exit; exit"
+}
+
+test "two sections are replaced one after the other" {
+  before = "vrf A\n ospf v2 1\n  cost 5\n ospf v3 1\n  cost 6"
+  expect commands_under(Rules.parse(vrf_rules), before, before.replace("1", "7"))
+    == "vrf A; no ospf v2 1; ospf v2 7; cost 5; exit; no ospf v3 1; ospf v3 7; cost 6; exit; exit"
+}
+
+// Under rules that let a line outside the `bgp` section use a name that's inside it.
+fn peering_commands(before: Str, after: Str) -> Text {
+  dialect = Rules.parse("""
+    section bgp = <as-number>
+      accumulate group +group
+    accumulate watch @group
+    replace peer <address> = @group
+    ordered prefer @group
+    """)
+
+  commands_under(dialect, before, after)
+}
+
+test "uses outside a replaced section go before it does, and come after the new one" {
+  expect peering_commands("bgp 1\n group G\nwatch G", "bgp 2\n group H\nwatch H")
+    == "no watch G; no bgp 1; bgp 2; group H; exit; watch H"
+
+  (unwatched, watched) = ("bgp 1\n group G", "bgp 2\n group G\nwatch G")
+  expect peering_commands(unwatched, watched) == "no bgp 1; bgp 2; group G; exit; watch G"
+  expect peering_commands(watched, unwatched) == "no watch G; no bgp 2; bgp 1; group G; exit"
+}
+
+test "the new section comes first if a name in the old one stays in use" {
+  expect peering_commands("bgp 1\n group G\nwatch G", "bgp 2\n group G\nwatch G")
+    == "bgp 2; group G; exit; no bgp 1"
+}
+
+test "the new section comes first if a list's first match needs that" {
+  expect peering_commands("bgp 1\n group G\nprefer G", "bgp 2\n group H\nprefer H")
+    == "bgp 2; group H; exit; prefer H; delete 1 prefer G; no bgp 1"
 }
