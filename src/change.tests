@@ -294,6 +294,7 @@ test "under any two rules that are accepted, lines with the same key replace eac
 fn check_order(edit rng: Rng, empty: model.Router, spread: Int) {
   before = generate.filled(edit rng, empty, tries: 30, spread)
   var after = copy before
+  generate.change_headers(edit rng, edit after, spread)
   for _ in 0..30 { generate.edit_once(edit rng, edit after, spread) }
 
   planned = check_plan(edit rng, before, after)
@@ -307,4 +308,9 @@ test "objects are finished before use and released before edits, wherever they c
     check_order(edit rng, generate.layered_router(), spread)
     check_order(edit rng, generate.router(edit rng), spread)
   }
+}
+
+test "a replaced section goes before the new one comes, wherever it can" (seed: u64) {
+  var rng = random.new(seed)
+  for spread in [2, 3] { check_order(edit rng, generate.swapping_router(), spread) }
 }

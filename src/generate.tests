@@ -57,6 +57,20 @@ pub fn layered_router() -> Router {
   }
 }
 
+// Returns an empty router whose sections replace each other, and have names that are used outside.
+pub fn swapping_router() -> Router {
+  filter = rule_of(:replace, "filter = @acl")
+  inside = [rule_of(:section, "group +group", [filter]), rule_of(:replace, "peer <any> = @group")]
+  Router {
+    rules: [
+      rule_of(:section, "bgp = <any>", copy inside),
+      rule_of(:section, "ospf a|b = +process", [filter]),
+      rule_of(:section, "acl +acl", [rule_of(:ordered, "from @group"), rule_of(:ordered, "any")]),
+      rule_of(:section, "interface <any>", [filter, inside[1], rule_of(:replace, "in = @process")]),
+    ],
+  }
+}
+
 // Returns an empty router that has lists among other settings, so that its lists grow long.
 pub fn listing_router() -> Router {
   lines = [rule_of(:ordered, "line <any>"), rule_of(:replace, "value = <any>")]
@@ -160,6 +174,27 @@ pub fn edit_once(edit rng: Rng, edit device: Router, spread: Int) {
   if edited.obey(command(edit rng, edited, spread)) and edited.is_valid() {
     device.held = edited.held
   }
+}
+
+// Tries to give each section the header of a rival. Its lines stay if they're still valid.
+pub fn change_headers(edit rng: Rng, edit device: Router, spread: Int) {
+  for at in 0..device.held.size {
+    was = copy device.held[at]
+    tries = List
+      .filled_by(8, _ => line(edit rng, device, was.place.path, spread))
+      .filter_map(made => made)
+    now = tries.first_where(other => other.is_rival_of(was) and other.rule == was.rule)
+      else continue
+
+    device.held[at] = now
+    for edit inner in device.held {
+      if inner.place.path.starts_with(was.inner_path()) {
+        inner.place.path[was.place.path.size] = now.text
+      }
+    }
+  }
+
+  device.held = device.buildable_part()
 }
 
 fn section(edit rng: Rng, device: Router) -> List<Text> {

@@ -8,6 +8,9 @@ import ./rules { Line }
 import ./swap { Swap }
 import ./usage { Usage }
 
+// A working order of the steps, and the links of the rules that it has been improved by.
+type Plan { names: Lifetimes, links: Precedence, order: List<Int> }
+
 // Takes an edit for each command, in an order that the router accepts.
 pub fn arrange(steps: [Edit], before: Config, after: Config) -> List<Edit> {
   claim if steps.is_empty() { result.is_empty() }
@@ -20,33 +23,43 @@ pub fn arrange(steps: [Edit], before: Config, after: Config) -> List<Edit> {
   taken = effects.map(found => found.removed.references[..])
   dismantled = edited.map(objects => objects.filter(object => not after.objects.has(object)))
   (was, now) = (Usage.of(before), Usage.of(after))
-  swaps = swap.find_all(steps)
-
-  strongest_first: List<Precedence?> = [
-    first_match(steps),
-    // Finish before use.
-    now.edits_before_uses(edited, given),
-    old_before_new(steps, swaps),
-    adding_before_removing(steps, swaps),
-    // Release before editing, and above all before an object is taken apart to be removed.
-    was.edits_before_uses(dismantled.map(objects => objects[..]), taken).reversed(),
-    was.edits_before_uses(edited, taken).reversed(),
-  ]
 
   working = List.filled_by(steps.size, step => step)
-  names = Lifetimes.of(before, effects)
-  var order = copy working, links = nesting(steps)
-  for rule in strongest_first {
-    links = links.plus(rule else continue)
-    order = names.improve(copy links, order)
+  var plan = Plan { names: Lifetimes.of(before, effects), links: nesting(steps), order: working }
+  plan.follow(first_match(steps))
+
+  // Finish before use.
+  plan.follow(now.edits_before_uses(edited, given))
+  plan.add_before_removing(steps)
+
+  // Release before editing, and above all before an object is taken apart to be removed.
+  plan.follow(was.edits_before_uses(dismantled.map(objects => objects[..]), taken).reversed())
+  plan.follow(was.edits_before_uses(edited, taken).reversed())
+
+  if plan.order != working {
+    links = plan.names.secure(take plan.links, plan.order)
+    plan.order = restore_visits(steps, links, regroup(steps, links, plan.order))
   }
 
-  if order != working {
-    links = names.secure(links, order)
-    order = restore_visits(steps, links, regroup(steps, links, order))
-  }
+  plan.order.map(step => copy steps[step])
+}
 
-  order.map(step => copy steps[step])
+// Each rule is weaker than those before it.
+fn Plan.follow(edit self, rule: Precedence) {
+  @links = @links.plus(rule)
+  @order = @names.improve(copy @links, @order)
+}
+
+// The exception is a section that's replaced, which goes before its replacement comes.
+fn Plan.add_before_removing(edit self, steps: [Edit]) {
+  swaps = swap.find_all(steps)
+  if swaps.is_empty() { return @follow(adding_before_removing(steps)) }
+
+  @follow(old_before_new(steps, swaps))
+  @order = @names.improve(@links.plus(adding_before_removing(steps)), @order)
+
+  // The links that swaps break would make one circle of them all, parting headers from their lines.
+  @links = @links.plus(additions_kept_first(steps, @order))
 }
 
 // A section is created before its lines are added, and removed after any that go by themselves.
@@ -83,38 +96,39 @@ fn first_match(steps: [Edit]) -> Precedence {
   links
 }
 
-// With no swap there's no such rule, since even a pass that adds no link can move commands.
-fn old_before_new(steps: [Edit], swaps: [Swap]) -> Precedence? {
-  if swaps.is_empty() { return none }
+fn adding_before_removing(steps: [Edit]) -> Precedence {
+  var links = Precedence.new(steps.size), milestones = Map<Text, Int>()
+  for at, step in steps {
+    all_added = milestones.get_or_insert_by(place(step.piece.path), () => links.add_milestone())
+    match step.action {
+      :add => links.link(at, all_added)
+      :replace => {}
+      :remove => links.link(all_added, at)
+    }
+  }
 
+  links
+}
+
+fn old_before_new(steps: [Edit], swaps: [Swap]) -> Precedence {
   var links = Precedence.new(steps.size)
   for pair in swaps { links.link(pair.removal, pair.creation) }
   links
 }
 
-// In each section, swaps come after the other additions, and before the other removals.
-fn adding_before_removing(steps: [Edit], swaps: [Swap]) -> Precedence {
-  var links = Precedence.new(steps.size), milestones = Map<Text, Int>()
-  var all_swapped = Map<Text, Int>(), swapped = Set<Int>()
-  for pair in swaps {
-    section = place(steps[pair.creation].piece.path)
-    milestone = all_swapped.get_or_insert_by(section, () => links.add_milestone())
-    links.link(pair.creation, milestone)
-    swapped.extend([pair.removal, pair.creation])
-  }
-
-  for at, step in steps {
-    section = place(step.piece.path)
-    all_added = milestones.get_or_insert_by(section, () => links.add_milestone())
-    match step.action {
-      :add => if not swapped.has(at) { links.link(at, all_added) }
-      :replace => {}
-      :remove => {
-        links.link(all_added, at)
-        if not swapped.has(at) and all_swapped.get(section) is some(milestone) {
-          links.link(milestone, at)
-        }
+// As much of adding before removing as `order` keeps.
+fn additions_kept_first(steps: [Edit], order: [Int]) -> Precedence {
+  var links = Precedence.new(steps.size), added_so_far = Map<Text, Int>()
+  for at in order {
+    section = place(steps[at].piece.path)
+    match steps[at].action {
+      :add => {
+        milestone = links.add_milestone()
+        links.link(at, milestone)
+        if added_so_far.put(section, milestone) is some(earlier) { links.link(earlier, milestone) }
       }
+      :replace => {}
+      :remove => if added_so_far.get(section) is some(milestone) { links.link(milestone, at) }
     }
   }
 
