@@ -8,7 +8,7 @@ import ./rules { Line, Slot }
 pub type Action = add | replace | remove
 
 // A removed piece is from the old configuration, and any other is from the new one.
-pub data Edit { action: Action, piece: Piece, replaced: Frozen<Line>? = none }
+pub data Edit { action: Action, piece: Piece, replaced: Frozen<Entry>? = none }
 
 // The entries that two versions of a section share, by their indexes.
 data Partners { old_by_new: Map<Int, Int> = Map(), kept: Set<Int> = Set() }
@@ -82,7 +82,7 @@ fn compare(
       inside = path + [entry.line]
       found.append(compare(inside, before[partner].children, entry.children, edit lists))
     } else if entry.line.text != before[partner].line.text {
-      replaced = before[partner].line
+      replaced = before[partner]
       found.push(Edit { action: :replace, piece: Piece { path, entry }, replaced })
     }
   }

@@ -31,7 +31,7 @@ pub fn of_each(steps: [Edit]) -> List<Effect> {
 fn effect_of(step: Edit, removals: Set<LineNumber>) -> Effect {
   piece = step.piece
   edited = owners(piece)
-  if step.replaced is some(was) {
+  if step.replaced?.line is some(was) {
     now = piece.entry.line
     added = Mentions { references: uses_by(piece, needs_of(now, but_not: was)) }
     removed = Mentions { references: uses_by(piece, needs_of(was, but_not: now)) }

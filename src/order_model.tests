@@ -193,6 +193,10 @@ fn Run.accepts(self, done: [Bool], next: Effect) -> Bool {
     if done[at] { held = without(held, effect.removed) + effect.added }
   }
 
+  // It would replace that line, which has a `no` of its own to come.
+  is_taken = next.line.rule.kind is :replace and held.any(line => line.place == next.line.place)
+  if is_taken and next.removed.is_empty() { return false }
+
   left = without(held, next.removed) + next.added
   next.added.all(line => fits(line, held)) and left.all(line => fits(line, left))
 }

@@ -17,6 +17,25 @@ pub fn arrange(steps: [Edit], before: Config, after: Config) -> List<Edit> {
 
   if steps.size <= 1 { return steps }
 
+  arranged = follow_rules(steps, before, after)
+
+  // A replacement is split only for the overlaps that this gets rid of.
+  var to_part = swap.overlaps(arranged)
+  while not to_part.is_empty() {
+    split = swap.split_replacements(steps, to_part)
+    if split.size == steps.size { break }
+
+    retried = follow_rules(split, before, after)
+    remaining = Set.of(swap.overlaps(retried).map(overlap => overlap.now.number))
+    parted = to_part.filter(overlap => not remaining.has(overlap.now.number))
+    if parted.size == to_part.size { return retried }
+    to_part = parted
+  }
+
+  arranged
+}
+
+fn follow_rules(steps: [Edit], before: Config, after: Config) -> List<Edit> {
   effects = effect.of_each(steps)
   edited = effects.map(found => found.edited[..])
   given = effects.map(found => found.added.references[..])
@@ -25,7 +44,8 @@ pub fn arrange(steps: [Edit], before: Config, after: Config) -> List<Edit> {
   (was, now) = (Usage.of(before), Usage.of(after))
 
   working = List.filled_by(steps.size, step => step)
-  var plan = Plan { names: Lifetimes.of(before, effects), links: nesting(steps), order: working }
+  required = nesting(steps).plus(split_halves(steps))
+  var plan = Plan { names: Lifetimes.of(before, effects), links: required, order: working }
   plan.follow(first_match(steps))
 
   // Finish before use.
@@ -74,6 +94,16 @@ fn nesting(steps: [Edit]) -> Precedence {
       header = headers.get(place(step.piece.path[..depth])) else continue
       if step.action is :remove { links.link(at, header) } else { links.link(header, at) }
     }
+  }
+
+  links
+}
+
+// Once a line has been replaced, its `no` would be refused.
+fn split_halves(steps: [Edit]) -> Precedence {
+  var links = Precedence.new(steps.size)
+  for at in 1..steps.size {
+    if swap.is_split(steps[at - 1], steps[at]) { links.link(at - 1, at) }
   }
 
   links

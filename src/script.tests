@@ -324,6 +324,8 @@ fn peering_commands(before: Str, after: Str) -> Text {
     accumulate watch @group
     replace peer <address> = @group
     ordered prefer @group
+    replace alias +group = @group
+    section ospf = +group
     """)
 
   commands_under(dialect, before, after)
@@ -346,4 +348,30 @@ test "the new section comes first if a name in the old one stays in use" {
 test "the new section comes first if a list's first match needs that" {
   expect peering_commands("bgp 1\n group G\nprefer G", "bgp 2\n group H\nprefer H")
     == "bgp 2; group H; exit; prefer H; delete 1 prefer G; no bgp 1"
+}
+
+test "the new section comes first if an object couldn't otherwise be finished before its use" {
+  before = "bgp 1\n group G\nospf O\nalias A O\npeer p G"
+  expect peering_commands(before, "bgp 2\n group H\nospf O\nalias A H\npeer p A")
+    == "bgp 2; group H; exit; alias A H; peer p A; no bgp 1"
+}
+
+test "a line that goes from an old section's name to a new one's is taken away in between" {
+  expect peering_commands("ospf 1\npeer p 1", "ospf 2\npeer p 2")
+    == "no peer p 1; no ospf 1; ospf 2; exit; peer p 2"
+}
+
+test "a line isn't taken away if it defines a name" {
+  expect peering_commands("ospf 1\nalias A 1\nwatch A", "ospf 2\nalias A 2\nwatch A")
+    == "ospf 2; exit; alias A 2; no ospf 1"
+}
+
+test "a line isn't taken away for sections that overlap anyway, and those excuse no others" {
+  script = peering_commands(
+    "bgp 1\n group G\n group K\nwatch K\npeer p G\nospf 1\npeer q 1",
+    "bgp 2\n group H\n group K\nwatch K\npeer p H\nospf 2\npeer q 2",
+  )
+
+  expect comes_before(script, "bgp 2", "no bgp 1") and not script.contains("no peer p")
+  expect comes_before(script, "no ospf 1", "ospf 2")
 }

@@ -1,8 +1,14 @@
 // Finds where a script replaces one section with another.
+import ./build_order { Piece }
+import ./config { Entry }
 import ./edits { Edit }
+import ./pattern { Object }
 
 // The steps that remove the old section, and create the new one.
 pub data Swap { removal: Int, creation: Int }
+
+// Two sections that replace each other, and that the router holds at once partway through a script.
+pub data Overlap { was: Frozen<Entry>, now: Frozen<Entry> }
 
 // Takes an edit for each command.
 pub fn find_all(steps: [Edit]) -> List<Swap> {
@@ -15,4 +21,40 @@ pub fn find_all(steps: [Edit]) -> List<Swap> {
   }
 
   found
+}
+
+pub fn overlaps(steps: [Edit]) -> List<Overlap> {
+  find_all(steps).filter(pair => pair.creation < pair.removal).map(pair => Overlap {
+    was: steps[pair.removal].piece.entry,
+    now: steps[pair.creation].piece.entry,
+  })
+}
+
+// To replace a line that uses a name in an old section with one that uses a name in the new, a
+// single command needs both sections. This gives each such line a `no`, and then sets it again.
+pub fn split_replacements(steps: [Edit], sections: [Overlap]) -> List<Edit> {
+  var leaving = Map<Object, List<Int>>(), arriving = Set<(Object, Int)>()
+  for at, overlap in sections {
+    for object in Set.of(overlap.was.definitions()) { leaving.get_or_insert(object, []).push(at) }
+    for object in overlap.now.definitions() { arriving.add((object, at)) }
+  }
+
+  steps.flat_map(step => {
+    was = step.replaced else return [step]
+    now = step.piece.entry.line
+    left = was.line.needs.flat_map(object => copy (leaving.get(object) else []))
+    needs_both = left.any(at => now.needs.any(object => arriving.has((object, at))))
+
+    // A line that defines a name may be in use itself.
+    if not needs_both or now.defines is not none { return [step] }
+
+    removal = Edit { action: :remove, piece: Piece { ..step.piece, entry: was } }
+    [removal, Edit { action: :add, piece: step.piece }]
+  })
+}
+
+// Whether these are the two halves of a replacement.
+pub fn is_split(first: Edit, then: Edit) -> Bool {
+  slot = first.piece.entry.line.slot
+  slot is :value(_) and slot == then.piece.entry.line.slot and first.piece.path == then.piece.path
 }
