@@ -144,8 +144,10 @@ fn check_plan(edit rng: Rng, before: model.Router, after: model.Router) -> Chang
 
 fn check_script(edit plain: model.Router, script: Script, target: model.Router) {
   (start, end) = (plain.settings(), target.settings())
+  var had_rivals = false
   for given in script.text().lines() {
     expect plain.obey(given)
+    if plain.has_rivals() { had_rivals = true }
 
     // A setting that wasn't edited is never disturbed, even partway through.
     now = plain.settings()
@@ -153,6 +155,7 @@ fn check_script(edit plain: model.Router, script: Script, target: model.Router) 
   }
 
   expect plain.path.is_empty() and plain.settings() == end
+  expect had_rivals == not script.overlaps.is_empty()
 }
 
 test "under any rules, a plain router goes between two configurations and back" (seed: u64) {
@@ -313,4 +316,17 @@ test "objects are finished before use and released before edits, wherever they c
 test "a replaced section goes before the new one comes, wherever it can" (seed: u64) {
   var rng = random.new(seed)
   for spread in [2, 3] { check_order(edit rng, generate.swapping_router(), spread) }
+}
+
+test "a section whose names are used only inside it never overlaps its replacement" (seed: u64) {
+  var rng = random.new(seed), empty = generate.layered_router()
+  for edit rule in empty.rules {
+    if rule.words[0] == "bgp" { rule.key_size = 1 }
+  }
+
+  for spread in [2, 3] {
+    before = generate.filled(edit rng, empty, tries: 80, spread)
+    planned = check_plan(edit rng, before, generate.filled(edit rng, empty, tries: 80, spread))
+    expect planned.apply.overlaps.is_empty() and planned.revert.overlaps.is_empty()
+  }
 }

@@ -7,12 +7,13 @@ import ./positions { Positions }
 import ./rules { Line }
 import ./safe_order
 import ./schedule
+import ./swap { Overlap }
 
 // `action` is none if the command only enters or leaves a section. `source` is the line of the new
 // configuration that it adds.
 pub data Row { depth: Size, command: Command, action: Action? = none, source: LineNumber? = none }
 
-pub type Script { pub readonly rows: List<Row> }
+pub type Script { pub readonly rows: List<Row>, pub readonly overlaps: List<Overlap> }
 
 // `open` is the headers of the sections that the router is in.
 type Writer { lists: Positions, open: List<Text> = [], rows: List<Row> = [] }
@@ -23,10 +24,11 @@ pub fn Script.between(before: Config, after: Config) -> Script {
   var writer = Writer { lists: Positions.new() }
   found = edits.between(before, after, edit writer.lists)
   working = schedule.order(found, before, after)
-  for step in safe_order.arrange(working, before, after) { writer.write(step) }
+  steps = safe_order.arrange(working, before, after)
+  for step in steps { writer.write(step) }
 
   writer.move_to([])
-  Script { rows: writer.rows }
+  Script { rows: writer.rows, overlaps: swap.overlaps(steps) }
 }
 
 pub fn Row.text(self) -> Text { "  ".repeat(@depth) + @command.text() }

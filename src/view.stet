@@ -7,7 +7,7 @@ import ./app { App }
 import ./change { Unverified }
 import ./config { Invalid }
 import ./editor_pane { Viewport, action_mark, problem_style }
-import ./script { Row }
+import ./script { Row, Script }
 
 pub type Mode = editing | finding | helping | quitting
 
@@ -234,7 +234,11 @@ fn wrapped(command: Str, columns: Size) -> Text {
 
 fn problems_pane(state: App) {
   match state.verdict {
-    :pending | :valid => {}
+    :pending => {}
+    :valid => if state.latest is some(planned) {
+      warn_of_overlaps("Apply", planned.apply)
+      warn_of_overlaps("Revert", planned.revert)
+    }
     :unverified =>
       ui.text("Bug: the scripts for this text failed their check.", style: problem_style)
     :invalid(problems) => ui.panel(problems.size.with_noun("problem", "problems"), () => {
@@ -243,4 +247,12 @@ fn problems_pane(state: App) {
       }
     })
   }
+}
+
+fn warn_of_overlaps(title: Str, commands: Script) {
+  first = commands.overlaps.first() else return
+  var text =
+    "Warning: {title} creates {first.now.line.text} while {first.was.line.text} still stands"
+  if commands.overlaps.size > 1 { text += ", and {commands.overlaps.size - 1} more like that" }
+  ui.text(text, style: Style { color: :yellow })
 }

@@ -4,6 +4,7 @@ import system { FakeDisk }
 import unix { FakeProcess }
 import ./change { Original }
 import ./keys { ctrl }
+import ./rules { Rules }
 import ./samples
 import ./saving { Destination }
 
@@ -11,8 +12,10 @@ with Fs, Disk, FileInfo, FileControl = FakeDisk.new(), Process = FakeProcess.new
 
 type User { screen: Screen, session: ui.Session }
 
-fn open(text: Str) -> User {
-  state = App.new(Original.parse(text, samples.dialect()), text, Destination {
+fn open(text: Str) -> User { open_under(samples.dialect(), text) }
+
+fn open_under(dialect: Rules, text: Str) -> User {
+  state = App.new(Original.parse(text, dialect), text, Destination {
     folder: "changes",
     name: "edge.conf",
   })
@@ -49,6 +52,18 @@ test "a problem is shown, and the last commands stay as out of date" {
   expect shown.contains("line 2: vlan 7 isn't defined") and shown.contains("2 ?   vlan 7")
   expect shown.contains("Apply: out of date") and shown.contains("exit")
   expect user.press("\r{keys.shift_tab}vlan 7").contains("Apply: 5 commands")
+}
+
+test "there's a warning if a section has to outlast the creation of its replacement" {
+  dialect = Rules.parse("section bgp = <as>\n accumulate group +group\naccumulate watch @group")
+  var user = open_under(dialect, "bgp 1\n group G\nwatch G")
+  shown = user.press(keys.end + "0")
+  expect shown.contains("Warning: Apply creates bgp 10 while bgp 1 still stands")
+  expect shown.contains("Warning: Revert creates bgp 1 while bgp 10 still stands")
+  expect user.press(ctrl('s')).contains("Saved")
+
+  unwatched = user.press(keys.ctrl_end + ctrl('x'))
+  expect unwatched.contains("no watch G") and not unwatched.contains("Warning")
 }
 
 test "the view scrolls to the cursor" {
