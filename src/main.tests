@@ -403,3 +403,38 @@ test "a section that both added is merged, with the router's indentation" with s
       == tabbed + "\t! for the lab\n\tmtu 1500\n\tdescription spare\n"
   })
 }
+
+fn with_as(number: Int) -> Text { samples.edge.replace("bgp 64500", "bgp {number}") }
+
+fn renumbering(from: Int, to: Int) -> Text {
+  "no bgp {from} / bgp {to} / group TRANSIT / policy out EXPORT / exit / "
+    + "neighbor 198.51.100.1 / remote-as 64501 / group TRANSIT / exit / exit"
+}
+
+test "a second bgp section can't be saved, or opened" with scenarios {
+  with_files(samples.edge, () => {
+    editor = start_editor()
+    press(editor, "{keys.ctrl_end}bgp 64510", "line 41: line 35 already sets this")
+    press(editor, ctrl('s'), "Not saved")
+    press(editor, "", "1 problem")
+    expect read_file("{first_save}/apply.txt") is none
+
+    write_file("two.conf", samples.edge + "bgp 64510\n")
+    outcome = run_command("two.conf rules")
+    expect outcome.exit_code == 1 and outcome.stderr == "two.conf:41: line 35 already sets this\n"
+  })
+}
+
+test "if both sides changed the AS number, the second section is an ordinary problem"
+    with scenarios {
+  with_carried(with_as(64510), with_as(64520), editor => {
+    expect commands_in("{first_save}/apply.txt") == renumbering(64500, 64510)
+    expect commands_in("{first_save}/revert.txt") == renumbering(64510, 64500)
+
+    press(editor, "", "1 problem")
+    press(editor, "", "line 41: line 34 already sets this")
+    press(editor, ctrl('g'), "41 ? bgp 64520")
+    editor.type_text(ctrl('x').repeat(6))
+    expect save_as(editor, 2) == (renumbering(64520, 64510), renumbering(64510, 64520))
+  })
+}

@@ -210,6 +210,33 @@ scripts = save("aliases", "\n".join(up), "\n".join(sorted(down)), CLASH_RULES)
 for wanted, script in zip([down, up], scripts):
     assert [command for command in script.splitlines() if "hostname" not in command] == wanted
 
+# Many sections are replaced at once. A use outside one is absent, edited or kept.
+SWAP_RULES = """
+replace hostname = <name>
+section bgp <vrf> = +process
+  accumulate group +group
+  accumulate peer @group
+replace export <vrf> = @process
+accumulate watch @group
+"""
+
+
+def processes(count, number, outside):
+    section = "bgp {0} {0}.{1}\n group G{0}\n peer G{0}\n" + outside
+    return "".join(section.format(n, number) for n in range(count))
+
+
+for name, count, outside in [
+    ("swaps", SIZE, ""),
+    ("exports", 2_000, "export {0} {0}.{1}\n"),
+    ("kept", 2_000, "watch G{0}\n"),
+]:
+    scripts = save(name, processes(count, 1, outside), processes(count, 2, outside), SWAP_RULES)
+    for (was, now), script in zip([(1, 2), (2, 1)], scripts):
+        at = {command: index for index, command in reversed(list(enumerate(script.splitlines())))}
+        for n in range(count):
+            assert (at[f"no bgp {n} {n}.{was}"] < at[f"bgp {n} {n}.{now}"]) == (name != "kept")
+
 
 def carry(name, base, router, mine, shown=b"commands", keys=b""):
     """Has the program carry my edits over, and returns the script that it saves after those keys."""
