@@ -11,9 +11,11 @@ pub type Entry {
   pub readonly children: List<Frozen<Entry>>,
 }
   claim sets_nothing_twice(@children)
+  claim has_no_rivals(@children)
 
 pub type Config { pub readonly entries: List<Frozen<Entry>>, pub readonly objects: Set<Object> }
   claim sets_nothing_twice(@entries)
+  claim has_no_rivals(@entries)
 
 pub data Invalid { problems: List<Problem> }
 
@@ -22,6 +24,16 @@ pub spec fn sets_nothing_twice(entries: [Frozen<Entry>]) -> Bool {
   every j in 0..entries.size {
     every i in 0..j {
       entries[i].line.slot != entries[j].line.slot or entries[j].line.slot is :list(_)
+    }
+  }
+}
+
+// No two of these are sections that replace each other.
+spec fn has_no_rivals(entries: [Frozen<Entry>]) -> Bool {
+  every j in 0..entries.size {
+    every i in 0..j {
+      entries[i].line.section_key != entries[j].line.section_key
+        or entries[j].line.section_key is none
     }
   }
 }
@@ -123,12 +135,21 @@ fn read_entries(
   edit problems: List<Problem>,
 ) -> List<Frozen<Entry>> {
   claim sets_nothing_twice(result)
+  claim has_no_rivals(result)
+
+  // A line is never left out without a problem.
+  claim result.size + problems.size >= nodes.size + old problems.size
+  claim problems.size >= old problems.size
 
   var entries = List<Frozen<Entry>>(), filled_by = Map<Slot, LineNumber>()
   var keyed_by = Map<Text, LineNumber>()
   for node in nodes {
     invariant every entry in entries {
       entry.line.slot is :list(_) or filled_by.has(entry.line.slot)
+    }
+
+    invariant every entry in entries {
+      if entry.line.section_key is some(key) { keyed_by.has(key) }
     }
 
     number = node.number
