@@ -30,6 +30,7 @@
 - "Adding before removing" covers a new section's header and not its lines, so a release can come between them.
 - A replaced section is removed before its replacement is created, but see the open question. That's part of "adding before removing", so it wins over "release before editing".
 - If an edited `replace` line used a name in the old section and now uses one in the new, it gets a `no` first and is set again afterwards, where that lets the old section go first. A line that defines a name is never taken away like that.
+- The warning about two sections that stand at once names each script's first such pair, and counts the rest.
 - In a script's order, replacing a line is neither adding nor removing one, and a name that's in both lines is neither a new use nor a release. Moving an ordered line is both.
 - Of two releases that clash, one that comes before taking an old object apart wins.
 - A command that has to wait is put off, with the rest of its visit to the section where the rules allow.

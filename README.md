@@ -39,7 +39,8 @@ Use `--resume` while CONFIG is still the one that the text was edited from. It t
 - A setting that one side added, changed or removed takes that side's state. The same change on both sides is made once, and different changes conflict.
 - A section that both sides have is merged inside, even if both added it. If one side removed it and the other changed a setting in it, the whole section is one conflict.
 - In an ordered list, the lines that stand once in each of the three versions cut it into stretches, and each stretch counts as one setting. **If those lines differ in order, or any other line falls in two stretches, the whole list counts as one.** So if either side has moved a line, or the list repeats a `remark` in two stretches, even changes that are far apart conflict.
-- If the merged text uses a name that's no longer defined, it opens with that as an ordinary problem.
+- A changed header is one section removed and another added, even if they replace each other.
+- If the merged text uses a name that's no longer defined, or has two sections that replace each other, it opens with that as an ordinary problem.
 
 **The text** is CONFIG's, with its comments, blank lines and order. A replaced line keeps its place. An added line follows the nearest line above it in your text that its section still holds, or else goes first, as far as its list's order allows. It brings any new comments directly above it, and is indented to suit CONFIG. Your other comments are dropped. But if CONFIG's text is just the old original's, yours opens unchanged.
 
@@ -61,6 +62,7 @@ In both files, a line belongs to the nearest one above it that's indented less, 
 | Rule | Meaning |
 |-|-|
 | `section interface <name>` | The line opens a section. The rules for its lines are indented below. |
+| `section bgp = <as-number>` | The same, but the section replaces one that has the same words before the `=`. |
 | `accumulate ntp server <address>` | Such lines add up, in no order. |
 | `replace filter in\|out = @acl` | A line replaces the one that has the same words before the `=`. |
 | `ordered remark <text>...` | A section's ordered lines are one list, whose order matters. |
@@ -75,6 +77,16 @@ In both files, a line belongs to the nearest one above it that's indented less, 
 | `...` at the end of the last word | that word, one or more times |
 
 If two `replace` rules of one section could match the same words before the `=`, then both must define the same kind at the same word, or neither may define a name. Otherwise the rule file is refused.
+
+### Sections that replace each other
+
+Two headers replace each other if both follow `section` rules that have an `=`, stand in the same section or at the top level, and have the same words before the `=`. So under `section ospf v2|v3 = <process>`, there can be one `ospf v2` and one `ospf v3`. A second of either is a problem on its own line.
+
+If you change `bgp 64500` to `bgp 64510`, the script has `no bgp 64500`, and then creates `bgp 64510` with all of its lines. The reverse does likewise.
+
+Your rules may let a line outside such a section use a name that it defines, which the example's don't. The old section can't be removed while that name is in use, so:
+- If you remove that line, it goes first. If it's a `replace` line that defines nothing, and you edit it to use a name in the new section, it gets a `no` first and is set again afterwards.
+- If you leave it as it is, or rules 1 to 3 of a script's order otherwise need both sections, **the new section is created while the old one still stands, and the screen warns you.** You can still save. To avoid it, take those uses away in one change, and put them back in the next.
 
 ## The router's commands
 
@@ -94,7 +106,7 @@ An object's *edits* are the commands that add, replace or remove a line that def
 1. **Names.** An object is created before it's used, and removed only after its last use.
 2. **A list's first match.** New ordered lines go in from the top down, and then old ones go from the bottom up.
 3. **Finish before use.** A command that gives an object a new use comes after all of that object's edits, and those of every object that it uses in turn, in the version that the script leads to.
-4. **Adding before removing.** In each section, and at the top level, new lines are added before old ones are removed.
+4. **Adding before removing.** In each section, and at the top level, new lines are added before old ones are removed. The exception, which wins over the rest of this rule, is that a section is removed before the one that replaces it is created.
 5. **Release before editing.** A command that takes a use away comes before all of that object's edits, and those of every object that it used in turn, in the version that the script starts from.
 
 They have these limits.
@@ -116,24 +128,26 @@ Those proofs start from a command that has been read. Reading a script, carrying
 
 **Also proved.**
 - If the edited configuration differs from the original only in the order of lines whose order doesn't matter, any pair that's returned is empty. This starts from the two parsed configurations.
-- A line follows the first rule that fits it, and is the setting, with the names, that the rule says. A parsed configuration sets nothing twice, and a `replace` line's setting is just its words before the `=`.
+- A line follows the first rule that fits it, and is the setting, with the names, that the rule says. A parsed configuration sets nothing twice, and a `replace` line's setting is just its words before the `=`. At no depth does it have two sections that replace each other.
 - A save's `apply.txt`, `revert.txt`, `edited.conf` and `original.conf` are given the script, its reverse, the editor's text at that moment and the original's text. A draft gets the last two. A save that fails doesn't mark your edits as saved. The proof stops at `add_text`, which hands a name and its text to the library.
 - No script is saved while a line of the text is one of the three markers. That a marker still counts with other spacing is only tested.
 - In deciding between the three versions of one setting, stretch or removed section, a side gives way only if it changed nothing there, or made the same change. It's a conflict just when they made different changes, whichever side is the router's. Cutting a list into stretches keeps all its lines, in order. Finding those three versions, where a list is cut, and carrying the decision out in the text are only tested.
 - Commands count as up to date only if they were planned for the text that was last read from the editor. That it's read again after each key is only tested.
+- Given a conflict's first and last rows, the pane's top row is chosen so that both are in view, or is the first if they don't fit. Finding those rows at Ctrl-G, and drawing them, are only tested.
 - The program writes only by creating new folders, never asks to replace one, and always asks for files that only their owner can read.
 
 **Only tested.**
 - Reading the rule file, and a configuration's indentation and comments. The planner and the simulated router share that code, so the check above can't see a slip in it. Both are compared with a plain router that shares nothing with them, on random rule files, commands and configurations.
-- A configuration with no markers is accepted just when some order of commands could build it, and there are working scripts between any two. That's tried on unrelated pairs, on reorderings, and on small edits to a few hundred lines. Settings that weren't edited are never disturbed, even partway through a script.
+- A configuration with no markers, and no two sections that replace each other, is accepted just when some order of commands could build it, and there are working scripts between any two. That's tried on unrelated pairs, on reorderings, and on small edits to a few hundred lines. Settings that weren't edited are never disturbed, even partway through a script.
 - After each command, an edited list's first match is the old list's or the new list's. That's tried on lists whose lines all use one name, or all define one.
-- Rules 2 to 5 of a script's order. Wherever a random script breaks one, a plain judge searches for a better order. In a run by hand of 40,000 scripts it found one for 7, all under random rule files. That's the last limit above.
+- Rules 2 to 5 of a script's order. Wherever a random script breaks one, a plain judge searches for a better order. In a run by hand of 40,000 scripts, 16,000 of which replaced a section, it found one for 26. In 21 of those, all under random rule files, a new section came first when it needn't have. That's the last limit above.
+- That a replaced section goes first whenever its names are used only inside it, and that there's a warning just when one doesn't go first. The simulated router lets both stand, so its check doesn't cover this. In a run by hand of 40,000 scripts under rules with no `=` in a `section`, all were the same as before that was allowed.
 - Which pairs of `replace` rules are refused, and that the lines of any other pair replace each other. That's tried on every shape of key of up to two words.
 - A whole merge. On random versions under random rules, its text has the settings and conflicts of a plain merge that shares nothing with it, with the sides exchanged too. No change is lost, and if only one side changed anything, the result has that side's settings. Where lines and comments go is tested on examples. Carrying edits over 20,000 lists, or one of 90,000 lines, opens in about a second.
 - A save is whole or absent after a kill, a power cut or a disk error, and two editors can save at once. The files hold the text that they were given, and really are private.
 - The keys and the screen, and that a draft is kept after Ctrl-C or a signal, even on a slow disk.
-- A rewrite of 90,000 lines is replayed on another router, written separately in Python, and a small edit to those lines gives just its own commands. Planning takes one or two seconds and about 230 MB, or three or four seconds if all those lines are one ordered list that's shuffled. Tangles of 30,000 names are planned too, and so are 10,000 filters that are edited and passed round in a ring. The time for a single clash can grow as the square of its size, and was 2 to 8 seconds for 60,000 commands.
+- A rewrite of 90,000 lines is replayed on another router, written separately in Python, and a small edit to those lines gives just its own commands. Planning takes one or two seconds and about 230 MB, or three or four seconds if all those lines are one ordered list that's shuffled. Tangles of 30,000 names are planned too, and so are 10,000 filters that are edited and passed round in a ring. The time for a single clash can grow as the square of its size, and was 2 to 8 seconds for 60,000 commands. Replacing 10,000 sections at once takes under two seconds, or 23 if each has a line outside it that's taken away and set again.
 
 ## The code
 
-`outline`, `pattern`, `rules` and `config` read the files. `edits` finds the differences, and `schedule` and `build_order` put them in an order that works. `safe_order` improves that by the rules above, using `effect`, `usage` and `lifetimes` to find which command should follow which, and `precedence` and `clash` to sort them. `script` and `positions` write the commands. `change` checks those on `router`, which keeps its `name_counts`, and `saving` writes them. To carry edits over, `merge` and `stretches` decide each setting, `placing` and `layout` find where lines go, `carry` writes the text, and `conflict` reads its markers. `document` and `app` hold the editor's state, and `view` and `editor_pane` draw it. For the tests, `model` is the plain router, `order_model` is the plain judge, `merge_model` is the plain merge, and `generate` makes random rules and configurations.
+`outline`, `pattern`, `rules` and `config` read the files. `edits` finds the differences, and `schedule` and `build_order` put them in an order that works. `safe_order` improves that by the rules above, using `effect`, `usage`, `lifetimes` and `swap` to find which command should follow which, and `precedence` and `clash` to sort them. `script` and `positions` write the commands. `change` checks those on `router`, which keeps its `name_counts`, and `saving` writes them. To carry edits over, `merge` and `stretches` decide each setting, `placing` and `layout` find where lines go, `carry` writes the text, and `conflict` reads its markers. `document` and `app` hold the editor's state, and `view` and `editor_pane` draw it. For the tests, `model` is the plain router, `order_model` is the plain judge, `merge_model` is the plain merge, and `generate` makes random rules and configurations.
