@@ -141,7 +141,7 @@ Those proofs start from a command that has been read. Reading a script, carrying
 - A configuration with no markers, and no two sections that replace each other, is accepted just when some order of commands could build it, and there are working scripts between any two. That's tried on unrelated pairs, on reorderings, and on small edits to a few hundred lines. Settings that weren't edited are never disturbed, even partway through a script.
 - After each command, an edited list's first match is the old list's or the new list's. That's tried on lists whose lines all use one name, or all define one.
 - Rules 2 to 5 of a script's order. Wherever a random script breaks one, a plain judge searches for a better order. In a run by hand of 40,000 scripts, 16,000 of which replaced a section, it found one for 26. In 21 of those, all under random rule files, a new section came first when it needn't have. That's the last limit above.
-- That a replaced section goes first whenever its names are used only inside it, and that there's a warning just when one doesn't go first. The simulated router lets both stand, so its check doesn't cover this. In a run by hand of 40,000 scripts under rules with no `=` in a `section`, all were the same as before that was allowed.
+- That a replaced section always goes first under rules like the example's, and that under any rules there's a warning just when one doesn't. The simulated router lets both stand, so its check doesn't cover this. In a run by hand of 40,000 scripts under rules with no `=` in a `section`, all were the same as before that was allowed.
 - Which pairs of `replace` rules are refused, and that the lines of any other pair replace each other. That's tried on every shape of key of up to two words.
 - A whole merge. On random versions under random rules, its text has the settings and conflicts of a plain merge that shares nothing with it, with the sides exchanged too. No change is lost, and if only one side changed anything, the result has that side's settings. Where lines and comments go is tested on examples. Carrying edits over 20,000 lists, or one of 90,000 lines, opens in about a second.
 - A save is whole or absent after a kill, a power cut or a disk error, and two editors can save at once. The files hold the text that they were given, and really are private.
