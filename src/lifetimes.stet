@@ -49,8 +49,15 @@ fn Turnover.remove(edit self, step: Int) {
   @kept -= 1
 }
 
-// Improves a working order by `links`, as far as it can without leaving a name dangling.
-pub fn Lifetimes.improve(self, take links: Precedence, order: [Int]) -> List<Int> {
+// Improves a working order by `links`, as far as it can without leaving a name dangling. An object
+// that would dangle is kept alive by the same definitions as in `order`. With `may_choose_again`,
+// the ones that the improved order relies on are tried first.
+pub fn Lifetimes.improve(
+  self,
+  take links: Precedence,
+  order: [Int],
+  may_choose_again: Bool = false,
+) -> List<Int> {
   working = positions_in(order)
 
   // If several lines define an object, any one will do, and a link would have to choose. So that's
@@ -63,6 +70,14 @@ pub fn Lifetimes.improve(self, take links: Precedence, order: [Int]) -> List<Int
     improved = @stretch(links, links.improve(order))
     dangling = @dangling_in(improved)
     if dangling.is_empty() { return improved }
+
+    if may_choose_again {
+      var chosen = copy links
+      positions = positions_in(improved)
+      for life in dangling { life.link(edit chosen, positions) }
+      retried = chosen.improve(order)
+      if @dangling_in(retried).is_empty() { return retried }
+    }
 
     for life in dangling { life.link(edit links, working) }
   }

@@ -75,8 +75,11 @@ fn Plan.add_before_removing(edit self, steps: [Edit]) {
   swaps = swap.find_all(steps)
   if swaps.is_empty() { return @follow(adding_before_removing(steps)) }
 
-  @follow(old_before_new(steps, swaps))
-  @order = @names.improve(@links.plus(adding_before_removing(steps)), @order)
+  // A swap moves definitions, so others may now be the best to keep a name alive.
+  @links = @links.plus(old_before_new(steps, swaps))
+  @order = @names.improve(copy @links, @order, may_choose_again: true)
+  wanted = @links.plus(adding_before_removing(steps))
+  @order = @names.improve(wanted, @order, may_choose_again: true)
 
   // The links that swaps break would make one circle of them all, parting headers from their lines.
   @links = @links.plus(additions_kept_first(steps, @order))

@@ -375,3 +375,19 @@ test "a line isn't taken away for sections that overlap anyway, and those excuse
   expect comes_before(script, "bgp 2", "no bgp 1") and not script.contains("no peer p")
   expect comes_before(script, "no ospf 1", "ospf 2")
 }
+
+test "another definition keeps a name alive, so that a replaced section needn't wait" {
+  dialect = Rules.parse("""
+    section zone = +x
+    accumulate pool +x
+    ordered list +y = @x
+    accumulate use @x
+    section peer +x
+      accumulate alias +x
+    """)
+
+  before = "peer C\n alias A\n alias B\npool B\nuse A\nzone A"
+  script = commands_under(dialect, before, "pool B\nlist L B\nzone B")
+  expect comes_before(script, "no zone A", "zone B")
+  expect comes_before(script, "zone B", each("no use A", "no peer C"))
+}
