@@ -117,24 +117,39 @@ They have these limits.
 
 ## How sure is it?
 
-**Checked on every call.** Before a pair of scripts is shown or saved, a simulated router runs their text. It has to accept each command, hold the edited settings after the script, and hold the original ones after the reverse. It's proved that the planner returns no pair without passing that check. That the planner finds such a pair is only tested.
+**Checked on every call.** Before a pair of scripts is shown or saved, a simulated router runs their text. It has to accept each command, hold the edited settings after the script, and hold the original ones after the reverse. It's proved that the planner returns no pair without passing that check. That the planner finds such a pair is only tested, and so are rules 2 to 5 of a script's order, which the check doesn't look at.
 
-**Proved of the simulated router.** It starts with the original's settings, and:
-- If it says that it holds a configuration, it has just those lines at every depth, with each ordered list in its order. So two configurations that it calls equal have the same settings.
-- A command that it accepts has the effect in the table above, and changes no other setting. A script leaves alone any setting or section at the top level that none of its commands names. That a whole script does the same inside the sections that it enters is only tested.
-- It accepts no line that uses a name which doesn't exist yet, and no command that leaves a name in use with no definition. Its counts of names always match the lines that it holds.
+**Proved of the simulated router.**
+- It starts with the original's settings.
+- If it says that it holds a configuration, it has just those lines at every depth, with each ordered list in its order.
+- A command that it accepts adds, replaces or removes a line as the table above says, and changes no other setting.
+- A script leaves alone any setting or section at the top level that none of its commands names. That a whole script does the same inside the sections that it enters is only tested.
+- It accepts no line that uses a name which doesn't exist yet, and no command that leaves a name in use with no definition.
 
-Those proofs start from a command that has been read. Reading a script, carrying out each command in the right section, and accepting every fair command are only tested.
+Reading a script's commands, carrying out each in the right section, and accepting every command that it should are only tested.
 
-**Also proved.**
-- If the edited configuration differs from the original only in the order of lines whose order doesn't matter, any pair that's returned is empty. This starts from the two parsed configurations.
-- A line follows the first rule that fits it, and is the setting, with the names, that the rule says. A parsed configuration sets nothing twice, and a `replace` line's setting is just its words before the `=`. At no depth does it have two sections that replace each other.
-- A save's `apply.txt`, `revert.txt`, `edited.conf` and `original.conf` are given the script, its reverse, the editor's text at that moment and the original's text. A draft gets the last two. A save that fails doesn't mark your edits as saved. The proof stops at `add_text`, which hands a name and its text to the library.
-- No script is saved while a line of the text is one of the three markers. That a marker still counts with other spacing is only tested.
-- In deciding between the three versions of one setting, stretch or removed section, a side gives way only if it changed nothing there, or made the same change. It's a conflict just when they made different changes, whichever side is the router's. Cutting a list into stretches keeps all its lines, in order. Finding those three versions, where a list is cut, and carrying the decision out in the text are only tested.
-- Commands count as up to date only if they were planned for the text that was last read from the editor. That it's read again after each key is only tested.
-- Given a conflict's first and last rows, the pane's top row is chosen so that both are in view, or is the first if they don't fit. Finding those rows at Ctrl-G, and drawing them, are only tested.
+**Proved of settings.**
+- A line follows the first rule that fits it, and that rule decides what it sets and which names it defines or uses. A `replace` line's setting is just its words before the `=`.
+- Once a configuration has been read, it sets nothing twice, and has no two sections that replace each other, at any depth.
+- If you only move lines whose order doesn't matter, neither script has any commands.
+
+These are about the settings that were read, and not about your text. It's only tested that each line is read into the right section, under that section's rules, and that a line which repeats a setting or can't be read is shown as a problem and never just left out.
+
+**Proved of saving.**
+- A save's `apply.txt` is given the script, `revert.txt` its reverse, `edited.conf` the editor's text at that moment, and `original.conf` the original's text. A draft gets the last two. That those texts reach the disk is only tested.
+- A save that fails doesn't mark your edits as saved.
+- No script is saved while a line of the text is one of a conflict's three markers. That a marker still counts with other spacing is only tested.
 - The program writes only by creating new folders, never asks to replace one, and always asks for files that only their owner can read.
+
+**Proved of merging.**
+- For one setting, stretch or removed section, a side gives way only if it changed nothing there, or made the same change. There's a conflict just when the two sides made different changes, whichever is the router's.
+- Cutting a list into stretches keeps all its lines, in order.
+
+Finding each setting's three versions, choosing where a list is cut, and writing the merged text are only tested.
+
+**Proved of the screen.**
+- Commands count as up to date only if they were planned for the text that was last read from the editor. That it's read again after each key is only tested.
+- For Ctrl-G, the pane's top row is chosen so that the whole conflict is in view, or so that its first marker is at the top if it doesn't fit. Finding the conflict's rows, and drawing them, are only tested.
 
 **Only tested.**
 - Reading the rule file, and a configuration's indentation and comments. The planner and the simulated router share that code, so the check above can't see a slip in it. Both are compared with a plain router that shares nothing with them, on random rule files, commands and configurations.
