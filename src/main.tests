@@ -438,3 +438,21 @@ test "if both sides changed the AS number, the second section is an ordinary pro
     expect save_as(editor, 2) == (renumbering(64520, 64510), renumbering(64510, 64520))
   })
 }
+
+test "a header with an invisible character can't be saved, or opened" with scenarios {
+  (header, unseen, number, code) =
+    each(("interface eth0", "\u{a0}", 25, "U+00A0"), ("bgp 64500", "\u{200b}", 35, "U+200B"))
+  message = "this line has an invisible character, {code}"
+  with_files(samples.edge, () => {
+    editor = start_editor()
+    pasted = "\x1b[200~{unseen}\x1b[201~"
+    press(editor, keys.down.repeat(number - 1) + keys.end + pasted, "line {number}: {message}")
+    press(editor, ctrl('s'), "Not saved")
+    press(editor, "", "1 problem")
+    expect read_file("{first_save}/apply.txt") is none
+
+    write_file("pasted.conf", samples.edge.replace(header, header + unseen))
+    outcome = run_command("pasted.conf rules")
+    expect outcome.exit_code == 1 and outcome.stderr == "pasted.conf:{number}: {message}\n"
+  })
+}
