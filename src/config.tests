@@ -100,3 +100,84 @@ test "a stray carriage return can't hide a setting in a description or a comment
   text = each("interface a\n description x\r mtu 9000", "vlan 1\n! saved\rhostname a\r")
   expect problems_in(text) == ["2: this line has a carriage return or a form feed inside it"]
 }
+
+// Unicode's blanks, apart from the space, the tab and the line break, and then README.md's list.
+const invisible_ranges = [
+  (0xb, 0xd),
+  (0x85, 0x85),
+  (0xa0, 0xa0),
+  (0x1680, 0x1680),
+  (0x2000, 0x200a),
+  (0x2028, 0x2029),
+  (0x202f, 0x202f),
+  (0x205f, 0x205f),
+  (0x3000, 0x3000),
+  (0xad, 0xad),
+  (0x200b, 0x200f),
+  (0x202a, 0x202e),
+  (0x2060, 0x2069),
+  (0xfeff, 0xfeff),
+]
+
+// The numbers of the lines whose problem gives this character's code.
+fn lines_naming(code: Int, dialect: Rules, text: Str) -> List<Text> {
+  naming = problems_under(dialect, text)
+    .filter(problem => { problem.contains("U+{code.hex(4).upper_ascii()}") })
+
+  naming.map(problem => copy problem.cut(':').0)
+}
+
+test "an invisible character is a problem anywhere in a setting, but for a replaced value" {
+  // Where the character spoils a word, the line follows no rule, or one that takes anything.
+  dialect = Rules.parse("""
+    section bgp = <as>
+      replace filter <way> = <name>...
+      {each("", "ordered <any>...")}
+    ordered list <name> = <match>
+    accumulate ntp <server>
+    {each("", "accumulate <any>...")}
+    """)
+
+  // Each line, and the end of it that may hold one.
+  lines = [("bgp 1", ""), ("  filter in ", "a b"), ("list L a", ""), ("ntp a", "")]
+  for (first, last) in invisible_ranges {
+    for code in first..=last {
+      for index, (setting, value) in lines {
+        line = setting + value
+        for at in 0..=line.size {
+          // A blank here is before the value, and anything else is part of it.
+          if at == setting.size and not value.is_empty() { continue }
+
+          var rows = lines.map(row => row.0 + row.1)
+          rows[index] = "{line[..at]}{Char(u32(code))}{line[at..]} "
+          expected: List<Text> = if at <= setting.size { ["{index + 2}"] } else { [] }
+          expect lines_naming(code, dialect, "! top\n" + rows.join("\n")) == expected
+        }
+      }
+    }
+  }
+}
+
+test "no other character is called invisible" {
+  dialect = Rules.parse("accumulate <any>...")
+  for code in 0..=0xffff {
+    char = Char.of(u32(code)) else continue
+    is_listed = invisible_ranges.any(((first, last)) => first <= code <= last)
+    expect lines_naming(code, dialect, "a{char}b").is_empty() != is_listed
+  }
+}
+
+test "a replaced value, a comment or a blank line can hold an invisible character" {
+  unseen = each("\u{a0}", "\u{ad}", "\u{200b}", "\u{feff}")
+  expect problems_in(samples.edge.replace("uplink", "up{unseen}link")).is_empty()
+  expect problems_in(samples.edge.replace("our provider", "our{unseen}provider")).is_empty()
+  expect problems_in("vlan 1\n\u{a0}\u{200b}\n name a").is_empty()
+}
+
+test "an invisible character is its line's one problem, and hides no other line's" {
+  expect problems_in("bogus\nvlan\u{a0}1\nbogus") == [
+    "1: no rule allows this line here",
+    "2: this line has an invisible character, U+00A0",
+    "3: no rule allows this line here",
+  ]
+}
