@@ -23,6 +23,7 @@
 - Spacing between words doesn't matter, even in a description, but case does. A tab indents to the next multiple of eight columns. Indenting with any other blank, such as a no-break space, is a problem.
 - Files are UTF-8. A byte-order mark is dropped, and carriage returns at the end of a line are too. A carriage return or a form feed inside a line, even a comment, is a problem.
 - A setting can't begin with `no`, `exit`, `insert` or `delete`, or hold a control character.
+- A line's first invisible character is its only problem. A line of nothing but blanks, of any kind, isn't a setting. One that follows no rule has no words after an `=`, so all of it is checked.
 - Only an ordered line can be repeated in a section. A second header, member or value for the same setting is a problem.
 - A name holds throughout the configuration, wherever it's defined. Each kind of object has its own names.
 - Using an undefined name is a problem, as is a circle of lines that each need another to exist first. Sections whose contents use each other are fine: they're created empty, and then filled.

@@ -78,6 +78,8 @@ In both files, a line belongs to the nearest one above it that's indented less, 
 
 If two `replace` rules of one section could match the same words before the `=`, then both must define the same kind at the same word, or neither may define a name. Otherwise the rule file is refused.
 
+An invisible character in a setting is a problem, whose message gives its code, such as U+00A0. That means any Unicode blank but space and tab, and U+00AD, U+200B to U+200F, U+202A to U+202E, U+2060 to U+2069 and U+FEFF. Comments, and the words after the `=` of a `replace` line, aren't checked for these. **Other look-alikes aren't caught,** so `eth0` with a Cyrillic letter is another interface.
+
 ### Sections that replace each other
 
 Two headers replace each other if both follow `section` rules that have an `=`, stand in the same section or at the top level, and have the same words before the `=`. So under `section ospf v2|v3 = <process>`, there can be one `ospf v2` and one `ospf v3`. A second of either is a problem on its own line.
@@ -153,7 +155,8 @@ Finding each setting's three versions, choosing where a list is cut, and writing
 
 **Only tested.**
 - Reading the rule file, and a configuration's indentation and comments. The planner and the simulated router share that code, so the check above can't see a slip in it. Both are compared with a plain router that shares nothing with them, on random rule files, commands and configurations.
-- A configuration with no markers, and no two sections that replace each other, is accepted just when some order of commands could build it, and there are working scripts between any two. That's tried on unrelated pairs, on reorderings, and on small edits to a few hundred lines. Settings that weren't edited are never disturbed, even partway through a script.
+- That an invisible character is a problem. Each one is tried at every place in each kind of line.
+- A configuration with no markers, no invisible characters and no two sections that replace each other, is accepted just when some order of commands could build it, and there are working scripts between any two. That's tried on unrelated pairs, on reorderings, and on small edits to a few hundred lines. Settings that weren't edited are never disturbed, even partway through a script.
 - After each command, an edited list's first match is the old list's or the new list's. That's tried on lists whose lines all use one name, or all define one.
 - Rules 2 to 5 of a script's order. Wherever a random script breaks one, a plain judge searches for a better order. In a run by hand of 40,000 scripts, 16,000 of which replaced a section, it found one for 26. In 21 of those, all under random rule files, a new section came first when it needn't have. That's the last limit above.
 - That a replaced section always goes first under rules like the example's, and that under any rules there's a warning just when one doesn't. The simulated router lets both stand, so its check doesn't cover this. In a run by hand of 40,000 scripts under rules with no `=` in a `section`, all were the same as before that was allowed.
@@ -165,4 +168,4 @@ Finding each setting's three versions, choosing where a list is cut, and writing
 
 ## The code
 
-`outline`, `pattern`, `rules` and `config` read the files. `edits` finds the differences, and `schedule` and `build_order` put them in an order that works. `safe_order` improves that by the rules above, using `effect`, `usage`, `lifetimes` and `swap` to find which command should follow which, and `precedence` and `clash` to sort them. `script` and `positions` write the commands. `change` checks those on `router`, which keeps its `name_counts`, and `saving` writes them. To carry edits over, `merge` and `stretches` decide each setting, `placing` and `layout` find where lines go, `carry` writes the text, and `conflict` reads its markers. `document` and `app` hold the editor's state, and `view` and `editor_pane` draw it. For the tests, `model` is the plain router, `order_model` is the plain judge, `merge_model` is the plain merge, and `generate` makes random rules and configurations.
+`outline`, `pattern`, `rules`, `invisible` and `config` read the files. `edits` finds the differences, and `schedule` and `build_order` put them in an order that works. `safe_order` improves that by the rules above, using `effect`, `usage`, `lifetimes` and `swap` to find which command should follow which, and `precedence` and `clash` to sort them. `script` and `positions` write the commands. `change` checks those on `router`, which keeps its `name_counts`, and `saving` writes them. To carry edits over, `merge` and `stretches` decide each setting, `placing` and `layout` find where lines go, `carry` writes the text, and `conflict` reads its markers. `document` and `app` hold the editor's state, and `view` and `editor_pane` draw it. For the tests, `model` is the plain router, `order_model` is the plain judge, `merge_model` is the plain merge, and `generate` makes random rules and configurations.

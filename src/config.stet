@@ -1,6 +1,7 @@
 // A configuration that a router could hold.
 import ./build_order { Piece }
 import ./conflict
+import ./invisible
 import ./outline { LineNumber, Node, Problem }
 import ./pattern { Object }
 import ./rules { Line, Rules, Slot }
@@ -95,18 +96,25 @@ pub fn Config.parse(text: Str, dialect: Rules) -> Config {
   unsettled = conflict.problems(text)
   if not unsettled.is_empty() { fail Invalid { problems: unsettled } }
 
-  nodes = outline.parse(text) catch problem { fail Invalid { problems: [problem] } }
-  var problems = List<Problem>()
+  // These come first, since they explain whatever else is wrong with their lines.
+  var problems = invisible.problems(text, dialect)
+  nodes = outline.parse(text) catch problem { fail first_on_each_line(problems + [problem]) }
   entries = read_entries(nodes, dialect, edit problems)
 
   // A line that can't be read may be meant to define a name, so don't complain of its uses yet.
-  if not problems.is_empty() { fail Invalid { problems } }
+  if not problems.is_empty() { fail first_on_each_line(problems) }
 
   var objects = Set<Object>()
   for entry in entries { objects.extend(entry.definitions()) }
   check_names(entries, objects)
   check_buildable(entries)
   Config { entries, objects }
+}
+
+fn first_on_each_line(take problems: List<Problem>) -> Invalid {
+  problems.sort_by(problem => problem.number)
+  problems.dedup_by(problem => problem.number)
+  Invalid { problems }
 }
 
 // Visits this entry and all that are below it, from the top down.

@@ -91,9 +91,11 @@ test "under any rules, a configuration is valid just when a plain router says so
 }
 
 test "a line that only looks indented is refused, and not moved out of its section" {
-  blank = each("\r", "\x0c", "\u{a0}", "\u{feff}")
+  (blank, code) = each(("\r", "000D"), ("\x0c", "000C"), ("\u{a0}", "00A0"), ("\u{feff}", "FEFF"))
   expect problems_in("interface a\n{blank}  vlan 10")
-    == ["2: only spaces and tabs can indent a line"]
+    == ["2: this line has an invisible character, U+{code}"]
+  expect problems_under(Rules.parse("replace = <any>..."), "\u{a0} a")
+    == ["1: only spaces and tabs can indent a line"]
 }
 
 test "a stray carriage return can't hide a setting in a description or a comment" {

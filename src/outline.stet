@@ -19,16 +19,23 @@ pub fn indentation(line: Str) -> Str { line[..line.skip(0, blanks)] }
 
 pub fn is_comment(line: Str) -> Bool { line.trim_start().starts_with("!") }
 
+// Like `nest`, but fails at the first line whose layout could be misread.
+pub fn parse(text: Str) -> List<Node> {
+  for index, line in text.lines() {
+    if line.is_blank() { continue }
+    if layout_fault(line) is some(message) { fail Problem { number: index + 1, message } }
+  }
+
+  nest(text)
+}
+
 // A line belongs to the nearest one above it that's indented less. Comments and blank lines are
 // left out.
-pub fn parse(text: Str) -> List<Node> {
+pub fn nest(text: Str) -> List<Node> {
   var rows = List<Row>(), next = 0
   for index, line in text.lines() {
-    number = index + 1
-    if line.is_blank() { continue }
-    if layout_fault(line) is some(message) { fail Problem { number, message } }
-    if is_comment(line) { continue }
-    rows.push(Row { number, indent: indent_width(line), text: line.trim() })
+    if line.is_blank() or is_comment(line) { continue }
+    rows.push(Row { number: index + 1, indent: indent_width(line), text: line.trim() })
   }
 
   read_nodes(rows, edit next, min_indent: 0)

@@ -144,3 +144,14 @@ pub fn Rules.classify(self, source: Str) -> Classified {
 
   fail LineError.unknown
 }
+
+// The line as it was typed, but if it follows a `replace` rule, without the words after the `=`.
+pub fn Rules.without_value(self, source: Str) -> Str {
+  words = source.words().list()
+  rule = @list.first_where(other => other.pattern.match_line(words) is not none) else return source
+  (:replace, some(size)) = (rule.kind, rule.pattern.key_size) else return source
+
+  var value = source.trim_start()
+  for word in words[..size] { value = value[word.size..].trim_start() }
+  source[..source.size - value.size]
+}
