@@ -456,3 +456,39 @@ test "a header with an invisible character can't be saved, or opened" with scena
     expect outcome.exit_code == 1 and outcome.stderr == "pasted.conf:{number}: {message}\n"
   })
 }
+
+// Gives eth1 `mtu 1500`, and passes on the folder of a save or a draft of that.
+fn with_kept_edit(scene: fn(Str)) {
+  (key, folder) = each(("{ctrl('q')}s", "edge.conf-1"), (ctrl('c'), "edge.conf-draft-1"))
+  with_files(samples.edge, () => {
+    editor = start_editor()
+    editor.type_text("{keys.down.repeat(30)}{keys.end}{keys.backspace.repeat(4)}1500{key}")
+    expect editor.wait_for_exit(5s) is not none
+    scene("changes/{folder}")
+  })
+}
+
+test "a save or a draft isn't resumed once the router has changed" with scenarios {
+  with_kept_edit(folder => {
+    write_file("edge.conf", with_ntp(samples.edge, 99))
+    outcome = run_command("edge.conf rules --resume {folder}/edited.conf")
+    expect outcome.exit_code == 1
+    expect outcome.stderr.contains("{folder}/original.conf")
+    expect outcome.stderr.contains("--carry {folder}\n")
+  })
+}
+
+test "it's resumed if only comments and order have changed, or from a lone copy" with scenarios {
+  (first, second) = ("ntp server 192.0.2.10\n", "ntp server 192.0.2.11\n")
+  retyped = samples.edge.replace(first + second, "! note\n{second}{first}")
+  (router, is_copy) = each((retyped, false), (retyped, true), (with_ntp(samples.edge, 99), true))
+  with_kept_edit(folder => {
+    write_file("edge.conf", router)
+    write_file("lone/edited.conf", with_mtu(samples.edge, 1500))
+    editor =
+      start_editor("--out later --resume {if is_copy { "lone" } else { folder }}/edited.conf")
+    press(editor, ctrl('s'), "Saved")
+    undone = if router == retyped { "" } else { " / no ntp server 192.0.2.99" }
+    expect commands_in("later/edge.conf-1/apply.txt") == "interface eth1 / mtu 1500 / exit{undone}"
+  })
+}
