@@ -1,10 +1,12 @@
 // These tests run the real main on a simulated machine.
+import random
 import tasks
 import unix
 import extra/tui
 import server/scenarios {
   HostProcess, becomes_true, main_host, read_file, run_command, start_command, write_file,
 }
+import ./generate
 import ./keys { ctrl }
 import ./samples
 
@@ -490,5 +492,46 @@ test "it's resumed if only comments and order have changed, or from a lone copy"
     press(editor, ctrl('s'), "Saved")
     undone = if router == retyped { "" } else { " / no ntp server 192.0.2.99" }
     expect commands_in("later/edge.conf-1/apply.txt") == "interface eth1 / mtu 1500 / exit{undone}"
+  })
+}
+
+test "under any rules, a folder is resumed on just its original's settings" (seed: u64)
+    with scenarios {
+  var rng = random.new(seed)
+  was = generate.filled(edit rng, generate.router(edit rng), tries: 20, spread: 3)
+  var now = copy was
+  with_files("", () => {
+    write_file("rules", generate.rule_file(was.rules))
+    for folder in ["", "./", "old/", "changes/edge.conf-7/"] {
+      write_file("{folder}original.conf", generate.document(edit rng, was.held))
+      write_file("{folder}edited.conf", "")
+      write_file("edge.conf", generate.document(edit rng, now.held))
+
+      // With no terminal, a session that opens goes no further than this.
+      outcome = run_command("edge.conf rules --resume {folder}edited.conf")
+      has_opened = outcome.stderr.contains("can't use the terminal")
+      expect has_opened == (now.settings() == was.settings())
+      for _ in 0..2 { generate.edit_once(edit rng, edit now, spread: 3) }
+    }
+  })
+}
+
+test "a folder isn't resumed if its original can't be read, or has a problem" with scenarios {
+  (name, bytes) = each(
+    ("original.conf", copy "bogus".bytes),
+    ("original.conf", List.filled(1, u8(0xff))),
+    ("original.conf/inside", List<u8>()),
+  )
+
+  with_files("", () => {
+    write_file("old/{name}", bytes)
+    write_file("old/edited.conf", "")
+    outcome = run_command("edge.conf rules --resume old/edited.conf")
+    expect outcome.exit_code == 1 and outcome.stderr.contains("old/original.conf")
+    expect not outcome.stderr.contains("--carry")
+
+    // Any other file there still opens.
+    write_file("old/unedited.conf", "")
+    _ = start_editor("--resume old/unedited.conf")
   })
 }
