@@ -18,6 +18,7 @@
 12. No script is saved while a conflict's marker remains.
 13. No accepted configuration has two sections that replace each other.
 14. A rule file with no `=` in a `section` rule gives the same scripts as it did before that was allowed.
+15. A save or a draft never resumes, from its own folder, on settings other than those that it was edited from.
 
 ## Other rules
 - Spacing between words doesn't matter, even in a description, but case does. A tab indents to the next multiple of eight columns. Indenting with any other blank, such as a no-break space, is a problem.
@@ -45,6 +46,7 @@
 - Tab and Shift-Tab move a line by one tab if its indentation ends in one, and otherwise by two spaces.
 - Ctrl-Z undoes in the editor, and suspends the program anywhere else.
 - `original.conf` is CONFIG as it was read, so it has no byte-order mark or carriage returns.
+- `--resume` goes by FILE's name and folder as I wrote them, even if it's a link. An `original.conf` that's a broken link is one that can't be read.
 - A marker in CONFIG, or in a folder that's carried over, is a problem there too.
 - An indented `=======` isn't a marker, so that a banner which has such a line still opens. The other two markers count wherever they stand.
 - When I carry over the removal of a section, CONFIG's comments inside it go with it. Those above its header stay.

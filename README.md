@@ -33,7 +33,9 @@ A script is only right for the configuration that it was made from. If the route
 
 From there `newer.conf` is the original, for the margin, both scripts and later saves. The folder is only read, and needs an `original.conf` and an `edited.conf` that have no problems.
 
-Use `--resume` while CONFIG is still the one that the text was edited from. It takes the text as it is, so on a newer configuration its script would undo the router's changes. It's also the only way back into a draft that has problems or conflicts. If the router has changed since that draft, resume it with its `original.conf` as CONFIG, mend the text, save, and carry that save over. The two options can't be used together.
+Use `--resume` while CONFIG is still the one that the text was edited from. It takes the text as it is, so on a newer configuration its script would undo the router's changes. To prevent that, an `edited.conf` that has an `original.conf` beside it opens only if that has CONFIG's settings. Comments, spacing and order that doesn't matter are no difference. If they differ, or it can't be read or has a problem, the program stops with exit code 1. Any other file opens unchecked.
+
+`--resume` is also the only way back into a draft that has problems or conflicts. If the router has changed since that draft, resume it with its `original.conf` as CONFIG, mend the text, save, and carry that save over. The two options can't be used together.
 
 **Merging** compares settings, not text, in the old original, the router's version and yours.
 - A setting that one side added, changed or removed takes that side's state. The same change on both sides is made once, and different changes conflict.
@@ -134,6 +136,7 @@ Reading a script's commands, carrying out each in the right section, and accepti
 - A line follows the first rule that fits it, and that rule decides what it sets and which names it defines or uses. A `replace` line's setting is just its words before the `=`.
 - Once a configuration has been read, it sets nothing twice, and has no two sections that replace each other, at any depth.
 - If you only move lines whose order doesn't matter, neither script has any commands.
+- The comparison that `--resume` makes finds a difference just when the settings differ. Finding the `original.conf`, and stopping on a difference, are only tested.
 
 These are about the settings that were read, and not about your text. It's only tested that each line is read into the right section, under that section's rules, and that a line which repeats a setting or can't be read is shown as a problem and never just left out.
 

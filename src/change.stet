@@ -1,5 +1,6 @@
 // An edited configuration, with the scripts that lead to it and back.
 import ./config { Config, same_settings }
+import ./edits
 import ./router { Router }
 import ./rules { Rules }
 import ./script { Script }
@@ -21,6 +22,14 @@ pub fn Original.parse(text: Str, take dialect: Rules) -> Original {
 
   settings = Config.parse(text, dialect)
   Original { text, dialect, settings }
+}
+
+pub fn Original.has_settings_of(self, text: Str) -> Bool {
+  claim if succeeds {
+    result == same_settings(@settings.entries, Config.parse(text, @dialect).entries)
+  }
+
+  edits.are_same(@settings.entries, Config.parse(text, @dialect).entries)
 }
 
 pub fn Original.change_to(self, edited_text: Str) -> Change {

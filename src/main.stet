@@ -6,6 +6,7 @@ import file_trees
 import io
 import printf
 import screen_io { ScreenIo }
+import settings
 import system
 import terminal
 import extra/term_ui as ui
@@ -57,6 +58,9 @@ const time_to_stop = 10m
 
 data BadFile { name: Text, problems: List<Problem> }
 
+// The save or draft in this folder was edited from other settings than CONFIG's.
+data Outdated { folder: Text }
+
 fn read_document(path: Path) -> Text {
   text = io.read_text(path)
   text.trim_prefix("\u{feff}").split('\n').map(without_returns).join("\n")
@@ -79,7 +83,7 @@ fn load(options: Options) -> App {
   }
 
   start = match (options.resume, options.carry) {
-    (some(file), _) => read_document(file.path())
+    (some(file), _) => read_resumed(file, original)
     (_, some(saved)) => carry.merged_text(
       base: read_saved(saved, "original.conf", dialect),
       router: lay_out(options.config.text(), text, dialect),
@@ -90,6 +94,36 @@ fn load(options: Options) -> App {
 
   folder: Path = if options.out is some(out) { out.path() } else { "changes" }
   App.new(original, start, Destination { folder, name: file_name(options.config.text()) })
+}
+
+// On a router that has changed since, a saved text's script would undo those changes.
+fn read_resumed(file: cli.File, original: Original) -> Text {
+  text = read_document(file.path())
+  if file_name(file.text()) != "edited.conf" { return text }
+
+  beside = original_beside_resumed()
+  if not io.exists(beside) { return text }
+
+  folder = "{file.setting().parent_folder()}"
+  earlier = read_document(beside)
+  is_current = original.has_settings_of(earlier) catch invalid {
+    fail BadFile { name: "{folder}/original.conf", problems: invalid.problems }
+  }
+
+  if not is_current { fail Outdated { folder } }
+  text
+}
+
+// The limits can't list a file beside an argument, so this names it as a place in their `config`.
+fn original_beside_resumed() -> Path {
+  found = settings.load(() => {
+    file = try cli.given<Options>().resume
+    Path.read("{file.setting().parent_folder()}/original.conf")
+  }) catch _ {
+    panic("main has read the same command line")
+  }
+
+  found else panic("--resume names a file")
 }
 
 fn read_saved(folder: cli.File, name: Str, dialect: Rules) -> Layout {
@@ -109,6 +143,12 @@ fn BadFile.report(self) -> u8 {
   }
 
   1
+}
+
+fn Outdated.report(self, config: Str) -> u8 {
+  message = "confedit: {config} has other settings than {@folder}/original.conf, which these edits"
+    + " started from. To keep the router's changes, leave out --resume, and add --carry {@folder}"
+  io.report(1, system.unquoted_line(message))
 }
 
 // Takes over the terminal, runs the view until it ends, and then puts the terminal back.
@@ -147,6 +187,7 @@ fn main() -> u8 {
   loaded = load(options) catch e {
     return match e {
       BadFile(bad) => bad.report()
+      Outdated(outdated) => outdated.report(options.config.text())
       io.Error(reason) => io.report(1, "confedit: {reason}")
     }
   }
