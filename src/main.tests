@@ -535,3 +535,36 @@ test "a folder isn't resumed if its original can't be read, or has a problem" wi
     _ = start_editor("--resume old/unedited.conf")
   })
 }
+
+fn second_neighbor(remote: Int) -> Text { "  neighbor 198.51.100.9\n    remote-as {remote}\n" }
+
+// The old original ends with a second neighbor. Both sides have `bgp 64510`, and end like this.
+fn with_both_renumbered(mine: Str, router: Str, scene: fn(HostProcess)) {
+  with_files(with_as(64510) + router, () => {
+    write_file("{first_save}/original.conf", samples.edge + second_neighbor(64509))
+    write_file("{first_save}/edited.conf", with_as(64510) + mine)
+    scene(start_editor("--carry {first_save}"))
+  })
+}
+
+test "if both sides renumbered alike, a neighbor that one dropped or changed stays so"
+    with scenarios {
+  (kept, changed, dropped) = (second_neighbor(64509), second_neighbor(64599), copy "")
+  (mine, router, merged, script) = each(
+    (kept, dropped, dropped, ""),
+    (dropped, kept, dropped, "bgp 64510 / no neighbor 198.51.100.9 / exit"),
+    (kept, changed, changed, ""),
+  )
+
+  with_both_renumbered(mine, router, editor => {
+    expect save_as(editor, 2).0 == script
+    expect read_file("changes/edge.conf-2/edited.conf") == with_as(64510) + merged
+  })
+}
+
+test "if both sides renumbered alike, a neighbor that's changed and dropped is the one conflict"
+    with scenarios {
+  with_both_renumbered("", second_neighbor(64599), editor => {
+    expect drafted(editor) == with_as(64510) + in_conflict(second_neighbor(64599), "")
+  })
+}
