@@ -7,10 +7,14 @@ import ./outline { Node }
 import ./rules { Rules }
 import ./samples
 
-// A `/` parts the lines, and the markers are cut short.
 fn carried(base: Str, router: Str, mine: Str) -> Text {
+  carried_under(samples.dialect(), base, router, mine)
+}
+
+// A `/` parts the lines, and the markers are cut short.
+fn carried_under(dialect: Rules, base: Str, router: Str, mine: Str) -> Text {
   [old_layout, theirs, ours] = [base, router, mine].map(
-    lines => Layout.parse(lines.replace("/", "\n"), samples.dialect())
+    lines => Layout.parse(lines.replace("/", "\n"), dialect)
   ) else panic("there are three")
 
   merged_text(old_layout, theirs, ours)
@@ -114,9 +118,10 @@ test "my side of a conflict brings its new comments" {
 
 // Random settings, and two versions that are a few edits away. They may share some of those.
 fn random_versions(edit rng: Rng) -> Versions<Router> {
-  (empty, spread) = match rng.below(3) {
+  (empty, spread) = match rng.below(4) {
     0 => (generate.router(edit rng), 3)
     1 => (generate.layered_router(), 2)
+    2 => (generate.nesting_router(), 3)
     else => (generate.listing_router(), 3 + rng.below(20))
   }
 
@@ -131,6 +136,13 @@ fn random_versions(edit rng: Rng) -> Versions<Router> {
   }
 
   Versions { base, router, mine }
+}
+
+// The same lines, with other headers for the sections that can be replaced.
+fn reheaded(edit rng: Rng, device: Router) -> Router {
+  var changed = copy device
+  generate.change_headers(edit rng, edit changed, spread: 3)
+  changed
 }
 
 // Writes the settings in a random order, with random indentation and comments.
@@ -184,6 +196,11 @@ fn in_order(disputes: [Dispute]) -> List<Dispute> { disputes.sorted_by(dispute =
 test "random versions merge as in a plain model, whichever of them is the router's" (seed: u64) {
   var rng = random.new(seed)
   held = random_versions(edit rng)
+  check_merge(edit rng, held)
+  check_merge(edit rng, Versions { ..held, base: reheaded(edit rng, held.base) })
+}
+
+fn check_merge(edit rng: Rng, held: Versions<Router>) {
   base = laid_out(edit rng, held.base)
   (router, mine) = (laid_out(edit rng, held.router), laid_out(edit rng, held.mine))
   (text, exchanged) = (merged_text(base, router, mine), merged_text(base, mine, router))
@@ -230,4 +247,56 @@ test "no change of a side is lost unless a conflict is settled against it" (seed
       }
     }
   }
+}
+
+// Unlike the plain model, this doesn't look for what a section replaces. It makes the same edits
+// with and without a change of headers.
+test "if both sides replace sections alike, they merge as if those had stayed" (seed: u64) {
+  var rng = random.new(seed)
+  base = generate.filled(edit rng, generate.nesting_router(), tries: 40, spread: 3)
+  renamed = reheaded(edit rng, base)
+  sides = List.filled_by(2, _ => {
+    var side = copy renamed
+    for _ in 0..20 {
+      var edited = copy side
+      generate.edit_once(edit rng, edit edited, spread: 3)
+      if replaceable_headers(edited) == replaceable_headers(side) { side = edited }
+    }
+
+    laid_out(edit rng, side)
+  })
+
+  text = merged_text(laid_out(edit rng, base), sides[0], sides[1])
+  expected = merged_text(laid_out(edit rng, renamed), sides[0], sides[1])
+  for side in Side.all {
+    expect state(settled(text, side, base)) == state(settled(expected, side, base))
+  }
+}
+
+fn replaceable_headers(device: Router) -> List<Setting> {
+  device.held.filter(line => line.rule.kind is :section and line.rule.key_size is not none)
+}
+
+test "a section that both sides replace alike is merged even if its new header has other rules" {
+  dialect = Rules.parse("""
+    section bgp = <as>
+      accumulate peer <address>
+    section bgp = <as> ranked
+      ordered peer <address>
+    section bgp = <as> single
+      replace peer = <address>
+    """)
+
+  base = "bgp 1/ peer a/ peer b"
+  expect carried_under(dialect, base, "bgp 1 ranked/ peer a/ peer b", "bgp 1 ranked/ peer b")
+    == "bgp 1 ranked/ peer b"
+  expect carried_under(dialect, base, "bgp 1 single/ peer a", "bgp 1 single/ peer b")
+    == "bgp 1 single/</ peer a/=/ peer b/>"
+}
+
+test "an old comment isn't brought again in a section that both sides replace alike" {
+  (base, router) = ("bgp 1/ ! old/ group A", "bgp 2/ ! old/ group A")
+  expect carried(base, router, "bgp 2/ ! old/ ! new/ group B/ group A")
+    == "bgp 2/ ! new/ group B/ ! old/ group A"
+  expect carried(base, "{base}/", router) == "{router}/"
 }

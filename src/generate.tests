@@ -77,6 +77,16 @@ pub fn listing_router() -> Router {
   Router { rules: [lines[0], lines[1], rule_of(:section, "part", copy lines)] }
 }
 
+// Returns an empty router whose sections replace each other at several depths.
+pub fn nesting_router() -> Router {
+  var inner = listing_router().rules
+  for header in ["area = <any>", "vrf <any>", "view = <any>"] {
+    inner.insert(0, rule_of(:section, header, copy inner))
+  }
+
+  Router { rules: [rule_of(:section, "process a|b = <any>", inner)] }
+}
+
 fn rule_of(kind: Kind, pattern: Str, take inner: List<Rule> = []) -> Rule {
   words = pattern.words().map(word => copy word)
   Rule { kind, words: words.filter(word => word != "="), key_size: words.find("="), inner }

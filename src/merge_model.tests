@@ -17,13 +17,26 @@ pub fn Merge.section(edit self, path: [Text], base: [Setting], router: [Setting]
       match setting.rule.kind {
         :section if not theirs.is_empty() and not ours.is_empty() => {
           @held.push(setting)
-          @section(setting.inner_path(), base, router, mine)
+          @section(setting.inner_path(), under_header(base, setting), router, mine)
         }
         :ordered => @list(was, theirs, ours)
         else => @setting(was, theirs, ours)
       }
     }
   }
+}
+
+// Puts the lines of the section that `header` replaces, if there's one, under that header.
+fn under_header(base: [Setting], header: Setting) -> List<Setting> {
+  was = base.first_where(other => other.is_rival_of(header)) else return base
+  var moved = copy base
+  for edit line in moved {
+    if line.place.path.starts_with(was.inner_path()) {
+      line.place.path[was.place.path.size] = header.text
+    }
+  }
+
+  moved
 }
 
 // A version's lines in the same place as `like`, with all that's inside them.
