@@ -19,6 +19,7 @@
 13. No accepted configuration has two sections that replace each other.
 14. A rule file with no `=` in a `section` rule gives the same scripts as it did before that was allowed.
 15. A save or a draft never resumes, from its own folder, on settings other than those that it was edited from.
+16. When both sides replace a section alike, neither side's change inside it is lost.
 
 ## Other rules
 - Spacing between words doesn't matter, even in a description, but case does. A tab indents to the next multiple of eight columns. Indenting with any other blank, such as a no-break space, is a problem.
@@ -52,7 +53,8 @@
 - When I carry over the removal of a section, CONFIG's comments inside it go with it. Those above its header stay.
 - Ctrl-G shows a conflict as far as the last marker that it still has.
 - If I've deleted some of a conflict's markers, the rest are still one problem, and F2 and F3 leave them alone.
-- A comment is new if my text has it more often in that section than the old original did. My side of a conflict brings its new comments too.
+- If both sides replace a section alike, and the new header has other rules below it, an old line that either side still has is read by the new rules.
+- A comment is new if my text has it more often in that section than the old original did, or than it did in the section that both sides replaced with that one. My side of a conflict brings its new comments too.
 - An added line can follow a line whose value the router has replaced, or a conflict. It goes above any of CONFIG's comments and blank lines that come next.
 - If other settings stand among a conflict's lines, the conflict gathers its lines at the first of them, and the others stay outside.
 - The merged text counts as unsaved only once I edit it, since the same command gives it again.

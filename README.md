@@ -41,7 +41,8 @@ Use `--resume` while CONFIG is still the one that the text was edited from. It t
 - A setting that one side added, changed or removed takes that side's state. The same change on both sides is made once, and different changes conflict.
 - A section that both sides have is merged inside, even if both added it. If one side removed it and the other changed a setting in it, the whole section is one conflict.
 - In an ordered list, the lines that stand once in each of the three versions cut it into stretches, and each stretch counts as one setting. **If those lines differ in order, or any other line falls in two stretches, the whole list counts as one.** So if either side has moved a line, or the list repeats a `remark` in two stretches, even changes that are far apart conflict.
-- A changed header is one section removed and another added, even if they replace each other.
+- If both sides replaced a section with the same new header, under a `section` rule with an `=`, its lines are merged against the old section's, at any depth.
+- Any other changed header is one section removed and another added. **So if both sides rename any other section alike, such as `interface eth0` to `interface eth7`, removals inside it are lost.**
 - If the merged text uses a name that's no longer defined, or has two sections that replace each other, it opens with that as an ordinary problem.
 
 **The text** is CONFIG's, with its comments, blank lines and order. A replaced line keeps its place. An added line follows the nearest line above it in your text that its section still holds, or else goes first, as far as its list's order allows. It brings any new comments directly above it, and is indented to suit CONFIG. Your other comments are dropped. But if CONFIG's text is just the old original's, yours opens unchanged.
@@ -164,7 +165,7 @@ Finding each setting's three versions, choosing where a list is cut, and writing
 - Rules 2 to 5 of a script's order. Wherever a random script breaks one, a plain judge searches for a better order. In a run by hand of 40,000 scripts, 16,000 of which replaced a section, it found one for 26. In 21 of those, all under random rule files, a new section came first when it needn't have. That's the last limit above.
 - That a replaced section always goes first under rules like the example's, and that under any rules there's a warning just when one doesn't. The simulated router lets both stand, so its check doesn't cover this. In a run by hand of 40,000 scripts under rules with no `=` in a `section`, all were the same as before that was allowed.
 - Which pairs of `replace` rules are refused, and that the lines of any other pair replace each other. That's tried on every shape of key of up to two words.
-- A whole merge. On random versions under random rules, its text has the settings and conflicts of a plain merge that shares nothing with it, with the sides exchanged too. No change is lost, and if only one side changed anything, the result has that side's settings. Where lines and comments go is tested on examples. Carrying edits over 20,000 lists, or one of 90,000 lines, opens in about a second.
+- A whole merge. On random versions under random rules, its text has the settings and conflicts of a plain merge that shares nothing with it, with the sides exchanged too. No change is lost, and if only one side changed anything, the result has that side's settings. Sections that both sides replace alike merge as if their headers had stayed. Where lines and comments go is tested on examples. Carrying edits over 20,000 lists, or one of 90,000 lines, opens in about a second.
 - A save is whole or absent after a kill, a power cut or a disk error, and two editors can save at once. The files hold the text that they were given, and really are private.
 - The keys and the screen, and that a draft is kept after Ctrl-C or a signal, even on a slow disk.
 - A rewrite of 90,000 lines is replayed on another router, written separately in Python, and a small edit to those lines gives just its own commands. Planning takes one or two seconds and about 230 MB, or three or four seconds if all those lines are one ordered list that's shuffled. Tangles of 30,000 names are planned too, and so are 10,000 filters that are edited and passed round in a ring. The time for a single clash can grow as the square of its size, and was 2 to 8 seconds for 60,000 commands. Replacing 10,000 sections at once takes under two seconds, or 23 if each has a line outside it that's taken away and set again.

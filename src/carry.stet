@@ -21,11 +21,20 @@ pub fn merged_text(base: Layout, router: Layout, mine: Layout) -> Text {
 
   items = merge.section(Versions { base: base.entries, router: router.entries, mine: mine.entries })
   step = router.indent_step() else mine.indent_step() else ""
-  var writer = Writer { router, mine, step, new_comments: mine.new_comments(base) }
+  new_comments = mine.new_comments(base, Map.of_pairs(old_headers(items)))
+  var writer = Writer { router, mine, step, new_comments }
   writer.section(items, router.entries, mine.entries, from: 0, to: router.rows.size, indent: "")
 
   text = writer.rows.map(row => "{row}\n").join("")
   if router.text.is_empty() or router.text.ends_with("\n") { text } else { text.trim_suffix("\n") }
+}
+
+// The line number of each of my shared sections, at any depth, and its header in the old original.
+fn old_headers(items: [Item]) -> List<(LineNumber, Text)> {
+  items.flat_map(item => {
+    (:shared(inside), some(header)) = (item.outcome, item.old_header) else return []
+    [(item.mine[0].number, header)] + old_headers(inside)
+  })
 }
 
 // Rewrites the rows that hold the router's entries `theirs`. If there are none, `indent` is for

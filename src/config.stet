@@ -117,6 +117,8 @@ fn first_on_each_line(take problems: List<Problem>) -> Invalid {
   Invalid { problems }
 }
 
+pub fn Entry.with_line(self, line: Frozen<Line>) -> Entry { Entry { ..self, line } }
+
 // Visits this entry and all that are below it, from the top down.
 pub fn Entry.walk(self, visit: fn(Entry)) {
   visit(self)

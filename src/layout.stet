@@ -11,6 +11,9 @@ pub type Layout {
   pub readonly entries: Entries,
 }
 
+// The headers that sections had in the old original, by their line numbers now.
+pub type OldHeaders = Map<LineNumber, Text>
+
 pub fn Layout.parse(text: Str, dialect: Rules) -> Layout {
   entries = Config.parse(text, dialect).entries
   Layout { text, rows: text.lines().map(line => copy line), entries }
@@ -44,13 +47,14 @@ pub fn Layout.end(self, entry: Entry) -> Int {
 }
 
 // For each entry, the comments directly above it that its section has more often than in `base`.
-pub fn Layout.new_comments(self, base: Layout) -> Map<LineNumber, List<Text>> {
-  (before, now) = (base.comment_counts(), @comment_counts())
+pub fn Layout.new_comments(self, base: Layout, headers: OldHeaders) -> Map<LineNumber, List<Text>> {
+  (before, now) = (base.comment_counts(Map()), @comment_counts(headers))
   var found = Map<LineNumber, List<Text>>()
   each_section(
     "",
     0,
     @entries,
+    headers,
     (path, _, entries) => for entry in entries {
       fresh = @comments_above(entry).filter(comment => {
         key = (copy path, copy comment)
@@ -71,9 +75,9 @@ fn Layout.comments_above(self, entry: Entry) -> List<Text> {
 }
 
 // Counts the comments wherever a line could be added to a section, by its path and their text.
-fn Layout.comment_counts(self) -> Map<(Text, Text), Int> {
+fn Layout.comment_counts(self, headers: OldHeaders) -> Map<(Text, Text), Int> {
   var counts = Map<(Text, Text), Int>()
-  each_section("", 0, @entries, (path, start, entries) => {
+  each_section("", 0, @entries, headers, (path, start, entries) => {
     for gap in [start] + entries.map(entry => last_line(entry)) {
       for row in @rows[gap..] {
         if is_comment(row) {
@@ -93,11 +97,18 @@ fn last_line(entry: Entry) -> Int {
 }
 
 // Visits this section and those inside it. `path` is its headers, and `start` the row after them.
-fn each_section(path: Str, start: Int, entries: Entries, visit: fn(Str, Int, Entries)) {
+fn each_section(
+  path: Str,
+  start: Int,
+  entries: Entries,
+  headers: OldHeaders,
+  visit: fn(Str, Int, Entries),
+) {
   visit(path, start, entries)
   for entry in entries {
     if entry.line.slot is :section(header) {
-      each_section("{path}{header}\n", entry.number, entry.children, visit)
+      inner_path = "{path}{headers.get(entry.number) else header}\n"
+      each_section(inner_path, entry.number, entry.children, headers, visit)
     }
   }
 }

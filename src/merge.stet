@@ -7,8 +7,9 @@ import ./rules { Slot }
 import ./stretches { Entries, Versions }
 
 // Something that the merged section holds, with the entries that stand for it in the router's
-// version and in mine. Only a conflict has more than one on a side.
-pub data Item { outcome: Outcome, router: Entries, mine: Entries }
+// version and in mine. Only a conflict has more than one on a side. A shared section's `old_header`
+// is that of the old original's section that it was merged against.
+pub data Item { outcome: Outcome, router: Entries, mine: Entries, old_header: Text? = none }
 
 pub type Outcome =
   | kept                // The router's entry stays as it is.
@@ -34,8 +35,10 @@ pub fn section(entries: Versions<Entries>) -> List<Item> {
 fn by_slot(entries: Versions<Entries>) -> Map<Slot, Versions<Entries>> {
   var slots = Map<Slot, Versions<Entries>>()
   absent = Versions<Entries> { base: [], router: [], mine: [] }
-  for entry in entries.base {
-    slots.get_or_insert(entry.line.slot, absent).base.push(entry)
+  agreed = agreed_sections(entries)
+  for entry in base_as_now_read(entries) {
+    successor = if entry.line.section_key is some(key) { agreed.get(key) } else { none }
+    slots.get_or_insert(successor else entry.line.slot, absent).base.push(entry)
   }
 
   for entry in entries.router {
@@ -47,6 +50,28 @@ fn by_slot(entries: Versions<Entries>) -> Map<Slot, Versions<Entries>> {
   }
 
   slots
+}
+
+// The slots of the sections that both sides have, by their words before the `=`. The old original's
+// section with those words is their old version, even if both have replaced its header.
+fn agreed_sections(entries: Versions<Entries>) -> Map<Text, Slot> {
+  var routers = Map<Text, Slot>(), agreed = Map<Text, Slot>()
+  for entry in entries.router {
+    if entry.line.section_key is some(key) { routers[key] = entry.line.slot }
+  }
+
+  for entry in entries.mine {
+    key = entry.line.section_key else continue
+    if routers.get(key) == entry.line.slot { agreed[key] = entry.line.slot }
+  }
+
+  agreed
+}
+
+// A new header may have other rules below it, under which a line that was kept would seem new.
+fn base_as_now_read(entries: Versions<Entries>) -> Entries {
+  lines = Map.of(entries.router + entries.mine, entry => (copy entry.line.text, entry.line))
+  entries.base.map(entry => Frozen.of(entry.with_line(lines.get(entry.line.text) else entry.line)))
 }
 
 // The side whose state a setting takes, or none if they conflict.
@@ -89,7 +114,8 @@ fn merge_setting(slot: Slot, setting: Versions<Entries>) -> Item? {
   if slot is :section(_) and router is [theirs] and mine is [ours] {
     base = setting.base.flat_map(entry => entry.children)
     inside = section(Versions { base, router: theirs.children, mine: ours.children })
-    return Item { outcome: :shared(inside), router, mine }
+    old_header = setting.base.first()?.line.text
+    return Item { outcome: :shared(inside), router, mine, old_header }
   }
 
   outcome: Outcome = match winner(setting) {
