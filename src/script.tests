@@ -391,3 +391,18 @@ test "another definition keeps a name alive, so that a replaced section needn't 
   expect comes_before(script, "no zone A", "zone B")
   expect comes_before(script, "zone B", each("no use A", "no peer C"))
 }
+
+test "policies that call each other stay whole until nothing else calls them" {
+  (ours, bgp) =
+    ("prefix-list OURS permit 203.0.113.0", "bgp 64500\n group TRANSIT\n  policy out EXPORT")
+  policies =
+    "policy B\n call EXPORT\n call A\npolicy EXPORT\n call A\npolicy A\n call B\n accept all"
+  script = commands(
+    "{ours}/24\n{policies}\n{bgp}",
+    "{ours}/25\npolicy EXPORT\n accept prefix-list OURS\n{bgp}",
+  )
+
+  expect script.starts_with(
+    "{ours}/25; delete 1 {ours}/24; policy EXPORT; accept prefix-list OURS; delete 1 call A; exit"
+  )
+}
