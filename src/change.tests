@@ -330,3 +330,38 @@ test "a section whose names are used only inside it never overlaps its replaceme
     expect planned.apply.overlaps.is_empty() and planned.revert.overlaps.is_empty()
   }
 }
+
+fn check_removal(edit rng: Rng, before: model.Router, after: model.Router) {
+  script = check_plan(edit rng, before, after).apply.text()
+  expect order_model.cuts_in_force(before, script) == []
+  expect order_model.needless_faults(before, script) == []
+}
+
+test "a list that's being removed is never cut while it's in force" (seed: u64) {
+  var rng = random.new(seed)
+  before = generate.filled(edit rng, generate.circling_router(), tries: 40, spread: 3)
+  var after = generate.filled(edit rng, before, tries: 10, spread: 3)
+  generate.drop_objects(edit rng, edit after)
+  if rng.chance(0.7) { generate.change_headers(edit rng, edit after, spread: 3) }
+  check_removal(edit rng, before, after)
+}
+
+test "however three policies call each other, two that are removed are never cut in force" {
+  var rng = random.new(0), before = generate.circling_router()
+  generate.run(edit before, "prefixes P 1/bgp a/group a/export a/exit/exit")
+
+  // The policy that stays can't give up its calls until the prefixes have been edited.
+  var after = copy before
+  generate.run(edit after, "no policy b/no policy n2/policy a/to P/exit")
+  generate.run(edit after, "prefixes P 2/delete 1 prefixes P 1")
+
+  for caller in ["a", "b", "n2"] {
+    for called in ["a", "b", "n2"] {
+      if caller != called and each(false, true) {
+        generate.run(edit before, "policy {caller}/call {called}/exit")
+      }
+    }
+  }
+
+  for _ in 0..3 { check_removal(edit rng, before, after) }
+}

@@ -71,6 +71,37 @@ pub fn swapping_router() -> Router {
   }
 }
 
+// Returns a router whose lists can use each other in circles, some of which go through a section
+// that defines no name. It has a few empty sections, so that most new lines go inside those.
+pub fn circling_router() -> Router {
+  call = rule_of(:ordered, "call @policy")
+  export = rule_of(:replace, "export = @policy")
+  var device = Router {
+    rules: [
+      rule_of(:ordered, "prefixes +prefixes = <any>"),
+      rule_of(:section, "policy +policy", [
+        call,
+        rule_of(:ordered, "to @prefixes"),
+        rule_of(:ordered, "from @group"),
+      ]),
+      rule_of(:section, "bgp = <any>", [
+        call,
+        rule_of(:section, "group +group", [export]),
+        rule_of(:section, "neighbor <any>", [export, rule_of(:replace, "peer = @group")]),
+      ]),
+    ],
+  }
+
+  run(edit device, "policy a/exit/policy b/exit/policy n2/exit")
+  run(edit device, "bgp a/group a/exit/neighbor a/exit/exit")
+  device
+}
+
+// A `/` parts the commands.
+pub fn run(edit device: Router, commands: Str) {
+  for given in commands.split('/') { expect device.obey(given) }
+}
+
 // Returns an empty router that has lists among other settings, so that its lists grow long.
 pub fn listing_router() -> Router {
   lines = [rule_of(:ordered, "line <any>"), rule_of(:replace, "value = <any>")]
@@ -184,6 +215,16 @@ pub fn edit_once(edit rng: Rng, edit device: Router, spread: Int) {
   if edited.obey(command(edit rng, edited, spread)) and edited.is_valid() {
     device.held = edited.held
   }
+}
+
+// Removes about half of the objects, and all the lines that need them.
+pub fn drop_objects(edit rng: Rng, edit device: Router) {
+  names = Set.of(device.held.filter_map(setting => setting.defines))
+  for name in names {
+    if rng.chance(0.5) { device.held.retain(setting => setting.defines != name) }
+  }
+
+  device.held = device.buildable_part()
 }
 
 // Tries to give each section the header of a rival. Its lines stay if they're still valid.

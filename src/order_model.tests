@@ -5,7 +5,7 @@ import graph
 import ./model { Router, Setting }
 
 // The strongest is first. The rule for names is stronger still, since the router enforces it.
-type Rank = first_match | finish | old_first | add_first | release
+type Rank = intact | first_match | finish | old_first | add_first | release
 
 // What a command did. `line` is the one that it names.
 data Effect { command: Text, line: Setting, added: List<Setting>, removed: List<Setting> }
@@ -31,6 +31,22 @@ pub fn needless_faults(start: Router, script: Str) -> List<Text> {
   faults
 }
 
+// The commands after which an object that's being removed is still in force, with an ordered line
+// fewer. This goes by what the router holds at each moment, and knows nothing of wishes.
+pub fn cuts_in_force(start: Router, script: Str) -> List<Text> {
+  run = Run.of(start, script)
+  gone = names(start).difference(names(run.end))
+  var now = copy start, found = List<Text>()
+  for effect in run.effects {
+    now.held = without(now.held, effect.removed) + effect.added
+    outside = now.held.filter(line => not gone.has_any(Set.of(owners(now, line))))
+    used = outside.flat_map(line => line.needs).flat_map(name => used_in_turn(now, name).keys())
+    if shortens(now, effect.removed, gone.intersection(Set.of(used))) { found.push(effect.command) }
+  }
+
+  found
+}
+
 fn Run.of(start: Router, script: Str) -> Run {
   var end = copy start, effects = List<Effect>()
   for command in script.lines() {
@@ -53,7 +69,7 @@ fn without(take settings: List<Setting>, unwanted: [Setting]) -> List<Setting> {
 }
 
 fn Run.wishes(self) -> List<Wish> {
-  var wishes = @first_match_wishes()
+  var wishes = @intact_wishes() + @first_match_wishes()
   edited =
     @effects.map(effect => (effect.added + effect.removed).flat_map(line => owners(@start, line)))
   for at, effect in @effects {
@@ -114,6 +130,40 @@ fn reach(version: Router, lines: [Setting], others: [Setting]) -> Set<Text> {
   }
 
   found
+}
+
+// An object that's being removed loses no ordered line until the uses from outside have gone.
+fn Run.intact_wishes(self) -> List<Wish> {
+  gone = names(@start).difference(names(@end))
+  var among_gone = copy @start, wishes = List<Wish>()
+  for edit line in among_gone.held { line.needs.retain(name => gone.has(name)) }
+
+  for at, effect in @effects {
+    outside = effect.removed.filter(line => is_outside(@start, line, gone))
+    uses = outside.map(line => Setting { ..line, needs: line.needs.filter(name => gone.has(name)) })
+    released = reach(among_gone, uses, effect.added)
+    for other_at, other in @effects {
+      if other_at != at and shortens(@start, other.removed, released) {
+        wishes.push(Wish { rank: :intact, first: at, then: other_at })
+      }
+    }
+  }
+
+  wishes
+}
+
+fn names(version: Router) -> Set<Text> { Set.of(version.held.filter_map(line => line.defines)) }
+
+// Whether a line is in none of the objects that are `gone`, or is also in another that's in use.
+fn is_outside(version: Router, line: Setting, gone: Set<Text>) -> Bool {
+  around = Set.of(owners(version, line))
+  used = Set.of(version.held.flat_map(other => other.needs))
+  not around.has_any(gone) or around.difference(gone).has_any(used)
+}
+
+// Whether one of the objects has an ordered line among these.
+fn shortens(version: Router, lines: [Setting], objects: Set<Text>) -> Bool {
+  lines.any(line => line.rule.kind is :ordered and objects.has_any(Set.of(owners(version, line))))
 }
 
 // Each list's new lines go in from the top down, and then its old ones go from the bottom up.
