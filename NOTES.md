@@ -17,9 +17,10 @@
 11. Exchanging the router's version and mine gives the same conflicts, with their sides exchanged, and otherwise the same settings. If only one side changed any setting, there's no conflict, and the result has that side's settings.
 12. No script is saved while a conflict's marker remains.
 13. No accepted configuration has two sections that replace each other.
-14. A rule file with no `=` in a `section` rule gives the same scripts as it did before that was allowed.
+14. A rule file with no `=` in a `section` rule gives the same scripts as it did before that was allowed, except where those broke rule 17.
 15. A save or a draft never resumes, from its own folder, on settings other than those that it was edited from.
 16. When both sides replace a section alike, neither side's change inside it is lost.
+17. Wherever rule 4 allows it, no script takes apart a removed list that's still in force. README.md gives the limits.
 
 ## Other rules
 - Spacing between words doesn't matter, even in a description, but case does. A tab indents to the next multiple of eight columns. Indenting with any other blank, such as a no-break space, is a problem.
@@ -38,6 +39,8 @@
 - Of two releases that clash, one that comes before taking an old object apart wins.
 - A command that has to wait is put off, with the rest of its visit to the section where the rules allow.
 - While an ordered list is being edited, its first line to match a packet is the old list's or the new list's. If its lines define names, the order that those need comes first.
+- A removed list counts as in force until every outside line that reached it in the old version has gone. A line of a removed object counts as outside if it also belongs to a used object that stays.
+- If a removed section has to outlast a removed list's line, its own uses of that list go first, with commands of their own. Where those are added for rule 17, a whole neighbor goes, and not just its filter, and an ordered line takes those below it too.
 - If I save as I quit, and it isn't the session's first save, its message is printed after the screen closes.
 - A save that finds 100 numbers in a row busy gives up, and says so. The edits stay in the editor.
 - Saved files are readable only by their owner, since configurations hold secrets.

@@ -109,7 +109,7 @@ The router refuses a command that uses a name which doesn't exist, or removes on
 An object's *edits* are the commands that add, replace or remove a line that defines it, or anything inside such a section. Both scripts follow these rules, wherever the lines stand in the text.
 
 1. **Names.** An object is created before it's used, and removed only after its last use.
-2. **A list's first match.** New ordered lines go in from the top down, and then old ones go from the bottom up.
+2. **A list's first match.** New ordered lines go in from the top down, and then old ones go from the bottom up. Above all, an object that's being removed keeps all of its ordered lines while any line outside the objects being removed still uses it, directly or in turn.
 3. **Finish before use.** A command that gives an object a new use comes after all of that object's edits, and those of every object that it uses in turn, in the version that the script leads to.
 4. **Adding before removing.** In each section, and at the top level, new lines are added before old ones are removed. The exception, which wins over the rest of this rule, is that a section is removed before the one that replaces it is created.
 5. **Release before editing.** A command that takes a use away comes before all of that object's edits, and those of every object that it used in turn, in the version that the script starts from.
@@ -117,7 +117,8 @@ An object's *edits* are the commands that add, replace or remove a line that def
 They have these limits.
 - Where no order gives everything, the script still works, and the earlier rule wins. If two interfaces exchange filters and you edit both, each filter is finished before its new use, so one is edited while it still has its old one.
 - A clash excuses nothing else. Two commands are out of order only if putting them right would break a rule that's at least as strong.
-- Among objects that use each other in a circle, any working order may be given. They still wait for objects outside the circle.
+- Among objects that use each other in a circle, rules 3 and 5 allow any working order. They still wait for objects outside the circle, and rule 2 holds there too.
+- A removed object can lose an ordered line while it's still used by a header whose own section defines a removed name, or by a line of its own circle that also belongs to an object that stays. Rule 1 often forces that, and the planner doesn't try every way round it. Neither can arise under the example rules.
 - If several lines define an object, and none of them is in both versions, the planner doesn't try every way of keeping its name alive. In a tangle of such objects, a later rule can give way to the first though some order would have kept both.
 
 ## How sure is it?
@@ -162,6 +163,7 @@ Finding each setting's three versions, choosing where a list is cut, and writing
 - That an invisible character is a problem. Each one is tried at every place in each kind of line.
 - A configuration with no markers, no invisible characters and no two sections that replace each other, is accepted just when some order of commands could build it, and there are working scripts between any two. That's tried on unrelated pairs, on reorderings, and on small edits to a few hundred lines. Settings that weren't edited are never disturbed, even partway through a script.
 - After each command, an edited list's first match is the old list's or the new list's. That's tried on lists whose lines all use one name, or all define one.
+- A list that's being removed is never cut while it's in force. That's tried on every way that three policies can call each other, and on random circles that go through a `bgp` section.
 - Rules 2 to 5 of a script's order. Wherever a random script breaks one, a plain judge searches for a better order. In a run by hand of 40,000 scripts, 16,000 of which replaced a section, it found one for 26. In 21 of those, all under random rule files, a new section came first when it needn't have. That's the last limit above.
 - That a replaced section always goes first under rules like the example's, and that under any rules there's a warning just when one doesn't. The simulated router lets both stand, so its check doesn't cover this. In a run by hand of 40,000 scripts under rules with no `=` in a `section`, all were the same as before that was allowed.
 - Which pairs of `replace` rules are refused, and that the lines of any other pair replace each other. That's tried on every shape of key of up to two words.
@@ -172,4 +174,4 @@ Finding each setting's three versions, choosing where a list is cut, and writing
 
 ## The code
 
-`outline`, `pattern`, `rules`, `invisible` and `config` read the files. `edits` finds the differences, and `schedule` and `build_order` put them in an order that works. `safe_order` improves that by the rules above, using `effect`, `usage`, `lifetimes` and `swap` to find which command should follow which, and `precedence` and `clash` to sort them. `script` and `positions` write the commands. `change` checks those on `router`, which keeps its `name_counts`, and `saving` writes them. To carry edits over, `merge` and `stretches` decide each setting, `placing` and `layout` find where lines go, `carry` writes the text, and `conflict` reads its markers. `document` and `app` hold the editor's state, and `view` and `editor_pane` draw it. For the tests, `model` is the plain router, `order_model` is the plain judge, `merge_model` is the plain merge, and `generate` makes random rules and configurations.
+`outline`, `pattern`, `rules`, `invisible` and `config` read the files. `edits` finds the differences, and `schedule` and `build_order` put them in an order that works. `safe_order` improves that by the rules above, using `effect`, `usage`, `lifetimes`, `dismantling` and `swap` to find which command should follow which, and `precedence` and `clash` to sort them. `script` and `positions` write the commands. `change` checks those on `router`, which keeps its `name_counts`, and `saving` writes them. To carry edits over, `merge` and `stretches` decide each setting, `placing` and `layout` find where lines go, `carry` writes the text, and `conflict` reads its markers. `document` and `app` hold the editor's state, and `view` and `editor_pane` draw it. For the tests, `model` is the plain router, `order_model` is the plain judge, `merge_model` is the plain merge, and `generate` makes random rules and configurations.

@@ -93,7 +93,7 @@ fn split_into_lines(group: [Piece], edit existing: Set<Object>) -> (List<Piece>,
   (ready, blocked_by.values().join([]))
 }
 
-fn Piece.children(self) -> List<Piece> {
+pub fn Piece.children(self) -> List<Piece> {
   @entry.children.map(entry => Piece { path: @inner_path(), entry })
 }
 

@@ -27,6 +27,12 @@ pub fn settle(whole: Graph, steps: [Int], milestones: [Int]) -> List<Int> {
   clash.order.map(step => steps[step])
 }
 
+// The steps that lead to an earlier one.
+pub fn late_steps(next: Graph, order: [Int]) -> List<Int> {
+  backward = Sweep.new(next, order.reversed())
+  order.filter(step => backward.leads_on(step))
+}
+
 // This is only for speed. Moving large groups at random gains most of a long circle's links.
 fn Clash.move_in_bulk(edit self) {
   var rng = random.new(0), early = @order.filter(step => @broken.leads_on(step))

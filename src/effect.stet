@@ -13,18 +13,25 @@ pub data Mentions { definitions: List<Object> = [], references: List<Use> = [] }
 // A name that's in both a replaced line and its replacement is neither added nor removed.
 pub data Effect {
   edited: List<Object>,
+  shortened: List<Object> = [],  // Those that lose an ordered line.
   added: Mentions = Mentions {},
   removed: Mentions = Mentions {},
 }
 
 // Takes a whole script's edits, with one for each command.
 pub fn of_each(steps: [Edit]) -> List<Effect> {
+  removals = removals_in(steps)
+  steps.map(step => effect_of(step, removals))
+}
+
+// The old lines that have commands of their own.
+pub fn removals_in(steps: [Edit]) -> Set<LineNumber> {
   var removals = Set<LineNumber>()
   for step in steps {
     if step.action is :remove { removals.add(step.piece.entry.number) }
   }
 
-  steps.map(step => effect_of(step, removals))
+  removals
 }
 
 // A section takes its lines with it, apart from the `removals`, which have commands of their own.
@@ -40,15 +47,18 @@ fn effect_of(step: Edit, removals: Set<LineNumber>) -> Effect {
 
   if step.action is :add { return Effect { edited, added: mentions_in([piece]) } }
 
-  removed = mentions_in(piece.lines(except: removals))
-  Effect { edited: edited + removed.definitions, removed }
+  lines = piece.lines(except: removals)
+  removed = mentions_in(lines)
+  shortened =
+    lines.flat_map(inner => if inner.entry.line.slot is :list(_) { owners(inner) } else { [] })
+  Effect { edited: edited + removed.definitions, shortened, removed }
 }
 
 fn needs_of(line: Line, but_not: Line) -> List<Object> {
   line.needs.filter(object => not but_not.needs.has(object))
 }
 
-fn mentions_in(lines: [Piece]) -> Mentions {
+pub fn mentions_in(lines: [Piece]) -> Mentions {
   Mentions {
     definitions: lines.filter_map(piece => piece.entry.line.defines),
     references: lines.flat_map(piece => uses_by(piece, piece.entry.line.needs)),

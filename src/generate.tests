@@ -76,6 +76,12 @@ pub fn swapping_router() -> Router {
 pub fn circling_router() -> Router {
   call = rule_of(:ordered, "call @policy")
   export = rule_of(:replace, "export = @policy")
+  inside: List<Rule> = [
+    call,
+    rule_of(:section, "group +group", [export]),
+    rule_of(:section, "neighbor <any>", [export, rule_of(:replace, "peer = @group")]),
+  ]
+
   var device = Router {
     rules: [
       rule_of(:ordered, "prefixes +prefixes = <any>"),
@@ -84,16 +90,12 @@ pub fn circling_router() -> Router {
         rule_of(:ordered, "to @prefixes"),
         rule_of(:ordered, "from @group"),
       ]),
-      rule_of(:section, "bgp = <any>", [
-        call,
-        rule_of(:section, "group +group", [export]),
-        rule_of(:section, "neighbor <any>", [export, rule_of(:replace, "peer = @group")]),
-      ]),
+      rule_of(:section, "bgp = <any>", inside + [rule_of(:section, "family", copy inside)]),
     ],
   }
 
   run(edit device, "policy a/exit/policy b/exit/policy n2/exit")
-  run(edit device, "bgp a/group a/exit/neighbor a/exit/exit")
+  run(edit device, "bgp a/group a/exit/neighbor a/exit/family/group b/exit/exit/exit")
   device
 }
 

@@ -58,6 +58,9 @@ pub fn Precedence.gather_circles(self, order: [Int]) -> List<Int> {
   gather(@graph(), order, (steps, _) => copy steps)
 }
 
+// The steps that `order` has after one that they should come before.
+pub fn Precedence.late_steps(self, order: [Int]) -> List<Int> { clash.late_steps(@graph(), order) }
+
 fn Precedence.graph(self) -> Graph {
   Graph.from_edges(@node_count, @links) else panic("links join steps and milestones")
 }

@@ -1,7 +1,8 @@
 // Reorders a working script, so that no object is in force while it's half edited.
 import ./config { Config }
+import ./dismantling { Dismantling }
 import ./edits { Edit }
-import ./effect
+import ./effect { Effect }
 import ./lifetimes { Lifetimes }
 import ./precedence { Precedence }
 import ./rules { Line }
@@ -37,31 +38,52 @@ pub fn arrange(steps: [Edit], before: Config, after: Config) -> List<Edit> {
 
 fn follow_rules(steps: [Edit], before: Config, after: Config) -> List<Edit> {
   effects = effect.of_each(steps)
+  required = nesting(steps).plus(split_halves(steps))
+  var plan = Plan { names: Lifetimes.of(before, effects), links: required, order: as_given(steps) }
+  var order = (copy plan).complete(steps, effects, before, after)
+
+  // A removed list stays intact while it's in force. That's the strongest rule, but the others
+  // nearly always see to it, and a script that keeps it anyway has to stay as it is.
+  removal = Dismantling.of(before, after)
+  intact = removal.releases_first(effects)
+  if not intact.late_steps(order).is_empty() {
+    plan.follow(intact)
+    split = removal.split_removals(steps, late: Set.of(intact.late_steps(plan.order)))
+    if split.size > steps.size { return follow_rules(split, before, after) }
+    order = plan.complete(steps, effects, before, after)
+  }
+
+  order.map(step => copy steps[step])
+}
+
+fn as_given(steps: [Edit]) -> List<Int> { List.filled_by(steps.size, step => step) }
+
+// Follows the rest of the rules, and returns the order that they give.
+fn Plan.complete(
+  take self,
+  steps: [Edit],
+  effects: [Effect],
+  before: Config,
+  after: Config,
+) -> List<Int> {
   edited = effects.map(found => found.edited[..])
   given = effects.map(found => found.added.references[..])
   taken = effects.map(found => found.removed.references[..])
   dismantled = edited.map(objects => objects.filter(object => not after.objects.has(object)))
   (was, now) = (Usage.of(before), Usage.of(after))
-
-  working = List.filled_by(steps.size, step => step)
-  required = nesting(steps).plus(split_halves(steps))
-  var plan = Plan { names: Lifetimes.of(before, effects), links: required, order: working }
-  plan.follow(first_match(steps))
+  @follow(first_match(steps))
 
   // Finish before use.
-  plan.follow(now.edits_before_uses(edited, given))
-  plan.add_before_removing(steps)
+  @follow(now.edits_before_uses(edited, given))
+  @add_before_removing(steps)
 
   // Release before editing, and above all before an object is taken apart to be removed.
-  plan.follow(was.edits_before_uses(dismantled.map(objects => objects[..]), taken).reversed())
-  plan.follow(was.edits_before_uses(edited, taken).reversed())
+  @follow(was.edits_before_uses(dismantled.map(objects => objects[..]), taken).reversed())
+  @follow(was.edits_before_uses(edited, taken).reversed())
 
-  if plan.order != working {
-    links = plan.names.secure(take plan.links, plan.order)
-    plan.order = restore_visits(steps, links, regroup(steps, links, plan.order))
-  }
-
-  plan.order.map(step => copy steps[step])
+  if @order == as_given(steps) { return @order }
+  links = @names.secure(take @links, @order)
+  restore_visits(steps, links, regroup(steps, links, @order))
 }
 
 // Each rule is weaker than those before it.

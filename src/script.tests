@@ -406,3 +406,25 @@ test "policies that call each other stay whole until nothing else calls them" {
     "{ours}/25; delete 1 {ours}/24; policy EXPORT; accept prefix-list OURS; delete 1 call A; exit"
   )
 }
+
+test "a section that has to outlast a list's line gives up its uses of that list first" {
+  dialect = Rules.parse("""
+    section acl +acl
+      ordered from @group
+    section bgp
+      section peers
+        accumulate group +group
+        ordered deny @acl
+        ordered permit <address>
+        section neighbor <address>
+          replace filter = @acl
+    """)
+
+  (inside, released) = each(
+    ("neighbor n\n   filter A", "no neighbor n"),
+    ("permit x\n  deny A\n  permit y", "delete 3 permit y; delete 2 deny A"),
+  )
+
+  expect commands_under(dialect, "bgp\n peers\n  group G\n  {inside}\nacl A\n from G", "")
+    == "bgp; peers; {released}; exit; exit; acl A; delete 1 from G; exit; no bgp; no acl A"
+}

@@ -9,9 +9,12 @@ import ./precedence { Precedence }
 // each circle with the others that it uses directly.
 pub type Usage { circles: Map<Object, Int>, circle_count: Size, edges: List<(Int, Int)> }
 
-pub fn Usage.of(version: Config) -> Usage {
+pub fn Usage.of(version: Config) -> Usage { Usage.among(version.objects, version) }
+
+// Leaves out the version's other objects.
+pub fn Usage.among(objects: Set<Object>, version: Config) -> Usage {
   var numbers = Map<Object, Int>(), edges = List<(Int, Int)>()
-  for object in version.objects { numbers[object] = numbers.size }
+  for object in objects { numbers[object] = numbers.size }
   for entry in version.entries { find_edges(entry, [], numbers, edit edges) }
 
   users = Graph.from_edges(numbers.size, edges) else panic("each object has a number")
@@ -32,9 +35,11 @@ fn find_edges(
   edit edges: List<(Int, Int)>,
 ) {
   var users = copy around
-  if entry.line.defines is some(object) { users.push(number_in(numbers, object)) }
+  if entry.line.defines is some(object) and numbers.get(object) is some(user) { users.push(user) }
   for user in users {
-    for object in entry.line.needs { edges.push((user, number_in(numbers, object))) }
+    for object in entry.line.needs {
+      if numbers.get(object) is some(used) { edges.push((user, used)) }
+    }
   }
 
   for child in entry.children { find_edges(child, users, numbers, edit edges) }
