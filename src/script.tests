@@ -392,18 +392,20 @@ test "another definition keeps a name alive, so that a replaced section needn't 
   expect comes_before(script, "zone B", each("no use A", "no peer C"))
 }
 
+const our_prefix = "prefix-list OURS permit 203.0.113.0"
+
 test "policies that call each other stay whole until nothing else calls them" {
-  (ours, bgp) =
-    ("prefix-list OURS permit 203.0.113.0", "bgp 64500\n group TRANSIT\n  policy out EXPORT")
+  bgp = "bgp 64500\n group TRANSIT\n  policy out EXPORT"
   policies =
     "policy B\n call EXPORT\n call A\npolicy EXPORT\n call A\npolicy A\n call B\n accept all"
   script = commands(
-    "{ours}/24\n{policies}\n{bgp}",
-    "{ours}/25\npolicy EXPORT\n accept prefix-list OURS\n{bgp}",
+    "{our_prefix}/24\n{policies}\n{bgp}",
+    "{our_prefix}/25\npolicy EXPORT\n accept prefix-list OURS\n{bgp}",
   )
 
   expect script.starts_with(
-    "{ours}/25; delete 1 {ours}/24; policy EXPORT; accept prefix-list OURS; delete 1 call A; exit"
+    "{our_prefix}/25; delete 1 {our_prefix}/24; "
+      + "policy EXPORT; accept prefix-list OURS; delete 1 call A; exit"
   )
 }
 
@@ -427,4 +429,49 @@ test "a section that has to outlast a list's line gives up its uses of that list
 
   expect commands_under(dialect, "bgp\n peers\n  group G\n  {inside}\nacl A\n from G", "")
     == "bgp; peers; {released}; exit; exit; acl A; delete 1 from G; exit; no bgp; no acl A"
+}
+
+test "a new neighbor is created whole, after its policy is finished" {
+  (from, to) = each((("1", "24"), ("5", "25")), (("5", "25"), ("1", "24")))
+  [before, after] = [from, to].map(((host, bits)) => {
+    samples.edge.replace("100.1\n", "100.{host}\n").replace("/24", "/{bits}")
+  }) else panic("there are two")
+
+  expect commands(before, after)
+    == "{our_prefix}/{to.1}; delete 1 {our_prefix}/{from.1}; bgp 64500; "
+      + "neighbor 198.51.100.{to.0}; remote-as 64501; group TRANSIT; exit; "
+      + "no neighbor 198.51.100.{from.0}; exit"
+}
+
+fn moving_uplink(verb: Str, from: Str, to: Str) -> Text {
+  "acl OUTSIDE; {verb} 3 permit udp any port 53; exit; interface {to}; description uplink; "
+    + "ip 198.51.100.2/30; filter in OUTSIDE; exit; no interface {from}"
+}
+
+test "a renamed interface is created whole, after its filter is finished" {
+  edited =
+    samples.edge.replace("eth0", "eth7").replace("  deny", "  permit udp any port 53\n  deny")
+  expect commands(samples.edge, edited) == moving_uplink("insert", "eth0", "eth7")
+  expect commands(edited, samples.edge) == moving_uplink("delete", "eth7", "eth0")
+}
+
+test "a section that replaces another is created whole" {
+  expect commands(samples.edge, renumbered.replace("/24", "/25"))
+    == "{our_prefix}/25; no bgp 64500; delete 1 {our_prefix}/24; bgp 64510; group TRANSIT; "
+      + "policy out EXPORT; exit; neighbor 198.51.100.1; remote-as 64501; group TRANSIT; exit; exit"
+}
+
+test "a section isn't created whole if an object has to be finished partway" {
+  dialect = Rules.parse("""
+    section box <n>
+      accumulate group +group
+      replace filter = @acl
+    section acl +acl
+      accumulate from @group
+    """)
+
+  text = "box 1\n group G\n filter A\nacl A\n from G"
+  script = commands_under(dialect, "", text)
+  expect comes_before(script, "group G", "from G") and comes_before(script, "from G", "filter A")
+  _ = commands_under(dialect, text, "")
 }
