@@ -318,12 +318,17 @@ test "a replaced section goes before the new one comes, wherever it can" (seed: 
   for spread in [2, 3] { check_order(edit rng, generate.swapping_router(), spread) }
 }
 
-test "a section whose names are used only inside it never overlaps its replacement" (seed: u64) {
-  var rng = random.new(seed), empty = generate.layered_router()
-  for edit rule in empty.rules {
+fn with_one_bgp(take device: model.Router) -> model.Router {
+  for edit rule in device.rules {
     if rule.words[0] == "bgp" { rule.key_size = 1 }
   }
 
+  device
+}
+
+test "a section whose names are used only inside it never overlaps its replacement" (seed: u64) {
+  var rng = random.new(seed)
+  empty = with_one_bgp(generate.layered_router())
   for spread in [2, 3] {
     before = generate.filled(edit rng, empty, tries: 80, spread)
     planned = check_plan(edit rng, before, generate.filled(edit rng, empty, tries: 80, spread))
@@ -364,4 +369,31 @@ test "however three policies call each other, two that are removed are never cut
   }
 
   for _ in 0..3 { check_removal(edit rng, before, after) }
+}
+
+test "under rules like the example's, every new section is created whole" (seed: u64) {
+  var rng = random.new(seed)
+  empty = with_one_bgp(generate.layered_router())
+  before = generate.filled(edit rng, empty, tries: 80, spread: 3)
+  after = generate.filled(edit rng, empty, tries: 80, spread: 3)
+  planned = check_plan(edit rng, before, after)
+  expect order_model.creates_sections_whole(before, planned.apply.text())
+  expect order_model.creates_sections_whole(after, planned.revert.text())
+}
+
+test "new sections that need each other's names are created whole, wherever they can be" (
+  seed: u64,
+) {
+  var rng = random.new(seed)
+  for spread in [2, 3] {
+    after = generate.filled(edit rng, generate.boxed_router(), tries: 16, spread)
+    var before = copy after
+    generate.drop_objects(edit rng, edit before)
+    before.held.retain(line => line.rule.words[0] != "box" or rng.chance(0.2))
+    before.held = before.buildable_part()
+    for _ in 0..10 { generate.edit_once(edit rng, edit before, spread) }
+
+    planned = check_plan(edit rng, before, after)
+    expect order_model.needless_faults(before, planned.apply.text()) == []
+  }
 }

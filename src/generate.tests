@@ -99,6 +99,23 @@ pub fn circling_router() -> Router {
   device
 }
 
+// Returns a router whose sections define no name themselves, but hold names that others can use.
+// Like the one above, it has a few empty ones.
+pub fn boxed_router() -> Router {
+  from = rule_of(:ordered, "from @group")
+  inside: List<Rule> =
+    [rule_of(:accumulate, "group +group"), rule_of(:replace, "filter = @acl"), from]
+  var device = Router {
+    rules: [
+      rule_of(:section, "box <any>", inside + [rule_of(:section, "part <any>", copy inside)]),
+      rule_of(:section, "acl +acl", [from]),
+    ],
+  }
+
+  run(edit device, "acl a/exit/box a/part a/exit/exit/box b/exit")
+  device
+}
+
 // A `/` parts the commands.
 pub fn run(edit device: Router, commands: Str) {
   for given in commands.split('/') { expect device.obey(given) }

@@ -5,7 +5,7 @@ import graph
 import ./model { Router, Setting }
 
 // The strongest is first. The rule for names is stronger still, since the router enforces it.
-type Rank = intact | first_match | finish | old_first | add_first | release
+type Rank = intact | first_match | finish | old_first | whole | add_first | release
 
 // What a command did. `line` is the one that it names.
 data Effect { command: Text, line: Setting, added: List<Setting>, removed: List<Setting> }
@@ -14,22 +14,53 @@ data Wish { rank: Rank, first: Int, then: Int }
 
 data Run { start: Router, end: Router, effects: List<Effect> }
 
-// Describes each wish that the script breaks, though some working order keeps it, along with every
-// other that's at least as strong and that the script keeps.
+// The commands that create a section whose header defines no name, in the script's order.
+type NewSection = List<Int>
+
+// Describes each wish that the script breaks, and each new section that it interrupts, though some
+// working order does better, and keeps all that's at least as strong and that the script keeps.
 pub fn needless_faults(start: Router, script: Str) -> List<Text> {
   run = Run.of(start, script)
-  wishes = run.wishes()
+  (wishes, sections) = (run.wishes(), run.new_sections())
+  whole = sections.filter(is_whole)
   var faults = List<Text>()
   for wish in wishes.filter(wish => wish.first > wish.then) {
-    kept = wishes.filter(other => other.first < other.then and Int(other.rank) <= Int(wish.rank))
-    if run.has_order_for(kept + [wish]) {
+    to_keep_whole = whole.filter(_ => Int(wish.rank) > Int(Rank.whole))
+    if run.has_order_for(kept(wishes, wish.rank) + [wish], to_keep_whole) {
       (first, then) = (run.effects[wish.first].command, run.effects[wish.then].command)
       faults.push("{wish.rank.name}: `{first}` could come before `{then}`")
     }
   }
 
+  for section in sections.filter(section => not is_whole(section)) {
+    if run.has_order_for(kept(wishes, :whole), whole + [section]) {
+      faults.push("`{run.effects[section[0]].command}` could be created whole")
+    }
+  }
+
   faults
 }
+
+fn kept(wishes: [Wish], weakest: Rank) -> List<Wish> {
+  wishes.filter(wish => wish.first < wish.then and Int(wish.rank) <= Int(weakest))
+}
+
+pub fn creates_sections_whole(start: Router, script: Str) -> Bool {
+  Run.of(start, script).new_sections().all(is_whole)
+}
+
+fn Run.new_sections(self) -> List<NewSection> {
+  headers = @effects.flat_map(effect => effect.added).filter(line => {
+    line.rule.kind is :section and line.defines is none
+  })
+
+  commands = List.filled_by(@effects.size, at => at)
+  headers.map(header => {
+    commands.filter(at => @effects[at].line.inner_path().starts_with(header.inner_path()))
+  })
+}
+
+fn is_whole(section: NewSection) -> Bool { section.last() == section[0] + section.size - 1 }
 
 // The commands after which an object that's being removed is still in force, with an ordered line
 // fewer. This goes by what the router holds at each moment, and knows nothing of wishes.
@@ -209,7 +240,13 @@ fn Run.commands_down_list(self, place: model.Place) -> List<Int> {
 }
 
 // Tries every order. A state has a flag for each command that has been run.
-fn Run.has_order_for(self, wishes: [Wish]) -> Bool {
+fn Run.has_order_for(self, take wishes: List<Wish>, whole: [NewSection]) -> Bool {
+  // This only shortens the search. A whole section's header waits for all that its lines do.
+  for section in whole {
+    entering = wishes.filter(wish => section.has(wish.then) and not section.has(wish.first))
+    wishes.extend(entering.map(wish => Wish { ..wish, then: section[0] }))
+  }
+
   commands = List.filled_by(@effects.size, at => at)
   pairs = wishes.map(wish => (wish.then, wish.first))
   if graph.dependency_order(commands, pairs) is :cycle(_) { return false }
@@ -219,14 +256,17 @@ fn Run.has_order_for(self, wishes: [Wish]) -> Bool {
     [start],
     done => not done.has(false),
     done => {
+      open = whole.filter(section => done[section[0]] and section.any(at => not done[at]))
       var states = List<List<Bool>>()
       for next, effect in @effects {
         is_due = not done[next] and wishes.all(wish => wish.then != next or done[wish.first])
-        if not is_due or not @accepts(done, effect) { continue }
+        interrupts = open.any(section => not section.has(next))
+        if not is_due or interrupts or not @accepts(done, effect) { continue }
 
         state = commands.map(at => done[at] or at == next)
         can_hinder = effect.added.any(line => not line.needs.is_empty())
           or effect.removed.any(line => line.defines is not none)
+          or whole.any(section => section[0] == next and section.size > 1)
         if not can_hinder { return [state] }
         states.push(state)
       }
