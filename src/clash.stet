@@ -27,6 +27,17 @@ pub fn settle(whole: Graph, steps: [Int], milestones: [Int]) -> List<Int> {
   clash.order.map(step => steps[step])
 }
 
+// Puts the bundle's steps in a row, ahead of their followers, unless that would lose a link.
+pub fn unite(next: Graph, bundle: [Int], order: [Int]) -> List<Int> {
+  kept = Sweep.new(next, order)
+  (inside, follows) = (Set.of(bundle), kept.spread(bundle))
+  followers = order.filter(step => follows[step] != 0 and not inside.has(step))
+  waits = kept.spread(followers)
+  if bundle.any(step => waits[step] != 0) { return order }
+
+  order.filter(step => follows[step] == 0) + order.filter(step => inside.has(step)) + followers
+}
+
 // The steps that lead to an earlier one.
 pub fn late_steps(next: Graph, order: [Int]) -> List<Int> {
   backward = Sweep.new(next, order.reversed())
@@ -74,7 +85,7 @@ fn Clash.sort_by(edit self, bits: [u64]) {
 }
 
 // The links among these nodes, which are numbered again from 0.
-fn subgraph(whole: Graph, nodes: [Int]) -> Graph {
+pub fn subgraph(whole: Graph, nodes: [Int]) -> Graph {
   var numbers = Map<Int, Int>()
   for number, node in nodes { numbers[node] = number }
   Graph.of_lists(

@@ -2,7 +2,7 @@
 import ./config { Config }
 import ./effect { Effect }
 import ./pattern { Object }
-import ./precedence { Precedence }
+import ./precedence { Precedence, positions_in }
 
 // The steps that add and remove an object's definitions, or its uses, and how many stay throughout.
 data Turnover { added: List<Int> = [], removed: List<Int> = [], kept: Int = 0 }
@@ -109,12 +109,6 @@ pub fn Lifetimes.secure(self, take links: Precedence, order: [Int]) -> Precedenc
   positions = positions_in(order)
   for life in @list { life.link(edit links, positions) }
   links
-}
-
-fn positions_in(order: [Int]) -> List<Int> {
-  var positions = List.filled(order.size, 0)
-  for position, step in order { positions[step] = position }
-  positions
 }
 
 fn Lifetime.has_choice(self) -> Bool { @definitions.added.size + @definitions.removed.size > 1 }

@@ -53,3 +53,56 @@ test "improving an order loses no link, and leaves none that could be gained" (s
     }
   }
 }
+
+test "a bundle that's in a row is put off as one" {
+  var links = linked(4, [(2, 1)])
+  links.add_bundles([[0, 1]])
+  expect links.improve([0, 1, 2, 3]) == [2, 0, 1, 3]
+}
+
+// Whether some order keeps all these pairs, with each bundle in a row.
+fn can_keep(step_count: Size, pairs: [(Int, Int)], bundles: [Bundle]) -> Bool {
+  firsts = List.filled_by(step_count, step => {
+    bundles.first_where(bundle => bundle.has(step))?.first() else step
+  })
+
+  between =
+    pairs.map(((first, then)) => (firsts[first], firsts[then])).filter(pair => pair.0 != pair.1)
+  linked(step_count, between).graph().strongly_connected_components().count == step_count
+}
+
+fn rows_in(order: [Int], bundles: [Bundle]) -> List<Bundle> {
+  bundles.filter(bundle => {
+    start = order.find_where(step => bundle.has(step)) else panic("a step was lost")
+    order[start..start + bundle.size].sorted() == bundle.sorted()
+  })
+}
+
+test "uniting bundles loses no link, and later links part none" (seed: u64) {
+  var rng = random.new(seed)
+  for step_count in [6, 12, 30] {
+    steps = List.filled_by(step_count, step => step)
+    var mixed = copy steps
+    rng.shuffle(edit mixed)
+    bundles = List.filled_by(step_count / 4, at => copy mixed[3 * at..3 * at + 3])
+
+    (strong, strong_pairs) = random_links(edit rng, step_count)
+    links = Precedence { ..strong, bundles }
+    united = links.unite(bundles, steps)
+    (kept, rows) = (kept_by(united, strong_pairs), rows_in(united, bundles))
+    expect united.sorted() == steps and Set.of(kept).has_all(Set.of(kept_by(steps, strong_pairs)))
+    for bundle in bundles {
+      expect can_keep(step_count, kept, rows + [bundle]) == rows.has(bundle)
+    }
+
+    (weak, weak_pairs) = random_links(edit rng, step_count)
+    improved = links.plus(weak).improve(united)
+    still_kept = kept_by(improved, strong_pairs + weak_pairs)
+    expect rows_in(improved, rows) == rows and Set.of(still_kept).has_all(Set.of(kept))
+    for pair in weak_pairs.filter(
+      pair => not rows.any(row => row.has(pair.0) and row.has(pair.1))
+    ) {
+      expect can_keep(step_count, still_kept + [pair], rows) == still_kept.has(pair)
+    }
+  }
+}
