@@ -11,16 +11,17 @@
 5. The two scripts that I save are a pair, and are for the text that's on my screen.
 6. Saving never damages my configuration, or the scripts that I saved before.
 7. No accepted configuration has two `replace` lines in one section with the same words before the `=`.
-8. Wherever some order allows it, no script puts an object to a new use before its edits are finished, or edits one while it still has a use that the script takes away. README.md gives the limits.
+8. Wherever some order allows it, no script puts an object to a new use before its edits are finished, or edits one while it still has a use that the script takes away. The second of those gives way to rule 18. README.md gives the limits.
 9. Any two accepted configurations have a script and a reverse that work.
 10. When edits are carried over, no change to a setting, the router's or mine, is lost or undone, unless I settle a conflict that way or edit it myself.
 11. Exchanging the router's version and mine gives the same conflicts, with their sides exchanged, and otherwise the same settings. If only one side changed any setting, there's no conflict, and the result has that side's settings.
 12. No script is saved while a conflict's marker remains.
 13. No accepted configuration has two sections that replace each other.
-14. A rule file with no `=` in a `section` rule gives the same scripts as it did before that was allowed, except where those broke rule 17.
+14. A rule file with no `=` in a `section` rule gives the same scripts as it did before that was allowed, except where those broke rule 17 or 18.
 15. A save or a draft never resumes, from its own folder, on settings other than those that it was edited from.
 16. When both sides replace a section alike, neither side's change inside it is lost.
 17. Wherever rule 4 allows it, no script takes apart a removed list that's still in force. README.md gives the limits.
+18. Wherever the stronger rules of a script's order allow it, no script leaves a new interface or neighbor half made, or any other new section whose header defines no name.
 
 ## Other rules
 - Spacing between words doesn't matter, even in a description, but case does. A tab indents to the next multiple of eight columns. Indenting with any other blank, such as a no-break space, is a problem.
@@ -31,7 +32,8 @@
 - A name holds throughout the configuration, wherever it's defined. Each kind of object has its own names.
 - Using an undefined name is a problem, as is a circle of lines that each need another to exist first. Sections whose contents use each other are fine: they're created empty, and then filled.
 - A problem in the original or the rule file stops the program with exit code 1. One in the edited text blocks saving, and the last commands stay on screen, marked as out of date.
-- "Adding before removing" covers a new section's header and not its lines, so a release can come between them.
+- "Adding before removing" covers a new section's header and not its lines, so if that header defines a name, a release can come between them.
+- If a new section can't be created whole, the new sections inside it still are, where they can be. If only one of two can be, the deeper one is tried first.
 - A replaced section is removed before its replacement is created, but see the open question. That's part of "adding before removing", so it wins over "release before editing".
 - If an edited `replace` line used a name in the old section and now uses one in the new, it gets a `no` first and is set again afterwards, where that lets the old section go first. A line that defines a name is never taken away like that.
 - The warning about two sections that stand at once names each script's first such pair, and counts the rest.

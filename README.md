@@ -111,7 +111,9 @@ An object's *edits* are the commands that add, replace or remove a line that def
 1. **Names.** An object is created before it's used, and removed only after its last use.
 2. **A list's first match.** New ordered lines go in from the top down, and then old ones go from the bottom up. Above all, an object that's being removed keeps all of its ordered lines while any line outside the objects being removed still uses it, directly or in turn.
 3. **Finish before use.** A command that gives an object a new use comes after all of that object's edits, and those of every object that it uses in turn, in the version that the script leads to.
-4. **Adding before removing.** In each section, and at the top level, new lines are added before old ones are removed. The exception, which wins over the rest of this rule, is that a section is removed before the one that replaces it is created.
+4. **Adding before removing.** In each section, and at the top level, new lines are added before old ones are removed. Two things win over the rest of this rule, and the first over the second:
+   - A section is removed before the one that replaces it is created.
+   - A new section whose header defines no name, such as an interface or a neighbor, is in force at once. So it's **created whole**: no other command comes between its header and the last of its lines, at any depth.
 5. **Release before editing.** A command that takes a use away comes before all of that object's edits, and those of every object that it used in turn, in the version that the script starts from.
 
 They have these limits.
@@ -163,9 +165,10 @@ Finding each setting's three versions, choosing where a list is cut, and writing
 - That an invisible character is a problem. Each one is tried at every place in each kind of line.
 - A configuration with no markers, no invisible characters and no two sections that replace each other, is accepted just when some order of commands could build it, and there are working scripts between any two. That's tried on unrelated pairs, on reorderings, and on small edits to a few hundred lines. Settings that weren't edited are never disturbed, even partway through a script.
 - After each command, an edited list's first match is the old list's or the new list's. That's tried on lists whose lines all use one name, or all define one.
+- Under rules like the example's, every new interface, neighbor or `bgp` section is created whole.
 - A list that's being removed is never cut while it's in force. That's tried on every way that three policies can call each other, and on random circles that go through a `bgp` section.
-- Rules 2 to 5 of a script's order. Wherever a random script breaks one, a plain judge searches for a better order. In a run by hand of 40,000 scripts, 16,000 of which replaced a section, it found one for 26. In 21 of those, all under random rule files, a new section came first when it needn't have. That's the last limit above.
-- That a replaced section always goes first under rules like the example's, and that under any rules there's a warning just when one doesn't. The simulated router lets both stand, so its check doesn't cover this. In a run by hand of 40,000 scripts under rules with no `=` in a `section`, all were the same as before that was allowed.
+- Rules 2 to 5 of a script's order. Wherever a random script breaks one, a plain judge searches for a better order. In a run by hand of 60,000 scripts, it ran out of time on 97, and found 30 such faults, all in the half that had random rule files. In 7 a new section came first when it needn't have, and in 7 one could have been created whole. That's the last limit above.
+- That a replaced section always goes first under rules like the example's, and that under any rules there's a warning just when one doesn't. The simulated router lets both stand, so its check doesn't cover this.
 - Which pairs of `replace` rules are refused, and that the lines of any other pair replace each other. That's tried on every shape of key of up to two words.
 - A whole merge. On random versions under random rules, its text has the settings and conflicts of a plain merge that shares nothing with it, with the sides exchanged too. No change is lost, and if only one side changed anything, the result has that side's settings. Sections that both sides replace alike merge as if their headers had stayed. Where lines and comments go is tested on examples. Carrying edits over 20,000 lists, or one of 90,000 lines, opens in about a second.
 - A save is whole or absent after a kill, a power cut or a disk error, and two editors can save at once. The files hold the text that they were given, and really are private.

@@ -103,8 +103,11 @@ pub fn circling_router() -> Router {
 // Like the one above, it has a few empty ones.
 pub fn boxed_router() -> Router {
   from = rule_of(:ordered, "from @group")
-  inside: List<Rule> =
-    [rule_of(:accumulate, "group +group"), rule_of(:replace, "filter = @acl"), from]
+  inside: List<Rule> = [
+    rule_of(:accumulate, "group +group"),
+    rule_of(:replace, "filter = @acl"),
+    from,
+  ]
   var device = Router {
     rules: [
       rule_of(:section, "box <any>", inside + [rule_of(:section, "part <any>", copy inside)]),

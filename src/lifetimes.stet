@@ -2,7 +2,7 @@
 import ./config { Config }
 import ./effect { Effect }
 import ./pattern { Object }
-import ./precedence { Precedence, positions_in }
+import ./precedence { Bundle, Precedence, positions_in }
 
 // The steps that add and remove an object's definitions, or its uses, and how many stay throughout.
 data Turnover { added: List<Int> = [], removed: List<Int> = [], kept: Int = 0 }
@@ -49,14 +49,29 @@ fn Turnover.remove(edit self, step: Int) {
   @kept -= 1
 }
 
-// Improves a working order by `links`, as far as it can without leaving a name dangling. An object
-// that would dangle is kept alive by the same definitions as in `order`. With `may_choose_again`,
-// the ones that the improved order relies on are tried first.
+// Improves a working order by `links`, as far as it can without leaving a name dangling.
 pub fn Lifetimes.improve(
   self,
   take links: Precedence,
   order: [Int],
   may_choose_again: Bool = false,
+) -> List<Int> {
+  @reorder(links, order, may_choose_again, wanted => wanted.improve(order))
+}
+
+// Likewise, but puts these bundles in a row.
+pub fn Lifetimes.unite(self, take links: Precedence, bundles: [Bundle], order: [Int]) -> List<Int> {
+  @reorder(links, order, may_choose_again: true, wanted => wanted.unite(bundles, order))
+}
+
+// An object that `arrange` leaves dangling is kept alive by the same definitions as in `order`.
+// With `may_choose_again`, the ones that the new order relies on are tried first.
+fn Lifetimes.reorder(
+  self,
+  take links: Precedence,
+  order: [Int],
+  may_choose_again: Bool,
+  arrange: fn(Precedence) -> List<Int>,
 ) -> List<Int> {
   working = positions_in(order)
 
@@ -67,7 +82,7 @@ pub fn Lifetimes.improve(
   }
 
   for _ in 0..max_rounds {
-    improved = @stretch(links, links.improve(order))
+    improved = @stretch(links, arrange(links))
     dangling = @dangling_in(improved)
     if dangling.is_empty() { return improved }
 
@@ -75,14 +90,14 @@ pub fn Lifetimes.improve(
       var chosen = copy links
       positions = positions_in(improved)
       for life in dangling { life.link(edit chosen, positions) }
-      retried = chosen.improve(order)
+      retried = arrange(chosen)
       if @dangling_in(retried).is_empty() { return retried }
     }
 
     for life in dangling { life.link(edit links, working) }
   }
 
-  @secure(links, order).improve(order)
+  arrange(@secure(links, order))
 }
 
 // Gives each dangling object as long a life as it can have, without losing a link that's kept.

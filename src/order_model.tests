@@ -50,9 +50,9 @@ pub fn creates_sections_whole(start: Router, script: Str) -> Bool {
 }
 
 fn Run.new_sections(self) -> List<NewSection> {
-  headers = @effects.flat_map(effect => effect.added).filter(line => {
-    line.rule.kind is :section and line.defines is none
-  })
+  headers = @effects
+    .flat_map(effect => effect.added)
+    .filter(line => { line.rule.kind is :section and line.defines is none })
 
   commands = List.filled_by(@effects.size, at => at)
   headers.map(header => {

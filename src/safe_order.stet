@@ -4,7 +4,7 @@ import ./dismantling { Dismantling }
 import ./edits { Edit }
 import ./effect { Effect }
 import ./lifetimes { Lifetimes }
-import ./precedence { Precedence }
+import ./precedence { Bundle, Precedence, interrupted }
 import ./rules { Line }
 import ./swap { Swap }
 import ./usage { Usage }
@@ -75,15 +75,36 @@ fn Plan.complete(
 
   // Finish before use.
   @follow(now.edits_before_uses(edited, given))
-  @add_before_removing(steps)
+  swaps = swap.find_all(steps)
+  @remove_before_replacing(steps, swaps)
 
   // Release before editing, and above all before an object is taken apart to be removed.
-  @follow(was.edits_before_uses(dismantled.map(objects => objects[..]), taken).reversed())
-  @follow(was.edits_before_uses(edited, taken).reversed())
+  releases = [
+    was.edits_before_uses(dismantled.map(objects => objects[..]), taken).reversed(),
+    was.edits_before_uses(edited, taken).reversed(),
+  ]
 
-  if @order == as_given(steps) { return @order }
-  links = @names.secure(take @links, @order)
-  restore_visits(steps, links, regroup(steps, links, @order))
+  // New sections are created whole. Here too, a script that would gain nothing stays as it is.
+  order = (copy self).follow_weaker_rules(steps, swaps, releases)
+  levels = new_sections(steps)
+  half_made = interrupted(levels.join([]), order)
+  if half_made.is_empty() { return order }
+
+  @create_whole(steps, levels)
+  if interrupted(half_made, @order) == half_made { return order }
+  @follow_weaker_rules(steps, swaps, releases)
+}
+
+fn Plan.follow_weaker_rules(
+  take self,
+  steps: [Edit],
+  swaps: [Swap],
+  releases: [Precedence],
+) -> List<Int> {
+  @add_before_removing(steps, swaps)
+  for rule in releases { @follow(rule) }
+  @tidy(steps)
+  @order
 }
 
 // Each rule is weaker than those before it.
@@ -92,14 +113,33 @@ fn Plan.follow(edit self, rule: Precedence) {
   @order = @names.improve(copy @links, @order)
 }
 
-// The exception is a section that's replaced, which goes before its replacement comes.
-fn Plan.add_before_removing(edit self, steps: [Edit]) {
-  swaps = swap.find_all(steps)
-  if swaps.is_empty() { return @follow(adding_before_removing(steps)) }
+fn Plan.tidy(edit self, steps: [Edit]) {
+  if @order == as_given(steps) { return }
+
+  links = @names.secure(copy @links, @order)
+  @order = restore_visits(steps, links, regroup(steps, links, @order))
+}
+
+fn Plan.remove_before_replacing(edit self, steps: [Edit], swaps: [Swap]) {
+  if swaps.is_empty() { return }
 
   // A swap moves definitions, so others may now be the best to keep a name alive.
   @links = @links.plus(old_before_new(steps, swaps))
   @order = @names.improve(copy @links, @order, may_choose_again: true)
+}
+
+fn Plan.create_whole(edit self, steps: [Edit], levels: [List<Bundle>]) {
+  // A section's lines can't be moved once it's whole.
+  @tidy(steps)
+  for sections in levels {
+    @links.add_bundles(sections)
+    @order = @names.unite(copy @links, sections, @order)
+  }
+}
+
+fn Plan.add_before_removing(edit self, steps: [Edit], swaps: [Swap]) {
+  if swaps.is_empty() { return @follow(adding_before_removing(steps)) }
+
   wanted = @links.plus(adding_before_removing(steps))
   @order = @names.improve(wanted, @order, may_choose_again: true)
 
@@ -149,6 +189,27 @@ fn first_match(steps: [Edit]) -> Precedence {
   }
 
   links
+}
+
+// The steps of each new section whose header defines no name. There's a list of those for each
+// depth, with the deepest first.
+fn new_sections(steps: [Edit]) -> List<List<Bundle>> {
+  var levels = List<Map<Text, Bundle>>()
+  for at, step in steps {
+    if step.action is not :add { continue }
+
+    (path, line) = (step.piece.path, step.piece.entry.line)
+    levels.grow_to(path.size + 1, Map())
+    for depth in 0..path.size {
+      if edit levels[depth].get(place(path[..depth + 1])) is some(section) { section.push(at) }
+    }
+
+    if line.slot is :section(_) and line.defines is none {
+      levels[path.size][place(step.piece.inner_path())] = [at]
+    }
+  }
+
+  levels.map(sections => sections.values()).reversed()
 }
 
 fn adding_before_removing(steps: [Edit]) -> Precedence {

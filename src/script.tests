@@ -192,7 +192,7 @@ test "filters that are exchanged are finished first, and their clash excuses not
 test "an object that nothing uses in between is removed before it's defined again" {
   inside = "\n neighbor n\n  group G\n group G"
   expect many_bgp_commands("bgp 1{inside}", "bgp 2{inside}")
-    == "bgp 2; exit; no bgp 1; bgp 2; group G; exit; neighbor n; group G; exit; exit"
+    == "no bgp 1; bgp 2; group G; exit; neighbor n; group G; exit; exit"
 }
 
 test "of two old definitions, the one that can wait is the one that outlasts the use" {
@@ -220,11 +220,14 @@ test "adding before removing wins over releasing, but replacing doesn't" {
     == "interface e; no filter in A; exit; acl A; remark a; exit; interface e; filter out A; exit"
 }
 
-test "only the line that has to wait is held back from a new section" {
+test "a whole new section waits with one of its lines, unless its header defines a name" {
   after = "acl A\n remark a\ninterface new\n filter in A\n ip x"
   expect commands("acl A\ninterface old\n filter in A", after)
-    == "interface new; ip x; exit; no interface old; "
-      + "acl A; remark a; exit; interface new; filter in A; exit"
+    == "acl A; remark a; exit; interface new; filter in A; ip x; exit; no interface old"
+
+  inside = "\n remark a\n deny ip from X log"
+  expect commands("address X 1\nacl OLD{inside}", "address X 2\nacl NEW{inside}")
+    == "acl NEW; remark a; exit; no acl OLD; address X 2; acl NEW; deny ip from X log; exit"
 }
 
 test "a release that can't come before one edit still comes before another" {
@@ -273,7 +276,11 @@ fn renumbering(from: Int, to: Int) -> Text {
 test "a section is removed before the one that replaces it is created" {
   expect commands(samples.edge, renumbered) == renumbering(64500, 64510)
   expect commands(renumbered, samples.edge) == renumbering(64510, 64500)
-  expect many_bgp_commands(samples.edge, renumbered).starts_with("bgp 64510; exit; no bgp 64500")
+
+  // Without an `=`, it goes first only because its group has to be finished before it's used again.
+  expect many_bgp_commands(samples.edge, renumbered) == renumbering(64500, 64510)
+  expect many_bgp_commands("bgp 1\n group G", "bgp 2\n group G")
+    == "bgp 2; group G; exit; exit; no bgp 1"
 }
 
 test "an = makes no difference to editing, adding or removing a section" {
