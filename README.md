@@ -173,7 +173,7 @@ Finding each setting's three versions, choosing where a list is cut, and writing
 - A whole merge. On random versions under random rules, its text has the settings and conflicts of a plain merge that shares nothing with it, with the sides exchanged too. No change is lost, and if only one side changed anything, the result has that side's settings. Sections that both sides replace alike merge as if their headers had stayed. Where lines and comments go is tested on examples. Carrying edits over 20,000 lists, or one of 90,000 lines, opens in about a second.
 - A save is whole or absent after a kill, a power cut or a disk error, and two editors can save at once. The files hold the text that they were given, and really are private.
 - The keys and the screen, and that a draft is kept after Ctrl-C or a signal, even on a slow disk.
-- A rewrite of 90,000 lines is replayed on another router, written separately in Python, and a small edit to those lines gives just its own commands. Planning takes one or two seconds and about 230 MB, or three or four seconds if all those lines are one ordered list that's shuffled. Tangles of 30,000 names are planned too, and so are 10,000 filters that are edited and passed round in a ring. The time for a single clash can grow as the square of its size, and was 2 to 8 seconds for 60,000 commands. Replacing 10,000 sections at once takes under two seconds, or 23 if each has a line outside it that's taken away and set again.
+- A rewrite of 90,000 lines is replayed on another router, written separately in Python, and a small edit to those lines gives just its own commands. Planning takes one or two seconds and about 230 MB, or three or four seconds if all those lines are one ordered list that's shuffled. Tangles of 30,000 names are planned too, and so are 10,000 filters that are edited and passed round in a ring. The time for a single clash can grow as the square of its size, and was 2 to 8 seconds for 60,000 commands. Replacing 10,000 sections at once takes under two seconds, or 23 if each has a line outside it that's taken away and set again. A script that would interrupt a new section, or cut a list in force, is planned twice, so renaming 10,000 interfaces while their filters are edited takes a second or two. If 10,000 new sections all need one list that needs them all, it takes 9.
 
 ## The code
 

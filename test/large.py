@@ -238,6 +238,44 @@ for name, count, outside in [
             assert (at[f"no bgp {n} {n}.{was}"] < at[f"bgp {n} {n}.{now}"]) == (name != "kept")
 
 
+def renamed(turn):
+    return "".join(
+        f"interface e{n}.{turn}\n filter A{n}\n mtu 1\nacl A{n}\n permit {turn}\n" for n in range(SIZE)
+    )
+
+
+# Each interface is renamed while its filter is edited, and is still created whole.
+for turn, script in zip([1, 0], save("renamed", renamed(0), renamed(1))):
+    assert len(re.findall(rf"interface e(\d+)\.{turn}\n  filter A\1\n  mtu 1\n", script)) == SIZE
+
+# Each box needs a name from the one before it, in a ring, so just one can't be created whole.
+BOX_RULES = """
+replace hostname = <name>
+section box <n>
+  accumulate group +group
+  replace peer = @group
+"""
+boxes = "".join(f"box {n}\n group {(n + 1) % SIZE}\n peer {n}\n" for n in range(SIZE))
+apply, _ = save("boxes", "", boxes, BOX_RULES)
+assert apply.count("box ") == SIZE + 1
+
+# Many ACLs are removed with a section that they use, whose neighbors have to let go of them first.
+PEER_RULES = """
+replace hostname = <name>
+section acl +acl
+  ordered from @group
+section bgp
+  section peers
+    accumulate group +group
+    section neighbor <n>
+      replace filter = @acl
+"""
+peers = "bgp\n peers\n  group G\n" + "".join(f"  neighbor {n}\n   filter {n}\n" for n in range(SIZE))
+apply, _ = save("peers", peers + "".join(f"acl {n}\n from G\n" for n in range(SIZE)), "", PEER_RULES)
+at = {command.strip(): index for index, command in enumerate(apply.splitlines())}
+assert all(at[f"no neighbor {n}"] < at[f"acl {n}"] for n in range(SIZE))
+
+
 def carry(name, base, router, mine, shown=b"commands", keys=b""):
     """Has the program carry my edits over, and returns the script that it saves after those keys."""
     folder = pathlib.Path(f"{name}-earlier")
