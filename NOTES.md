@@ -1,7 +1,7 @@
 # Notes
 
 ## Open questions
-- When a section is replaced, what if a line outside it goes on using a name that's defined inside? Removing the old section first would break rules 4 and 9. Here the new one comes first in that case, and the screen warns of it. The same goes where a list's first match or "finish before use" needs that. Would you rather the script took such lines away and put them back, though you didn't edit them? This can't arise under the example rules.
+- Should rule 17 also cover the ordered lines of a removed section that defines no name? Here it covers only objects. So where such a section and an object use each other's names, the section can lose an ordered line from its middle before it goes. This can't arise under the example rules.
 
 ## Rules that must always hold
 1. Running the script on my original configuration gives the settings that I edited.
@@ -34,7 +34,8 @@
 - A problem in the original or the rule file stops the program with exit code 1. One in the edited text blocks saving, and the last commands stay on screen, marked as out of date.
 - "Adding before removing" covers a new section's header and not its lines, so if that header defines a name, a release can come between them.
 - If a new section can't be created whole, the new sections inside it still are, where they can be. If only one of two can be, the deeper one is tried first.
-- A replaced section is removed before its replacement is created, but see the open question. That's part of "adding before removing", so it wins over "release before editing".
+- A replaced section is removed before its replacement is created. That's part of "adding before removing", so it wins over "release before editing".
+- A script never takes away a line that I didn't edit. So if one goes on using a name in a replaced section, the new section comes first, and the screen warns of it. The same goes where a list's first match or "finish before use" needs that.
 - If an edited `replace` line used a name in the old section and now uses one in the new, it gets a `no` first and is set again afterwards, where that lets the old section go first. A line that defines a name is never taken away like that.
 - The warning about two sections that stand at once names each script's first such pair, and counts the rest.
 - In a script's order, replacing a line is neither adding nor removing one, and a name that's in both lines is neither a new use nor a release. Moving an ordered line is both.

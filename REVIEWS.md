@@ -1,5 +1,7 @@
 # Reviews
 
+Bug 1 has since been fixed, and so have the four gaps about `--resume` on a newer CONFIG, invisible characters, the same change of AS number on both sides, and a half-made neighbor. The rest are open.
+
 ## 2027-01-08, of 3bc2873
 
 Two bugs were found. In neither does a script end with the wrong settings, and no edits were lost in any trial.
