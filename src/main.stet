@@ -119,11 +119,9 @@ fn original_beside_resumed() -> Path {
   found = settings.load(() => {
     file = try cli.given<Options>().resume
     Path.read("{file.setting().parent_folder()}/original.conf")
-  }) catch _ {
-    panic("main has read the same command line")
-  }
+  })
 
-  found else panic("--resume names a file")
+  found else fail cli.invalid("confedit", "can't name the original.conf beside the file to resume")
 }
 
 fn read_saved(folder: cli.File, name: Str, dialect: Rules) -> Layout {
@@ -188,6 +186,7 @@ fn main() -> u8 {
     return match e {
       BadFile(bad) => bad.report()
       Outdated(outdated) => outdated.report(options.config.text())
+      cli.Error(misuse) => cli.report(misuse)
       io.Error(reason) => io.report(1, "confedit: {reason}")
     }
   }
