@@ -167,7 +167,7 @@ Finding each setting's three versions, choosing where a list is cut, and writing
 - After each command, an edited list's first match is the old list's or the new list's. That's tried on lists whose lines all use one name, or all define one.
 - Under rules like the example's, every new interface, neighbor or `bgp` section is created whole.
 - A list that's being removed is never cut while it's in force. That's tried on every way that three policies can call each other, and on random circles that go through a `bgp` section.
-- Rules 2 to 5 of a script's order. Wherever a random script breaks one, a plain judge searches for a better order. In a run by hand of 60,000 scripts, it ran out of time on 97, and found 30 such faults, all in the half that had random rule files. In 7 a new section came first when it needn't have, and in 7 one could have been created whole. That's the last limit above.
+- Rules 2 to 5 of a script's order. Wherever a random script breaks one, a plain judge searches for a better order. In a run by hand of 60,000 scripts, it ran out of time on 98, and found 29 such faults, all in the half that had random rule files. In 7 a new section came first when it needn't have, and in 6 one could have been created whole. That's the last limit above.
 - That a replaced section always goes first under rules like the example's, and that under any rules there's a warning just when one doesn't. The simulated router lets both stand, so its check doesn't cover this.
 - Which pairs of `replace` rules are refused, and that the lines of any other pair replace each other. That's tried on every shape of key of up to two words.
 - A whole merge. On random versions under random rules, its text has the settings and conflicts of a plain merge that shares nothing with it, with the sides exchanged too. No change is lost, and if only one side changed anything, the result has that side's settings. Sections that both sides replace alike merge as if their headers had stayed. Where lines and comments go is tested on examples. Carrying edits over 20,000 lists, or one of 90,000 lines, opens in about a second.

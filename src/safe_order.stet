@@ -4,7 +4,7 @@ import ./dismantling { Dismantling }
 import ./edits { Edit }
 import ./effect { Effect }
 import ./lifetimes { Lifetimes }
-import ./precedence { Bundle, Precedence, interrupted }
+import ./precedence { Bundle, Precedence, interrupted, positions_in }
 import ./rules { Line }
 import ./swap { Swap }
 import ./usage { Usage }
@@ -90,7 +90,7 @@ fn Plan.complete(
   half_made = interrupted(levels.join([]), order)
   if half_made.is_empty() { return order }
 
-  @create_whole(steps, levels)
+  @create_whole(steps, swaps, levels)
   if interrupted(half_made, @order) == half_made { return order }
   @follow_weaker_rules(steps, swaps, releases)
 }
@@ -128,12 +128,17 @@ fn Plan.remove_before_replacing(edit self, steps: [Edit], swaps: [Swap]) {
   @order = @names.improve(copy @links, @order, may_choose_again: true)
 }
 
-fn Plan.create_whole(edit self, steps: [Edit], levels: [List<Bundle>]) {
+fn Plan.create_whole(edit self, steps: [Edit], swaps: [Swap], levels: [List<Bundle>]) {
   // A section's lines can't be moved once it's whole.
   @tidy(steps)
+
+  // Sections that have to overlap are held so, and then any new definition can keep a name alive.
+  positions = positions_in(@order)
+  overlaps = swaps.filter(pair => positions[pair.creation] < positions[pair.removal])
+  new_before_old = old_before_new(steps, overlaps).reversed()
   for sections in levels {
     @links.add_bundles(sections)
-    @order = @names.unite(copy @links, sections, @order)
+    @order = @names.unite(@links.plus(new_before_old), sections, @order)
   }
 }
 

@@ -482,3 +482,18 @@ test "a section isn't created whole if an object has to be finished partway" {
   expect comes_before(script, "group G", "from G") and comes_before(script, "from G", "filter A")
   _ = commands_under(dialect, text, "")
 }
+
+test "a section is created whole if a definition outside it can keep a name alive" {
+  dialect = Rules.parse("""
+    section bgp = <as>
+      accumulate group +group
+      section family
+        accumulate group +group
+        accumulate peer @group
+    accumulate watch @group
+    """)
+
+  rest = "\n family\n  group G\n  peer G\n group G\nwatch G"
+  expect commands_under(dialect, "bgp 1{rest}", "bgp 2{rest}")
+    == "bgp 2; group G; exit; no bgp 1; bgp 2; family; group G; peer G; exit; exit"
+}
