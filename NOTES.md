@@ -1,66 +1,75 @@
 # Notes
 
-## Open questions
-- Should rule 17 also cover the ordered lines of a removed section that defines no name? Here it covers only objects. So where such a section and an object use each other's names, the section can lose an ordered line from its middle before it goes. This can't arise under the example rules.
-
 ## Rules that must always hold
-1. Running the script on my original configuration gives the settings that I edited.
-2. Running the reverse script after it gives my original settings back.
-3. Moving lines whose order doesn't matter produces no commands.
-4. No command uses a named object before it's created, or removes one that's still in use.
-5. The two scripts that I save are a pair, and are for the text that's on my screen.
-6. Saving never damages my configuration, or the scripts that I saved before.
-7. No accepted configuration has two `replace` lines in one section with the same words before the `=`.
-8. Wherever some order allows it, no script puts an object to a new use before its edits are finished, or edits one while it still has a use that the script takes away. The second of those gives way to rule 18. README.md gives the limits.
-9. Any two accepted configurations have a script and a reverse that work.
-10. When edits are carried over, no change to a setting, the router's or mine, is lost or undone, unless I settle a conflict that way or edit it myself.
-11. Exchanging the router's version and mine gives the same conflicts, with their sides exchanged, and otherwise the same settings. If only one side changed any setting, there's no conflict, and the result has that side's settings.
-12. No script is saved while a conflict's marker remains.
-13. No accepted configuration has two sections that replace each other.
-14. A rule file with no `=` in a `section` rule gives the same scripts as it did before that was allowed, except where those broke rule 17 or 18.
-15. A save or a draft never resumes, from its own folder, on settings other than those that it was edited from.
-16. When both sides replace a section alike, neither side's change inside it is lost.
-17. Wherever rule 4 allows it, no script takes apart a removed list that's still in force. README.md gives the limits.
-18. Wherever the stronger rules of a script's order allow it, no script leaves a new interface or neighbor half made, or any other new section whose header defines no name.
+README.md's "Limits" says where rules 4 to 6 fall short.
+
+**Scripts**
+
+1. Any two accepted configurations have a script and a reverse. Running the script on my original gives the settings that I edited, and running the reverse after it gives my original settings back.
+2. Moving lines whose order doesn't matter produces no commands.
+3. No command uses a named object before it's created, or removes one that's still in use.
+4. Wherever rule 3 allows it, no script takes apart a removed object's list while that's still in force.
+5. Wherever the stronger rules of a script's order allow it, no script leaves a new interface or neighbor half made, or any other new section whose header defines no name.
+6. Wherever some order allows it, no script puts an object to a new use before its edits are finished, or edits one while it still has a use that the script takes away. The second of those gives way to rule 5.
+
+**Configurations**
+
+7. No section of an accepted configuration, nor its top level, has two `replace` lines with the same words before the `=`, or two sections that replace each other.
+
+**Saving and resuming**
+
+8. The two scripts that I save are a pair, and are for the text that's on my screen. None is saved while a conflict's marker remains.
+9. Saving never damages my configuration, or the scripts that I saved before.
+10. A save or a draft never resumes, from its own folder, on settings other than those that it was edited from.
+
+**Carrying edits over**
+
+11. No change to a setting, the router's or mine, is lost or undone, unless I settle a conflict that way or edit it myself. That holds inside a section that both sides replaced alike, too.
+12. Exchanging the router's version and mine gives the same conflicts, with their sides exchanged, and otherwise the same settings. If only one side changed any setting, there's no conflict, and the result has that side's settings.
 
 ## Other rules
+
+**Reading files**
+- Files are UTF-8. A byte-order mark and carriage returns at the end of a line are dropped, so `original.conf` doesn't have them either. A carriage return or a form feed inside a line, even a comment, is a problem.
 - Spacing between words doesn't matter, even in a description, but case does. A tab indents to the next multiple of eight columns. Indenting with any other blank, such as a no-break space, is a problem.
-- Files are UTF-8. A byte-order mark is dropped, and carriage returns at the end of a line are too. A carriage return or a form feed inside a line, even a comment, is a problem.
-- A setting can't begin with `no`, `exit`, `insert` or `delete`, or hold a control character.
 - A line's first invisible character is its only problem. A line of nothing but blanks, of any kind, isn't a setting. One that follows no rule has no words after an `=`, so all of it is checked.
+- A setting can't begin with `no`, `exit`, `insert` or `delete`, or hold a control character.
 - Only an ordered line can be repeated in a section. A second header, member or value for the same setting is a problem.
-- A name holds throughout the configuration, wherever it's defined. Each kind of object has its own names.
-- Using an undefined name is a problem, as is a circle of lines that each need another to exist first. Sections whose contents use each other are fine: they're created empty, and then filled.
+- A name holds throughout the configuration, wherever it's defined, and each kind of object has its own names. Using an undefined name is a problem, as is a circle of lines that each need another to exist first. Sections whose contents use each other are fine: they're created empty, and then filled.
 - A problem in the original or the rule file stops the program with exit code 1. One in the edited text blocks saving, and the last commands stay on screen, marked as out of date.
-- "Adding before removing" covers a new section's header and not its lines, so if that header defines a name, a release can come between them.
-- If a new section can't be created whole, the new sections inside it still are, where they can be. If only one of two can be, the deeper one is tried first.
-- A replaced section is removed before its replacement is created. That's part of "adding before removing", so it wins over "release before editing".
-- A script never takes away a line that I didn't edit. So if one goes on using a name in a replaced section, the new section comes first, and the screen warns of it. The same goes where a list's first match or "finish before use" needs that.
-- If an edited `replace` line used a name in the old section and now uses one in the new, it gets a `no` first and is set again afterwards, where that lets the old section go first. A line that defines a name is never taken away like that.
-- The warning about two sections that stand at once names each script's first such pair, and counts the rest.
-- In a script's order, replacing a line is neither adding nor removing one, and a name that's in both lines is neither a new use nor a release. Moving an ordered line is both.
-- Of two releases that clash, one that comes before taking an old object apart wins.
-- A command that has to wait is put off, with the rest of its visit to the section where the rules allow.
+
+**A script's order**
+- Replacing a line is neither adding nor removing one, and a name that's in both lines is neither a new use nor a release. Moving an ordered line is both.
 - While an ordered list is being edited, its first line to match a packet is the old list's or the new list's. If its lines define names, the order that those need comes first.
 - A removed list counts as in force until every outside line that reached it in the old version has gone. A line of a removed object counts as outside if it also belongs to a used object that stays.
-- If a removed section has to outlast a removed list's line, its own uses of that list go first, with commands of their own. Where those are added for rule 17, a whole neighbor goes, and not just its filter, and an ordered line takes those below it too.
-- If I save as I quit, and it isn't the session's first save, its message is printed after the screen closes.
-- A save that finds 100 numbers in a row busy gives up, and says so. The edits stay in the editor.
-- Saved files are readable only by their owner, since configurations hold secrets.
+- If a removed section has to outlast a removed list's line, its own uses of that list go first, with commands of their own. Where those are added for rule 4 above, a whole neighbor goes, and not just its filter, and an ordered line takes those below it too.
+- If a new section can't be created whole, the new sections inside it still are, where they can be. If only one of two can be, the deeper one is tried first.
+- "Adding before removing" covers a new section's header and not its lines, so if that header defines a name, a release can come between them.
+- Of two releases that clash, one that comes before taking an old object apart wins.
+- A command that has to wait is put off, with the rest of its visit to the section where the rules allow.
+- To let a replaced section go first, a script may give a `no` to an edited `replace` line that used a name in the old section and now uses one in the new, and then set it again. It never does that to a line that defines a name, or that I didn't edit, or where both sections would stand at once anyway.
+
+**The editor**
 - A command that's wider than its pane goes on in rows that begin with `↳`.
+- The warning about two sections that stand at once names each script's first such pair, and counts the rest.
 - Above 50,000 bytes, the commands are updated when typing pauses for a quarter of a second.
-- After a signal, the program finishes any plan or save that's under way, and then keeps a draft. If that plan or save takes ten more minutes, it ends without one.
 - Tab and Shift-Tab move a line by one tab if its indentation ends in one, and otherwise by two spaces.
 - Ctrl-Z undoes in the editor, and suspends the program anywhere else.
-- `original.conf` is CONFIG as it was read, so it has no byte-order mark or carriage returns.
+
+**Saving and resuming**
+- If I save as I quit, and it isn't the session's first save, its message is printed after the screen closes.
+- A save that finds 100 numbers in a row busy gives up, and says so. The edits stay in the editor.
+- After a signal, the program finishes any plan or save that's under way, and then keeps a draft. If that plan or save takes ten more minutes, it ends without one.
 - `--resume` goes by FILE's name and folder as I wrote them, even if it's a link. An `original.conf` that's a broken link is one that can't be read.
-- A marker in CONFIG, or in a folder that's carried over, is a problem there too.
-- An indented `=======` isn't a marker, so that a banner which has such a line still opens. The other two markers count wherever they stand.
-- When I carry over the removal of a section, CONFIG's comments inside it go with it. Those above its header stay.
-- Ctrl-G shows a conflict as far as the last marker that it still has.
-- If I've deleted some of a conflict's markers, the rest are still one problem, and F2 and F3 leave them alone.
-- If both sides replace a section alike, and the new header has other rules below it, an old line that either side still has is read by the new rules.
-- A comment is new if my text has it more often in that section than the old original did, or than it did in the section that both sides replaced with that one. My side of a conflict brings its new comments too.
+
+**Carrying edits over**
+- If both sides replace a section alike, the old section is also the one that my comments are compared with. If the new header has other rules below it, an old line that either side still has is read by the new rules.
+- A comment is new if my text has it more often in that section than the old original did. My side of a conflict brings its new comments too.
 - An added line can follow a line whose value the router has replaced, or a conflict. It goes above any of CONFIG's comments and blank lines that come next.
-- If other settings stand among a conflict's lines, the conflict gathers its lines at the first of them, and the others stay outside.
+- When I carry over the removal of a section, CONFIG's comments inside it go with it. Those above its header stay.
 - The merged text counts as unsaved only once I edit it, since the same command gives it again.
+
+**Conflicts**
+- If other settings stand among a conflict's lines, the conflict gathers its lines at the first of them, and the others stay outside.
+- A marker is a problem in CONFIG and in a folder that's carried over, too. An indented `=======` isn't a marker, so that a banner which has such a line still opens. The other two markers count wherever they stand.
+- If I've deleted some of a conflict's markers, the rest are still one problem. Ctrl-G shows it as far as the last of them, and F2 and F3 leave them alone.
