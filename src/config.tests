@@ -2,40 +2,36 @@ import random
 import ./generate
 import ./samples
 
-fn problems_in(text: Str) -> List<Text> { problems_under(samples.dialect(), text) }
+fn messages_for(text: Str) -> List<Text> { messages_under(samples.dialect(), text) }
 
-fn problems_under(dialect: Rules, text: Str) -> List<Text> {
-  _ = Config.parse(text, dialect) catch Invalid(invalid) {
-    return invalid.problems.map(problem => "{problem.number}: {problem.message}")
-  }
-
-  []
+fn messages_under(dialect: Rules, text: Str) -> List<Text> {
+  samples.problems_under(dialect, text).map(problem => "{problem.number}: {problem.message}")
 }
 
 test "the example and an empty file are valid" {
-  expect problems_in(each(samples.edge, "")).is_empty()
+  expect messages_for(each(samples.edge, "")).is_empty()
   expect samples.parsed(samples.edge).objects.has(Object { kind: "group", name: "TRANSIT" })
 }
 
 test "every line needs a rule in its own section" {
-  expect problems_in("mtu 1500\ninterface a\n hostname b")
+  expect messages_for("mtu 1500\ninterface a\n hostname b")
     == ["1: no rule allows this line here", "3: no rule allows this line here"]
 }
 
 test "only a section has lines below it" {
-  expect problems_in("hostname a\n mtu 1")
+  expect messages_for("hostname a\n mtu 1")
     == ["2: this is indented below line 1, which isn't a section"]
 }
 
 test "only an ordered line can be repeated" {
   text = each("hostname a\nhostname b", "ntp server a\nntp  server a", "vlan 1\nvlan 1")
-  expect problems_in(text) == ["2: line 1 already sets this"]
-  expect problems_in("acl A\n remark --\n remark --").is_empty()
+  expect messages_for(text) == ["2: line 1 already sets this"]
+  expect messages_for("acl A\n remark --\n remark --").is_empty()
 }
 
 test "two sections that replace each other are a problem, whichever rule each follows" {
   dialect = Rules.parse("section bgp = <as>\nsection bgp = <as> view <name>")
-  expect problems_under(dialect, "bgp 1\nbgp 2\nbgp 1 view a\nbgp 1")
+  expect messages_under(dialect, "bgp 1\nbgp 2\nbgp 1 view a\nbgp 1")
     == [2, 3, 4].map(number => "{number}: line 1 already sets this")
 }
 
@@ -54,24 +50,24 @@ test "sections replace each other only in one place, and by the same words befor
     "ospf v2 1\nospf v2\nospf v2 defaults\nospf v2 off",
   )
 
-  expect problems_under(dialect, text).is_empty()
+  expect messages_under(dialect, text).is_empty()
 }
 
 test "a name has to be defined, above or below, as the right kind" {
-  expect problems_in("interface a\n filter in A\nacl A").is_empty()
-  expect problems_in("interface a\n filter in A\npolicy A") == ["2: acl A isn't defined"]
+  expect messages_for("interface a\n filter in A\nacl A").is_empty()
+  expect messages_for("interface a\n filter in A\npolicy A") == ["2: acl A isn't defined"]
 }
 
 test "a mistyped definition is reported once, and not at each use" {
-  expect problems_in("ac A\n remark x\ninterface a\n filter in A")
+  expect messages_for("ac A\n remark x\ninterface a\n filter in A")
     == ["1: no rule allows this line here"]
 }
 
 test "lines that each need the other to exist first are refused" {
   circle = "this is in a circle of names, where none can be created first"
-  expect problems_in("alias A B\nalias B A\nalias C A") == ["1: {circle}", "2: {circle}"]
-  expect problems_in("zone Z within Z") == ["1: {circle}"]
-  expect problems_in("pool A includes B\npool B includes A\npool B").is_empty()
+  expect messages_for("alias A B\nalias B A\nalias C A") == ["1: {circle}", "2: {circle}"]
+  expect messages_for("zone Z within Z") == ["1: {circle}"]
+  expect messages_for("pool A includes B\npool B includes A\npool B").is_empty()
 }
 
 test "under any rules, a configuration is valid just when a plain router says so" (seed: u64) {
@@ -92,15 +88,15 @@ test "under any rules, a configuration is valid just when a plain router says so
 
 test "a line that only looks indented is refused, and not moved out of its section" {
   (blank, code) = each(("\r", "000D"), ("\x0c", "000C"), ("\u{a0}", "00A0"), ("\u{feff}", "FEFF"))
-  expect problems_in("interface a\n{blank}  vlan 10")
+  expect messages_for("interface a\n{blank}  vlan 10")
     == ["2: this line has an invisible character, U+{code}"]
-  expect problems_under(Rules.parse("replace = <any>..."), "\u{a0} a")
+  expect messages_under(Rules.parse("replace = <any>..."), "\u{a0} a")
     == ["1: only spaces and tabs can indent a line"]
 }
 
 test "a stray carriage return can't hide a setting in a description or a comment" {
   text = each("interface a\n description x\r mtu 9000", "vlan 1\n! saved\rhostname a\r")
-  expect problems_in(text) == ["2: this line has a carriage return or a form feed inside it"]
+  expect messages_for(text) == ["2: this line has a carriage return or a form feed inside it"]
 }
 
 // Unicode's blanks, apart from the space, the tab and the line break, and then README.md's list.
@@ -123,7 +119,7 @@ const invisible_ranges = [
 
 // The numbers of the lines whose problem gives this character's code.
 fn lines_naming(code: Int, dialect: Rules, text: Str) -> List<Text> {
-  naming = problems_under(dialect, text)
+  naming = messages_under(dialect, text)
     .filter(problem => { problem.contains("U+{code.hex(4).upper_ascii()}") })
 
   naming.map(problem => copy problem.cut(':').0)
@@ -171,13 +167,13 @@ test "no other character is called invisible" {
 
 test "a replaced value, a comment or a blank line can hold an invisible character" {
   unseen = each("\u{a0}", "\u{ad}", "\u{200b}", "\u{feff}")
-  expect problems_in(samples.edge.replace("uplink", "up{unseen}link")).is_empty()
-  expect problems_in(samples.edge.replace("our provider", "our{unseen}provider")).is_empty()
-  expect problems_in("vlan 1\n\u{a0}\u{200b}\n name a").is_empty()
+  expect messages_for(samples.edge.replace("uplink", "up{unseen}link")).is_empty()
+  expect messages_for(samples.edge.replace("our provider", "our{unseen}provider")).is_empty()
+  expect messages_for("vlan 1\n\u{a0}\u{200b}\n name a").is_empty()
 }
 
 test "an invisible character is its line's one problem, and hides no other line's" {
-  expect problems_in("bogus\nvlan\u{a0}1\nbogus") == [
+  expect messages_for("bogus\nvlan\u{a0}1\nbogus") == [
     "1: no rule allows this line here",
     "2: this line has an invisible character, U+00A0",
     "3: no rule allows this line here",

@@ -1,5 +1,5 @@
-import ./config { Config, Invalid }
 import ./rules { Rules }
+import ./samples
 
 // In `sketch`, each character is a line, and `<`, `=` and `>` stand for the markers.
 fn spelled_out(sketch: Str) -> Text {
@@ -15,11 +15,7 @@ fn spelled_out(sketch: Str) -> Text {
 
 // Under a rule that allows any line at all.
 fn problem_lines(text: Str) -> List<Int> {
-  _ = Config.parse(text, Rules.parse("ordered <word>...")) catch Invalid(invalid) {
-    return invalid.problems.map(problem => problem.number)
-  }
-
-  []
+  samples.problems_under(Rules.parse("ordered <word>..."), text).map(problem => problem.number)
 }
 
 test "each conflict is one problem, at its first marker, whatever the rules allow" {

@@ -8,7 +8,7 @@ import server/scenarios {
 }
 import ./generate
 import ./keys { ctrl }
-import ./samples
+import ./samples { renumbered, renumbering }
 
 fn with_files(config: Str, scene: fn()) {
   scenarios.run(main, autostart: false, () => {
@@ -214,7 +214,7 @@ fn with_carried(mine: Str, router: Str, scene: fn(HostProcess)) {
   })
 }
 
-// Saves, and returns the script and its reverse, with a `/` between their commands.
+// Saves, and returns the script and its reverse, with a `;` between their commands.
 fn save_as(editor: HostProcess, number: Int) -> (Text, Text) {
   folder = "changes/edge.conf-{number}"
   press(editor, ctrl('s'), "Saved in {folder}")
@@ -222,7 +222,7 @@ fn save_as(editor: HostProcess, number: Int) -> (Text, Text) {
 }
 
 fn commands_in(file: Str) -> Text {
-  (read_file(file) else panic("it wasn't saved")).lines().map(line => line.trim()).join(" / ")
+  (read_file(file) else panic("it wasn't saved")).lines().map(line => line.trim()).join("; ")
 }
 
 const port_22 = "  permit tcp from OFFICE port 22\n"
@@ -243,9 +243,9 @@ test "carried edits give scripts for the router as it is now" with scenarios {
   with_carried(mine, router, editor => {
     (apply, revert) = save_as(editor, 2)
     expect apply
-      == "acl OUTSIDE / insert 2 permit tcp any port 80 / exit / interface eth1 / mtu 1500 / exit"
+      == "acl OUTSIDE; insert 2 permit tcp any port 80; exit; interface eth1; mtu 1500; exit"
     expect revert
-      == "acl OUTSIDE / delete 2 permit tcp any port 80 / exit / interface eth1 / mtu 9000 / exit"
+      == "acl OUTSIDE; delete 2 permit tcp any port 80; exit; interface eth1; mtu 9000; exit"
     expect read_file("changes/edge.conf-2/original.conf") == router
     expect read_file("changes/edge.conf-2/edited.conf") == with_mtu(with_permit(router, 80), 1500)
     expect read_file("{first_save}/original.conf") == samples.edge
@@ -303,7 +303,7 @@ fn with_two_mtus(scene: fn(HostProcess)) {
   with_carried(with_ntp(with_mtu(samples.edge, 1500), 13), with_mtu(samples.edge, 4000), scene)
 }
 
-const my_mtu_script = "ntp server 192.0.2.13 / interface eth1 / mtu 1500 / exit"
+const my_mtu_script = "ntp server 192.0.2.13; interface eth1; mtu 1500; exit"
 
 test "a conflict is settled one way, undone, and settled the other" with scenarios {
   with_two_mtus(editor => {
@@ -317,7 +317,7 @@ test "a conflict is settled one way, undone, and settled the other" with scenari
     press(editor, ctrl('z'), "1 problem")
     editor.type_text(ctrl('g') + keys.f3)
     expect save_as(editor, 3)
-      == (my_mtu_script, "interface eth1 / mtu 4000 / exit / no ntp server 192.0.2.13")
+      == (my_mtu_script, "interface eth1; mtu 4000; exit; no ntp server 192.0.2.13")
   })
 }
 
@@ -352,7 +352,7 @@ test "deleting just the markers keeps both sides' lines" with scenarios {
   with_carried(with_permit(samples.edge, 80), with_permit(samples.edge, 25), editor => {
     press(editor, "", "1 problem")
     editor.type_text(ctrl('g') + [ctrl('x'), ctrl('x'), ctrl('x')].join(keys.down))
-    expect save_as(editor, 2).0 == "acl OUTSIDE / insert 4 permit tcp any port 80 / exit"
+    expect save_as(editor, 2).0 == "acl OUTSIDE; insert 4 permit tcp any port 80; exit"
   })
 }
 
@@ -371,7 +371,7 @@ test "a section that I removed and the router changed is one conflict" with scen
   with_carried(samples.edge.replace(eth1, ""), with_mtu(samples.edge, 4000), editor => {
     editor.type_text(ctrl('g') + keys.f3)
     expect save_as(editor, 2)
-      == ("no interface eth1", "interface eth1 / mtu 4000 / vlan 10 / vlan 20 / exit")
+      == ("no interface eth1", "interface eth1; mtu 4000; vlan 10; vlan 20; exit")
 
     editor.type_text(ctrl('z'))
     expect drafted(editor) == samples.edge.replace(eth1, in_conflict(with_mtu(eth1, 4000), ""))
@@ -392,7 +392,7 @@ test "the router's new use of a name that I removed is an ordinary problem" with
     press(editor, ctrl('s'), "Not saved")
     editor.type_text(ctrl('g') + ctrl('x'))
     expect save_as(editor, 2).0
-      == "interface eth1 / no vlan 20 / exit / interface eth2 / no vlan 20 / exit / no vlan 20"
+      == "interface eth1; no vlan 20; exit; interface eth2; no vlan 20; exit; no vlan 20"
   })
 }
 
@@ -400,17 +400,10 @@ test "a section that both added is merged, with the router's indentation" with s
   mine = samples.edge + "interface eth2\n  ! for the lab\n  mtu 1500\n"
   tabbed = samples.edge.replace("  ", "\t") + "interface eth2\n"
   with_carried(mine, tabbed + "\tdescription spare\n", editor => {
-    expect save_as(editor, 2).0 == "interface eth2 / mtu 1500 / exit"
+    expect save_as(editor, 2).0 == "interface eth2; mtu 1500; exit"
     expect read_file("changes/edge.conf-2/edited.conf")
       == tabbed + "\t! for the lab\n\tmtu 1500\n\tdescription spare\n"
   })
-}
-
-fn with_as(number: Int) -> Text { samples.edge.replace("bgp 64500", "bgp {number}") }
-
-fn renumbering(from: Int, to: Int) -> Text {
-  "no bgp {from} / bgp {to} / group TRANSIT / policy out EXPORT / exit / "
-    + "neighbor 198.51.100.1 / remote-as 64501 / group TRANSIT / exit / exit"
 }
 
 test "a second bgp section can't be saved, or opened" with scenarios {
@@ -429,7 +422,7 @@ test "a second bgp section can't be saved, or opened" with scenarios {
 
 test "if both sides changed the AS number, the second section is an ordinary problem"
     with scenarios {
-  with_carried(with_as(64510), with_as(64520), editor => {
+  with_carried(renumbered(64510), renumbered(64520), editor => {
     expect commands_in("{first_save}/apply.txt") == renumbering(64500, 64510)
     expect commands_in("{first_save}/revert.txt") == renumbering(64510, 64500)
 
@@ -490,8 +483,8 @@ test "it's resumed if only comments and order have changed, or from a lone copy"
     editor =
       start_editor("--out later --resume {if is_copy { "lone" } else { folder }}/edited.conf")
     press(editor, ctrl('s'), "Saved")
-    undone = if router == retyped { "" } else { " / no ntp server 192.0.2.99" }
-    expect commands_in("later/edge.conf-1/apply.txt") == "interface eth1 / mtu 1500 / exit{undone}"
+    undone = if router == retyped { "" } else { "; no ntp server 192.0.2.99" }
+    expect commands_in("later/edge.conf-1/apply.txt") == "interface eth1; mtu 1500; exit{undone}"
   })
 }
 
@@ -540,9 +533,9 @@ fn second_neighbor(remote: Int) -> Text { "  neighbor 198.51.100.9\n    remote-a
 
 // The old original ends with a second neighbor. Both sides have `bgp 64510`, and end like this.
 fn with_both_renumbered(mine: Str, router: Str, scene: fn(HostProcess)) {
-  with_files(with_as(64510) + router, () => {
+  with_files(renumbered(64510) + router, () => {
     write_file("{first_save}/original.conf", samples.edge + second_neighbor(64509))
-    write_file("{first_save}/edited.conf", with_as(64510) + mine)
+    write_file("{first_save}/edited.conf", renumbered(64510) + mine)
     scene(start_editor("--carry {first_save}"))
   })
 }
@@ -552,19 +545,19 @@ test "if both sides renumbered alike, a neighbor that one dropped or changed sta
   (kept, changed, dropped) = (second_neighbor(64509), second_neighbor(64599), copy "")
   (mine, router, merged, script) = each(
     (kept, dropped, dropped, ""),
-    (dropped, kept, dropped, "bgp 64510 / no neighbor 198.51.100.9 / exit"),
+    (dropped, kept, dropped, "bgp 64510; no neighbor 198.51.100.9; exit"),
     (kept, changed, changed, ""),
   )
 
   with_both_renumbered(mine, router, editor => {
     expect save_as(editor, 2).0 == script
-    expect read_file("changes/edge.conf-2/edited.conf") == with_as(64510) + merged
+    expect read_file("changes/edge.conf-2/edited.conf") == renumbered(64510) + merged
   })
 }
 
 test "if both sides renumbered alike, a neighbor that's changed and dropped is the one conflict"
     with scenarios {
   with_both_renumbered("", second_neighbor(64599), editor => {
-    expect drafted(editor) == with_as(64510) + in_conflict(second_neighbor(64599), "")
+    expect drafted(editor) == renumbered(64510) + in_conflict(second_neighbor(64599), "")
   })
 }

@@ -1,5 +1,6 @@
 // What the other tests share.
-import ./config { Config }
+import ./config { Config, Invalid }
+import ./outline { Problem }
 import ./rules { Rules }
 
 pub const edge: Str = embed "../examples/edge.conf"
@@ -22,3 +23,17 @@ pub fn many_bgp_dialect() -> Rules {
 }
 
 pub fn parsed(text: Str) -> Config { Config.parse(text, dialect()) }
+
+pub fn problems_under(given: Rules, text: Str) -> List<Problem> {
+  _ = Config.parse(text, given) catch Invalid(invalid) { return invalid.problems }
+  []
+}
+
+// The example, with another AS number.
+pub fn renumbered(number: Int) -> Text { edge.replace("bgp 64500", "bgp {number}") }
+
+// The script that changes the example's AS number. In the tests, a `;` parts a script's commands.
+pub fn renumbering(from: Int, to: Int) -> Text {
+  "no bgp {from}; bgp {to}; group TRANSIT; policy out EXPORT; exit; "
+    + "neighbor 198.51.100.1; remote-as 64501; group TRANSIT; exit; exit"
+}

@@ -1,6 +1,6 @@
 import ./router { Router }
 import ./rules { Rules }
-import ./samples
+import ./samples { renumbered, renumbering }
 
 // Returns the commands on one line, once the router has shown that they work.
 fn commands_under(dialect: Rules, before: Str, after: Str) -> Text {
@@ -266,19 +266,12 @@ test "a circle isn't unlinked while it's still in use" {
   expect comes_before(script, "policy in C", each("delete 1 call A", "delete 1 call B"))
 }
 
-const renumbered: Text = samples.edge.replace("bgp 64500", "bgp 64510")
-
-fn renumbering(from: Int, to: Int) -> Text {
-  "no bgp {from}; bgp {to}; group TRANSIT; policy out EXPORT; exit; "
-    + "neighbor 198.51.100.1; remote-as 64501; group TRANSIT; exit; exit"
-}
-
 test "a section is removed before the one that replaces it is created" {
-  expect commands(samples.edge, renumbered) == renumbering(64500, 64510)
-  expect commands(renumbered, samples.edge) == renumbering(64510, 64500)
+  expect commands(samples.edge, renumbered(64510)) == renumbering(64500, 64510)
+  expect commands(renumbered(64510), samples.edge) == renumbering(64510, 64500)
 
   // Without an `=`, it goes first only because its group has to be finished before it's used again.
-  expect many_bgp_commands(samples.edge, renumbered) == renumbering(64500, 64510)
+  expect many_bgp_commands(samples.edge, renumbered(64510)) == renumbering(64500, 64510)
   expect many_bgp_commands("bgp 1\n group G", "bgp 2\n group G")
     == "bgp 2; group G; exit; exit; no bgp 1"
 }
@@ -293,7 +286,7 @@ test "an = makes no difference to editing, adding or removing a section" {
 }
 
 test "other lines are still added before a section is replaced, and removed after" {
-  expect commands(samples.edge, renumbered.replace("192.0.2.11", "192.0.2.12"))
+  expect commands(samples.edge, renumbered(64510).replace("192.0.2.11", "192.0.2.12"))
     == "ntp server 192.0.2.12; {renumbering(64500, 64510)}; no ntp server 192.0.2.11"
 }
 
@@ -463,7 +456,7 @@ test "a renamed interface is created whole, after its filter is finished" {
 }
 
 test "a section that replaces another is created whole" {
-  expect commands(samples.edge, renumbered.replace("/24", "/25"))
+  expect commands(samples.edge, renumbered(64510).replace("/24", "/25"))
     == "{our_prefix}/25; no bgp 64500; delete 1 {our_prefix}/24; bgp 64510; group TRANSIT; "
       + "policy out EXPORT; exit; neighbor 198.51.100.1; remote-as 64501; group TRANSIT; exit; exit"
 }
