@@ -2,37 +2,11 @@
 import random
 import tasks
 import unix
-import extra/tui
-import server/scenarios {
-  HostProcess, becomes_true, main_host, read_file, run_command, start_command, write_file,
-}
+import server/scenarios { HostProcess, main_host, read_file, run_command, write_file }
 import ./generate
 import ./keys { ctrl }
-import ./samples { renumbered, renumbering }
-
-fn with_files(config: Str, scene: fn()) {
-  scenarios.run(main, autostart: false, () => {
-    write_file("edge.conf", config)
-    write_file("rules", samples.router_rules)
-    scene()
-  })
-}
-
-// Types the keys, and waits for the screen to show the text.
-fn press(editor: HostProcess, typed: Str, expected: Str, columns: Size = 80) {
-  editor.type_text(typed)
-  expect becomes_true(5s, () => {
-    var pane = tui.Pane.new(columns, 24, 0)
-    _ = pane.push(editor.terminal_output().bytes)
-    pane.frame(0).text().contains(expected)
-  })
-}
-
-fn start_editor(flags: Str = "") -> HostProcess {
-  editor = start_command("edge.conf rules {flags}", has_terminal: true)
-  press(editor, "", "Apply")
-  editor
-}
+import ./samples { add_ntp, add_permit, renumbered, renumbering, set_mtu }
+import ./sessions/user { commands_in, first_save, press, save_as, start_editor, with_files }
 
 test "a file from Windows is edited, and Ctrl-Q quits" with scenarios {
   with_files("\u{feff}ntp server a\r\n", () => {
@@ -199,8 +173,6 @@ test "replace rules that disagree about a name are refused, with both lines" wit
   })
 }
 
-const first_save = "changes/edge.conf-1"
-
 // Saves `mine` as an edit of the example, and then carries that over to the router's newer text.
 fn with_carried(mine: Str, router: Str, scene: fn(HostProcess)) {
   with_files(samples.edge, () => {
@@ -214,32 +186,11 @@ fn with_carried(mine: Str, router: Str, scene: fn(HostProcess)) {
   })
 }
 
-// Saves, and returns the script and its reverse, with a `;` between their commands.
-fn save_as(editor: HostProcess, number: Int) -> (Text, Text) {
-  folder = "changes/edge.conf-{number}"
-  press(editor, ctrl('s'), "Saved in {folder}")
-  (commands_in("{folder}/apply.txt"), commands_in("{folder}/revert.txt"))
-}
-
-fn commands_in(file: Str) -> Text {
-  (read_file(file) else panic("it wasn't saved")).lines().map(line => line.trim()).join("; ")
-}
-
 const port_22 = "  permit tcp from OFFICE port 22\n"
 
-fn with_permit(text: Str, port: Int) -> Text {
-  text.replace("  deny ip", "  permit tcp any port {port}\n  deny ip")
-}
-
-fn with_mtu(text: Str, bytes: Int) -> Text { text.replace("mtu 9000", "mtu {bytes}") }
-
-fn with_ntp(text: Str, host: Int) -> Text {
-  text.replace("192.0.2.11\n", "192.0.2.11\nntp server 192.0.2.{host}\n")
-}
-
 test "carried edits give scripts for the router as it is now" with scenarios {
-  mine = with_mtu(with_permit(samples.edge, 80), 1500)
-  router = with_ntp(samples.edge.replace(port_22, ""), 12)
+  mine = set_mtu(add_permit(samples.edge, 80), 1500)
+  router = add_ntp(samples.edge.replace(port_22, ""), 12)
   with_carried(mine, router, editor => {
     (apply, revert) = save_as(editor, 2)
     expect apply
@@ -247,14 +198,14 @@ test "carried edits give scripts for the router as it is now" with scenarios {
     expect revert
       == "acl OUTSIDE; delete 2 permit tcp any port 80; exit; interface eth1; mtu 9000; exit"
     expect read_file("changes/edge.conf-2/original.conf") == router
-    expect read_file("changes/edge.conf-2/edited.conf") == with_mtu(with_permit(router, 80), 1500)
+    expect read_file("changes/edge.conf-2/edited.conf") == set_mtu(add_permit(router, 80), 1500)
     expect read_file("{first_save}/original.conf") == samples.edge
     expect read_file("{first_save}/edited.conf") == mine
   })
 }
 
 test "carrying a save onto its own edited text gives that, and no commands" with scenarios {
-  mine = with_mtu(with_permit(samples.edge, 80), 1500)
+  mine = set_mtu(add_permit(samples.edge, 80), 1500)
   with_carried(mine, mine, editor => {
     expect save_as(editor, 2) == ("", "")
     expect read_file("changes/edge.conf-2/edited.conf") == mine
@@ -300,7 +251,7 @@ fn in_conflict(router: Str, mine: Str) -> Text {
 }
 
 fn with_two_mtus(scene: fn(HostProcess)) {
-  with_carried(with_ntp(with_mtu(samples.edge, 1500), 13), with_mtu(samples.edge, 4000), scene)
+  with_carried(add_ntp(set_mtu(samples.edge, 1500), 13), set_mtu(samples.edge, 4000), scene)
 }
 
 const my_mtu_script = "ntp server 192.0.2.13; interface eth1; mtu 1500; exit"
@@ -322,7 +273,7 @@ test "a conflict is settled one way, undone, and settled the other" with scenari
 }
 
 test "Ctrl-G brings a whole conflict into view, with the cursor on its first line" with scenarios {
-  with_carried(with_mtu(samples.edge, 1500), with_mtu(samples.edge, 4000), editor => {
+  with_carried(set_mtu(samples.edge, 1500), set_mtu(samples.edge, 4000), editor => {
     editor.resize(100, 24)
     press(editor, ctrl('g'), "35   >>>>>>> mine", columns: 100)
     for row in ["31 ? <<<<<<< router", "32     mtu 4000", "33   =======", "34     mtu 1500"] {
@@ -336,8 +287,8 @@ test "Ctrl-G brings a whole conflict into view, with the cursor on its first lin
 test "a draft resumes with its conflict" with scenarios {
   with_two_mtus(editor => {
     both = in_conflict("  mtu 4000\n", "  mtu 1500\n")
-    expect drafted(editor) == with_ntp(samples.edge, 13).replace("  mtu 9000\n", both)
-    expect read_file("changes/edge.conf-draft-1/original.conf") == with_mtu(samples.edge, 4000)
+    expect drafted(editor) == add_ntp(samples.edge, 13).replace("  mtu 9000\n", both)
+    expect read_file("changes/edge.conf-draft-1/original.conf") == set_mtu(samples.edge, 4000)
     flag = "--resume changes/edge.conf-draft-1/edited.conf"
     expect editor.terminal_output().contains("leave out --carry, and add {flag}")
 
@@ -349,7 +300,7 @@ test "a draft resumes with its conflict" with scenarios {
 }
 
 test "deleting just the markers keeps both sides' lines" with scenarios {
-  with_carried(with_permit(samples.edge, 80), with_permit(samples.edge, 25), editor => {
+  with_carried(add_permit(samples.edge, 80), add_permit(samples.edge, 25), editor => {
     press(editor, "", "1 problem")
     editor.type_text(ctrl('g') + [ctrl('x'), ctrl('x'), ctrl('x')].join(keys.down))
     expect save_as(editor, 2).0 == "acl OUTSIDE; insert 4 permit tcp any port 80; exit"
@@ -359,7 +310,7 @@ test "deleting just the markers keeps both sides' lines" with scenarios {
 test "if either side has moved a line, its whole list is one conflict" with scenarios {
   (port_443, deny) = ("  permit tcp any port 443\n", "  deny ip any log\n")
   (list, exchanged) = ("{port_22}{port_443}{deny}", "{port_443}{port_22}{deny}")
-  (router, mine) = each((exchanged, with_permit(list, 80)), ("{port_443}{deny}", exchanged))
+  (router, mine) = each((exchanged, add_permit(list, 80)), ("{port_443}{deny}", exchanged))
   with_carried(samples.edge.replace(list, mine), samples.edge.replace(list, router), editor => {
     expect drafted(editor) == samples.edge.replace(list, in_conflict(router, mine))
   })
@@ -368,13 +319,13 @@ test "if either side has moved a line, its whole list is one conflict" with scen
 const eth1 = "interface eth1\n  mtu 9000\n  vlan 10\n  vlan 20\n"
 
 test "a section that I removed and the router changed is one conflict" with scenarios {
-  with_carried(samples.edge.replace(eth1, ""), with_mtu(samples.edge, 4000), editor => {
+  with_carried(samples.edge.replace(eth1, ""), set_mtu(samples.edge, 4000), editor => {
     editor.type_text(ctrl('g') + keys.f3)
     expect save_as(editor, 2)
       == ("no interface eth1", "interface eth1; mtu 4000; vlan 10; vlan 20; exit")
 
     editor.type_text(ctrl('z'))
-    expect drafted(editor) == samples.edge.replace(eth1, in_conflict(with_mtu(eth1, 4000), ""))
+    expect drafted(editor) == samples.edge.replace(eth1, in_conflict(set_mtu(eth1, 4000), ""))
   })
 }
 
@@ -465,7 +416,7 @@ fn with_kept_edit(scene: fn(Str)) {
 
 test "a save or a draft isn't resumed once the router has changed" with scenarios {
   with_kept_edit(folder => {
-    write_file("edge.conf", with_ntp(samples.edge, 99))
+    write_file("edge.conf", add_ntp(samples.edge, 99))
     outcome = run_command("edge.conf rules --resume {folder}/edited.conf")
     expect outcome.exit_code == 1
     expect outcome.stderr.contains("{folder}/original.conf")
@@ -476,10 +427,10 @@ test "a save or a draft isn't resumed once the router has changed" with scenario
 test "it's resumed if only comments and order have changed, or from a lone copy" with scenarios {
   (first, second) = ("ntp server 192.0.2.10\n", "ntp server 192.0.2.11\n")
   retyped = samples.edge.replace(first + second, "! note\n{second}{first}")
-  (router, is_copy) = each((retyped, false), (retyped, true), (with_ntp(samples.edge, 99), true))
+  (router, is_copy) = each((retyped, false), (retyped, true), (add_ntp(samples.edge, 99), true))
   with_kept_edit(folder => {
     write_file("edge.conf", router)
-    write_file("lone/edited.conf", with_mtu(samples.edge, 1500))
+    write_file("lone/edited.conf", set_mtu(samples.edge, 1500))
     editor =
       start_editor("--out later --resume {if is_copy { "lone" } else { folder }}/edited.conf")
     press(editor, ctrl('s'), "Saved")

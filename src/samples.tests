@@ -29,6 +29,17 @@ pub fn problems_under(given: Rules, text: Str) -> List<Problem> {
   []
 }
 
+// These three edit the example, or a part of it.
+pub fn set_mtu(text: Str, bytes: Int) -> Text { text.replace("mtu 9000", "mtu {bytes}") }
+
+pub fn add_permit(text: Str, port: Int) -> Text {
+  text.replace("  deny ip", "  permit tcp any port {port}\n  deny ip")
+}
+
+pub fn add_ntp(text: Str, host: Int) -> Text {
+  text.replace("192.0.2.11\n", "192.0.2.11\nntp server 192.0.2.{host}\n")
+}
+
 // The example, with another AS number.
 pub fn renumbered(number: Int) -> Text { edge.replace("bgp 64500", "bgp {number}") }
 
