@@ -6,6 +6,9 @@ import ./rules { Rules }
 pub const edge: Str = embed "../examples/edge.conf"
 pub const router_rules: Str = embed "../examples/router.rules"
 
+// The first line of the example's ACL.
+pub const port_22 = "  permit tcp from OFFICE port 22\n"
+
 // Lines and headers that both define and use names, which the example doesn't have.
 const tangled_rules = """
   replace alias +address = @address
