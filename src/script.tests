@@ -60,3 +60,19 @@ test "a line replaces one that follows another rule, if they're the same before 
   expect commands_under(dialect, single, range) == range
   expect commands_under(dialect, range, single) == single
 }
+
+test "a change of case is an edit, and its command has single spaces" {
+  edited = samples.edge.replace("description uplink", "description   Uplink")
+  expect commands(samples.edge, edited) == "interface eth0; description Uplink; exit"
+  expect commands(edited, samples.edge) == "interface eth0; description uplink; exit"
+}
+
+test "commenting out a header gives its lines to the section above" {
+  expect commands(samples.edge, samples.edge.replace("interface eth1", "! interface eth1"))
+    == "interface eth0; mtu 9000; vlan 10; vlan 20; exit; no interface eth1"
+}
+
+test "a ! after a setting is part of it" {
+  expect commands(samples.edge, samples.edge.replace("any log", "any log ! keep last"))
+    == "acl OUTSIDE; deny ip any log ! keep last; delete 3 deny ip any log; exit"
+}

@@ -66,6 +66,21 @@ test "there's a warning if a section has to outlast the creation of its replacem
   expect unwatched.contains("no watch G") and not unwatched.contains("Warning")
 }
 
+test "that warning names each script's first such pair, and counts the rest" {
+  dialect =
+    Rules.parse("section bgp <vrf> = <as>\n accumulate group +group\naccumulate watch @group")
+  var user = open_under(dialect, "bgp A 1\n group G\nbgp B 1\n group H\nwatch G\nwatch H")
+  renumber = "{keys.end}{keys.backspace}2"
+  shown = user.press(renumber + keys.down.repeat(2) + renumber)
+  rest = "still stands, and 1 more like that"
+  expect shown.contains("Warning: Apply creates bgp B 2 while bgp B 1 {rest}")
+  expect shown.contains("Warning: Revert creates bgp B 1 while bgp B 2 {rest}")
+
+  planned = user.screen.app.latest else panic("there's no script")
+  expect planned.apply.rows.map(row => row.command.text()).join("; ")
+    == "bgp B 2; group H; exit; bgp A 2; group G; exit; no bgp B 1; no bgp A 1"
+}
+
 test "the view scrolls to the cursor" {
   var user = open(samples.edge)
   expect user.press(keys.ctrl_end).contains("40       group TRANSIT")

@@ -1,5 +1,5 @@
 // Carrying edits over to a router that has changed, with --carry.
-import server/scenarios { HostProcess, read_file, run_command, write_file }
+import server/scenarios { HostProcess, read_file, run_command, start_command, write_file }
 import /src/keys { ctrl }
 import /src/samples { add_ntp, add_permit, port_22, renumbered, renumbering, set_mtu }
 import ./user { commands_in, first_save, press, save_as, start_editor, with_files }
@@ -68,6 +68,29 @@ test "a problem in a folder to carry is reported by file and line" with scenario
   })
 }
 
+test "a draft with a problem is carried once it's been mended on its own original" with scenarios {
+  (draft, to_mtu) = ("changes/edge.conf-draft-1", keys.down.repeat(30) + keys.end)
+  with_files(samples.edge, () => {
+    first = start_editor()
+    first.type_text(to_mtu + keys.backspace.repeat(4) + ctrl('c'))
+    expect first.wait_for_exit(5s) == 130
+
+    router = add_ntp(samples.edge, 99)
+    write_file("edge.conf", router)
+    refused = run_command("edge.conf rules --carry {draft}")
+    expect refused.exit_code == 1 and refused.stderr.starts_with("{draft}/edited.conf:31: ")
+
+    mending =
+      start_command("{draft}/original.conf rules --resume {draft}/edited.conf", has_terminal: true)
+    press(mending, "", "1 problem")
+    press(mending, "{to_mtu}1500{ctrl('s')}", "Saved in changes/original.conf-1")
+
+    carried = start_editor("--carry changes/original.conf-1")
+    expect save_as(carried, 1).0 == "interface eth1; mtu 1500; exit"
+    expect read_file("{first_save}/edited.conf") == set_mtu(router, 1500)
+  })
+}
+
 test "--carry with --resume is a usage error" with scenarios {
   with_files("", () => {
     outcome = run_command("edge.conf rules --carry old --resume edge.conf")
@@ -101,6 +124,17 @@ test "carrying a save onto its own edited text gives that, and no commands" with
   })
 }
 
+test "a merge that I haven't edited is left with no question, save or draft" with scenarios {
+  (key, exit_code) = each((ctrl('q'), 0), (ctrl('c'), 130))
+  with_carried(set_mtu(samples.edge, 1500), add_ntp(samples.edge, 99), editor => {
+    editor.type_text(key)
+    expect editor.wait_for_exit(5s) == exit_code
+    for folder in ["edge.conf-2", "edge.conf-draft-1"] {
+      expect read_file("changes/{folder}/edited.conf") is none
+    }
+  })
+}
+
 test "a section that the router has only rearranged is removed" with scenarios {
   router = samples.edge.replace("  vlan 10\n  vlan 20\n", "  vlan 20\n  ! staff\n  vlan 10\n")
   with_carried(samples.edge.replace(eth1, ""), router, editor => {
@@ -115,6 +149,13 @@ test "a section that both added is merged, with the router's indentation" with s
     expect save_as(editor, 2).0 == "interface eth2; mtu 1500; exit"
     expect read_file("changes/edge.conf-2/edited.conf")
       == tabbed + "\t! for the lab\n\tmtu 1500\n\tdescription spare\n"
+  })
+}
+
+test "a section that both renamed alike is new to both, so a removal in it is lost" with scenarios {
+  renamed = samples.edge.replace("eth1", "eth7")
+  with_carried(renamed, renamed.replace("  vlan 20\n", ""), editor => {
+    expect save_as(editor, 2).0 == "interface eth7; vlan 20; exit"
   })
 }
 

@@ -1,6 +1,5 @@
 // The tests in this folder run the real main on a simulated machine, and these are the steps that
-// they share. A helper whose name begins with `with_` sets up such a machine, and runs a scene
-// there.
+// they share. A helper whose name begins with `with_` runs a scene on such a machine.
 import extra/tui
 import server/scenarios { HostProcess, becomes_true, read_file, start_command, write_file }
 import /src/keys { ctrl }
