@@ -5,6 +5,7 @@ import ./merge_model { Dispute, Merge, state }
 import ./model { Router, Setting }
 import ./outline { Node }
 import ./rules { Rules }
+import ./sample_routers
 import ./samples
 
 fn carried(base: Str, router: Str, mine: Str) -> Text {
@@ -120,9 +121,9 @@ test "my side of a conflict brings its new comments" {
 fn random_versions(edit rng: Rng) -> Versions<Router> {
   (empty, spread) = match rng.below(4) {
     0 => (generate.router(edit rng), 3)
-    1 => (generate.layered_router(), 2)
-    2 => (generate.nesting_router(), 3)
-    else => (generate.listing_router(), 3 + rng.below(20))
+    1 => (sample_routers.layered(has_one_bgp: false), 2)
+    2 => (sample_routers.nesting(), 3)
+    else => (sample_routers.listing(), 3 + rng.below(20))
   }
 
   base = generate.filled(edit rng, empty, tries: 25, spread)
@@ -253,7 +254,7 @@ test "no change of a side is lost unless a conflict is settled against it" (seed
 // with and without a change of headers.
 test "if both sides replace sections alike, they merge as if those had stayed" (seed: u64) {
   var rng = random.new(seed)
-  base = generate.filled(edit rng, generate.nesting_router(), tries: 40, spread: 3)
+  base = generate.filled(edit rng, sample_routers.nesting(), tries: 40, spread: 3)
   renamed = reheaded(edit rng, base)
   sides = List.filled_by(2, _ => {
     var side = copy renamed

@@ -3,6 +3,7 @@ import random { Rng }
 import ./generate
 import ./model
 import ./order_model
+import ./sample_routers
 import ./samples
 
 // A line of a random configuration. Lines with the same `key` can't both be there, unless they're
@@ -308,27 +309,19 @@ fn check_order(edit rng: Rng, empty: model.Router, spread: Int) {
 test "objects are finished before use and released before edits, wherever they can be" (seed: u64) {
   var rng = random.new(seed)
   for spread in [2, 3] {
-    check_order(edit rng, generate.layered_router(), spread)
+    check_order(edit rng, sample_routers.layered(has_one_bgp: false), spread)
     check_order(edit rng, generate.router(edit rng), spread)
   }
 }
 
 test "a replaced section goes before the new one comes, wherever it can" (seed: u64) {
   var rng = random.new(seed)
-  for spread in [2, 3] { check_order(edit rng, generate.swapping_router(), spread) }
-}
-
-fn with_one_bgp(take device: model.Router) -> model.Router {
-  for edit rule in device.rules {
-    if rule.words[0] == "bgp" { rule.key_size = 1 }
-  }
-
-  device
+  for spread in [2, 3] { check_order(edit rng, sample_routers.rivaling(), spread) }
 }
 
 test "a section whose names are used only inside it never overlaps its replacement" (seed: u64) {
   var rng = random.new(seed)
-  empty = with_one_bgp(generate.layered_router())
+  empty = sample_routers.layered(has_one_bgp: true)
   for spread in [2, 3] {
     before = generate.filled(edit rng, empty, tries: 80, spread)
     planned = check_plan(edit rng, before, generate.filled(edit rng, empty, tries: 80, spread))
@@ -344,7 +337,7 @@ fn check_removal(edit rng: Rng, before: model.Router, after: model.Router) {
 
 test "a list that's being removed is never cut while it's in force" (seed: u64) {
   var rng = random.new(seed)
-  before = generate.filled(edit rng, generate.circling_router(), tries: 40, spread: 3)
+  before = generate.filled(edit rng, sample_routers.circling(), tries: 40, spread: 3)
   var after = generate.filled(edit rng, before, tries: 10, spread: 3)
   generate.drop_objects(edit rng, edit after)
   if rng.chance(0.7) { generate.change_headers(edit rng, edit after, spread: 3) }
@@ -352,18 +345,18 @@ test "a list that's being removed is never cut while it's in force" (seed: u64) 
 }
 
 test "however three policies call each other, two that are removed are never cut in force" {
-  var rng = random.new(0), before = generate.circling_router()
-  generate.run(edit before, "prefixes P 1/bgp a/group a/export a/exit/exit")
+  var rng = random.new(0), before = sample_routers.circling()
+  sample_routers.run(edit before, "prefixes P 1; bgp a; group a; export a; exit; exit")
 
   // The policy that stays can't give up its calls until the prefixes have been edited.
   var after = copy before
-  generate.run(edit after, "no policy b/no policy n2/policy a/to P/exit")
-  generate.run(edit after, "prefixes P 2/delete 1 prefixes P 1")
+  sample_routers.run(edit after, "no policy b; no policy n2; policy a; to P; exit")
+  sample_routers.run(edit after, "prefixes P 2; delete 1 prefixes P 1")
 
   for caller in ["a", "b", "n2"] {
     for called in ["a", "b", "n2"] {
       if caller != called and each(false, true) {
-        generate.run(edit before, "policy {caller}/call {called}/exit")
+        sample_routers.run(edit before, "policy {caller}; call {called}; exit")
       }
     }
   }
@@ -373,7 +366,7 @@ test "however three policies call each other, two that are removed are never cut
 
 test "under rules like the example's, every new section is created whole" (seed: u64) {
   var rng = random.new(seed)
-  empty = with_one_bgp(generate.layered_router())
+  empty = sample_routers.layered(has_one_bgp: true)
   before = generate.filled(edit rng, empty, tries: 80, spread: 3)
   after = generate.filled(edit rng, empty, tries: 80, spread: 3)
   planned = check_plan(edit rng, before, after)
@@ -386,7 +379,7 @@ test "new sections that need each other's names are created whole, wherever they
 ) {
   var rng = random.new(seed)
   for spread in [2, 3] {
-    after = generate.filled(edit rng, generate.boxed_router(), tries: 16, spread)
+    after = generate.filled(edit rng, sample_routers.boxed(), tries: 16, spread)
     var before = copy after
     generate.drop_objects(edit rng, edit before)
     before.held.retain(line => line.rule.words[0] != "box" or rng.chance(0.2))

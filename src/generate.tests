@@ -35,116 +35,6 @@ fn rules(edit rng: Rng, count: Size, levels: Int) -> List<Rule> {
   made
 }
 
-// Returns an empty router whose objects use each other in layers, as a real one's do.
-pub fn layered_router() -> Router {
-  filter = rule_of(:replace, "filter in|out = @acl")
-  Router {
-    rules: [
-      rule_of(:replace, "address +address = <any>"),
-      rule_of(:ordered, "prefixes +prefixes = <any>"),
-      rule_of(:accumulate, "route @prefixes"),
-      rule_of(:section, "acl +acl", [
-        rule_of(:ordered, "from @address"),
-        rule_of(:ordered, "to @prefixes"),
-        rule_of(:ordered, "any"),
-      ]),
-      rule_of(:section, "interface <any>", [filter]),
-      rule_of(:section, "bgp <any>", [
-        rule_of(:section, "group +group", [filter]),
-        rule_of(:replace, "peer <any> = @group"),
-      ]),
-    ],
-  }
-}
-
-// Returns an empty router whose sections replace each other, and have names that are used outside.
-pub fn swapping_router() -> Router {
-  filter = rule_of(:replace, "filter = @acl")
-  inside = [rule_of(:section, "group +group", [filter]), rule_of(:replace, "peer <any> = @group")]
-  Router {
-    rules: [
-      rule_of(:section, "bgp = <any>", copy inside),
-      rule_of(:section, "ospf a|b = +process", [filter]),
-      rule_of(:section, "acl +acl", [rule_of(:ordered, "from @group"), rule_of(:ordered, "any")]),
-      rule_of(:section, "interface <any>", [filter, inside[1], rule_of(:replace, "in = @process")]),
-    ],
-  }
-}
-
-// Returns a router whose lists can use each other in circles, some of which go through a section
-// that defines no name. It has a few empty sections, so that most new lines go inside those.
-pub fn circling_router() -> Router {
-  call = rule_of(:ordered, "call @policy")
-  export = rule_of(:replace, "export = @policy")
-  inside: List<Rule> = [
-    call,
-    rule_of(:section, "group +group", [export]),
-    rule_of(:section, "neighbor <any>", [export, rule_of(:replace, "peer = @group")]),
-  ]
-
-  var device = Router {
-    rules: [
-      rule_of(:ordered, "prefixes +prefixes = <any>"),
-      rule_of(:section, "policy +policy", [
-        call,
-        rule_of(:ordered, "to @prefixes"),
-        rule_of(:ordered, "from @group"),
-      ]),
-      rule_of(:section, "bgp = <any>", inside + [rule_of(:section, "family", copy inside)]),
-    ],
-  }
-
-  run(edit device, "policy a/exit/policy b/exit/policy n2/exit")
-  run(edit device, "bgp a/group a/exit/neighbor a/exit/family/group b/exit/exit/exit")
-  device
-}
-
-// Returns a router whose sections define no name themselves, but hold names that others can use.
-// Like the one above, it has a few empty ones.
-pub fn boxed_router() -> Router {
-  from = rule_of(:ordered, "from @group")
-  inside: List<Rule> = [
-    rule_of(:accumulate, "group +group"),
-    rule_of(:replace, "filter = @acl"),
-    from,
-  ]
-  var device = Router {
-    rules: [
-      rule_of(:section, "box <any>", inside + [rule_of(:section, "part <any>", copy inside)]),
-      rule_of(:section, "acl +acl", [from]),
-    ],
-  }
-
-  run(edit device, "acl a/exit/box a/part a/exit/exit/box b/exit")
-  device
-}
-
-// A `/` parts the commands.
-pub fn run(edit device: Router, commands: Str) {
-  for given in commands.split('/') { expect device.obey(given) }
-}
-
-// Returns an empty router that has lists among other settings, so that its lists grow long.
-pub fn listing_router() -> Router {
-  lines = [rule_of(:ordered, "line <any>"), rule_of(:replace, "value = <any>")]
-  Router { rules: [lines[0], lines[1], rule_of(:section, "part", copy lines)] }
-}
-
-// Returns an empty router whose sections replace each other at several depths.
-pub fn nesting_router() -> Router {
-  var inner = listing_router().rules
-  for header in ["area = <any>", "vrf <any>", "view = <any>"] {
-    inner.insert(0, rule_of(:section, header, copy inner))
-  }
-
-  Router { rules: [rule_of(:section, "process a|b = <any>", inner)] }
-}
-
-fn rule_of(kind: Kind, pattern: Str, take inner: List<Rule> = []) -> Rule {
-  words = pattern.words().map(word => copy word)
-  Rule { kind, words: words.filter(word => word != "="), key_size: words.find("="), inner }
-}
-
 pub fn rule_file(list: [Rule], indent: Str = "") -> Text {
   var text = ""
   for rule in list {
