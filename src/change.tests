@@ -6,117 +6,19 @@ import ./order_model
 import ./sample_routers
 import ./samples
 
-// A line of a random configuration. Lines with the same `key` can't both be there, unless they're
-// ordered, and then they're in one list.
-data Draft { text: Text, key: Text, is_ordered: Bool = false, children: List<Draft> = [] }
-
-fn member(text: Str, take children: List<Draft> = []) -> Draft {
-  Draft { text, key: text, children }
-}
-
-fn value(key: Str, rest: Str) -> Draft { Draft { text: "{key} {rest}", key } }
-
-fn ordered(text: Str, key: Str = "") -> Draft { Draft { text, key, is_ordered: true } }
-
-type Place = top | acl | policy | interface | bgp | group | neighbor
-
-fn random_line(edit rng: Rng, place: Place) -> Draft {
-  (a, b) = ("{rng.below(3)}", "{rng.below(3)}")
-  match (place, rng.below(12)) {
-    (:top, 0) => value("address {a}", b)
-    (:top, 1) => value("alias {a}", b)
-    (:top, 2) => member(if a == b { "pool {a}" } else { "pool {a} includes {b}" })
-    (:top, 3) => member(if a == b { "zone {a}" } else { "zone {a} within {b}" })
-    (:top, 4) => ordered("prefix-list {a} permit {b}", a)
-    (:top, 5) => member("vlan {a}", [value("name", b)])
-    (:top, 6) => member("acl {a}", random_lines(edit rng, :acl, 6))
-    (:top, 7 | 8) => member("policy {a}", random_lines(edit rng, :policy, 6))
-    (:top, 9) => member("interface {a}", random_lines(edit rng, :interface, 5))
-    (:top, 10) => member("bgp {a}", random_lines(edit rng, :bgp, 6))
-    (:top, _) => ordered("name-server {a}")
-    (:acl, 0..=5) => ordered("permit ip from {a} log")
-    (:acl, _) => ordered("remark {a}")
-    (:policy, 0..=5) => ordered("call {a}")
-    (:policy, 6..=8) => ordered("accept prefix-list {a}")
-    (:policy, _) => ordered("reject all")
-    (:interface, 0..=5) => member("vlan {a}")
-    (:interface, _) => value("filter in", a)
-    (:bgp, 0..=5) => member("group {a}", random_lines(edit rng, :group, 2))
-    (:bgp, _) => member("neighbor {a}", random_lines(edit rng, :neighbor, 3))
-    (:group, _) => value("policy in", a)
-    (:neighbor, _) => value("group", a)
-  }
-}
-
-fn random_lines(edit rng: Rng, place: Place, limit: Int) -> List<Draft> {
-  var lines = List<Draft>()
-  for _ in 0..rng.below(limit) {
-    line = random_line(edit rng, place)
-    if line.is_ordered or lines.all(other => other.key != line.key) { lines.push(line) }
-  }
-
-  lines
-}
-
-fn written(lines: [Draft], indent: Str = "") -> Text {
-  lines.map(line => "{indent}{line.text}\n{written(line.children, "{indent} ")}").join("")
-}
-
-// Drops the line that's `to_skip` lines further down the text.
-fn without_line(lines: [Draft], edit to_skip: Int) -> List<Draft> {
-  var kept = List<Draft>()
-  for line in lines {
-    to_skip -= 1
-    if to_skip == -1 { continue }
-    kept.push(Draft { ..line, children: without_line(line.children, edit to_skip) })
-  }
-
-  kept
-}
-
-// Lines that use a name which can't be defined are dropped until the rest is valid.
-fn random_config(edit rng: Rng, dialect: Rules) -> List<Draft> {
-  var lines = random_lines(edit rng, :top, 30)
-  loop {
-    _ = Config.parse(written(lines), dialect) catch invalid {
-      problem = invalid.problems[0]
-      expect problem.message.contains("isn't defined") or problem.message.contains("circle")
-      var to_skip = problem.number - 1
-      lines = without_line(lines, edit to_skip)
-      continue
-    }
-
-    return lines
-  }
-}
-
-// Shuffles every section, but keeps the lines of each ordered list in their order.
-fn shuffled(lines: [Draft], edit rng: Rng) -> List<Draft> {
-  var keys = lines.map(line => line.key), left = copy lines, mixed = List<Draft>()
-  rng.shuffle(edit keys)
-  for key in keys {
-    line = left.remove(left.find_where(other => other.key == key) else panic("a key was lost"))
-    mixed.push(Draft { ..line, children: shuffled(line.children, edit rng) })
-  }
-
-  mixed
-}
-
 test "there are working scripts between any two configurations" (seed: u64) {
   var rng = random.new(seed)
-  dialect = samples.many_bgp_dialect()
-  original = Original.parse(written(random_config(edit rng, dialect)), dialect)
+  empty = sample_routers.example()
+  before = generate.filled(edit rng, empty, tries: 60, spread: 3)
   for _ in 0..10 {
-    edited = written(random_config(edit rng, dialect))
-    expect original.change_to(edited).edited_text == edited
+    _ = check_plan(edit rng, before, generate.filled(edit rng, empty, tries: 60, spread: 3))
   }
 }
 
 test "reordering lines whose order doesn't matter produces no commands" (seed: u64) {
   var rng = random.new(seed)
-  dialect = samples.many_bgp_dialect()
-  lines = random_config(edit rng, dialect)
-  planned = Original.parse(written(lines), dialect).change_to(written(shuffled(lines, edit rng)))
+  plain = generate.filled(edit rng, sample_routers.example(), tries: 60, spread: 3)
+  planned = check_plan(edit rng, plain, plain)
   expect planned.apply.text() == "" and planned.revert.text() == ""
 }
 
@@ -135,7 +37,9 @@ test "the rehearsal rejects a pair if either script does too little or is refuse
 fn check_plan(edit rng: Rng, before: model.Router, after: model.Router) -> Change {
   dialect = Rules.parse(generate.rule_file(before.rules))
   original = Original.parse(generate.document(edit rng, before.held), dialect)
-  planned = original.change_to(generate.document(edit rng, after.held))
+  edited = generate.document(edit rng, after.held)
+  planned = original.change_to(edited)
+  expect planned.edited_text == edited
 
   var plain = copy before
   check_script(edit plain, planned.apply, after)

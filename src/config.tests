@@ -1,5 +1,6 @@
 import random
 import ./generate
+import ./sample_routers
 import ./samples
 
 fn messages_for(text: Str) -> List<Text> { messages_under(samples.dialect(), text) }
@@ -83,6 +84,19 @@ test "under any rules, a configuration is valid just when a plain router says so
     } else {
       expect Config.parse(text, dialect) fails Invalid { .. }
     }
+  }
+}
+
+test "lines that fit their rules, and repeat nothing, are refused only for their names" (
+  seed: u64,
+) {
+  var rng = random.new(seed)
+  (empty, dialect) = (sample_routers.example(), samples.many_bgp_dialect())
+  for _ in 0..10 {
+    var plain = generate.filled(edit rng, empty, tries: 60, spread: 3)
+    generate.scatter(edit rng, edit plain, tries: 10, spread: 3)
+    messages = messages_under(dialect, generate.document(edit rng, plain.held))
+    expect messages.all(message => message.contains("isn't defined") or message.contains("circle"))
   }
 }
 

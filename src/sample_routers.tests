@@ -1,6 +1,10 @@
 // Plain routers with fixed rules, for `generate` to fill. Each makes something common that random
 // rules seldom give.
 import ./model { Kind, Router, Rule }
+import ./samples
+
+// It has the example's rules, with any number of `bgp` sections and some tangled names besides.
+pub fn example() -> Router { following(samples.many_bgp_rules()) }
 
 // Its objects use each other in layers, as a real one's do. Without `has_one_bgp`, its `bgp`
 // sections stand side by side, and can use each other's groups.

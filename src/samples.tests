@@ -21,9 +21,11 @@ const tangled_rules = """
 pub fn dialect() -> Rules { Rules.parse(router_rules + tangled_rules) }
 
 // The same, but with any number of `bgp` sections, which can then use each other's names.
-pub fn many_bgp_dialect() -> Rules {
-  Rules.parse(router_rules.replace("section bgp =", "section bgp") + tangled_rules)
+pub fn many_bgp_rules() -> Text {
+  router_rules.replace("section bgp =", "section bgp") + tangled_rules
 }
+
+pub fn many_bgp_dialect() -> Rules { Rules.parse(many_bgp_rules()) }
 
 pub fn parsed(text: Str) -> Config { Config.parse(text, dialect()) }
 
