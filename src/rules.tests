@@ -1,3 +1,8 @@
+import ./change { Original }
+import ./config { Config }
+import ./generate
+import ./model
+
 const sample = """
   replace hostname = <name>
   accumulate ntp <server>
@@ -8,6 +13,25 @@ const sample = """
   """
 
 fn slot_of(source: Str) -> Slot { Rules.parse(sample).classify(source).line.slot }
+
+// A replace rule for each key of up to two words.
+fn replace_rules(value_words: [Text]) -> List<model.Rule> {
+  words: List<Text> = ["a", "b", "a|b", "<any>", "+x", "+y", "@x"]
+  var keys: List<List<Text>> = [[]]
+  for first in words {
+    keys.push([first])
+    for second in words {
+      if first[0] != '+' or second[0] != '+' { keys.push([first, second]) }
+    }
+  }
+
+  keys.map(key => model.Rule {
+    kind: :replace,
+    words: key + value_words,
+    key_size: key.size,
+    inner: [],
+  })
+}
 
 test "each kind of rule gives its own kind of slot" {
   expect slot_of("hostname edge") == :value("hostname")
@@ -63,4 +87,30 @@ test "replace rules conflict only with other replace rules of their own section"
     message,
     ..,
   } and message.contains("lines 2 and 4")
+}
+
+test "under any two rules that are accepted, lines with the same key replace each other" {
+  for one in replace_rules(["off"]) {
+    for other in replace_rules(["at", "<any>"]) {
+      dialect = Rules.parse(generate.rule_file([one, other])) catch _ {
+        expect one.conflicts_with(other)
+        continue
+      }
+
+      for key in ["", "a ", "b ", "a a ", "a b ", "b a ", "b b "] {
+        (was, now) = ("{key}off", "{key}at 1")
+        first = dialect.classify(was) catch _ { continue }
+        second = dialect.classify(now) catch _ { continue }
+        expect Config.parse("{was}\n{now}", dialect) fails config.Invalid { problems }
+          and problems[0].message == "line 1 already sets this"
+
+        if first.line.needs.is_empty() and second.line.needs.is_empty() {
+          planned = Original.parse(was, dialect).change_to(now)
+          expect planned.apply.text() == "{now}\n" and planned.revert.text() == "{was}\n"
+        }
+      }
+
+      expect not one.conflicts_with(other)
+    }
+  }
 }
