@@ -1,13 +1,8 @@
 // Orders new entries so that each object is created before it's used.
 import graph { Graph }
-import ./config { Entry }
 import ./outline { LineNumber }
 import ./pattern { Object }
-import ./rules { Line }
-
-// An entry, and the headers of the sections around it. If it isn't whole, the piece is just its
-// first line, and its children are pieces of their own.
-pub data Piece { path: List<Frozen<Line>>, entry: Frozen<Entry>, is_whole: Bool = true }
+import ./piece { Piece }
 
 // Each of these lines uses a name that can only be defined after another of them.
 pub data Deadlock { numbers: List<LineNumber> }
@@ -91,19 +86,6 @@ fn split_into_lines(group: [Piece], edit existing: Set<Object>) -> (List<Piece>,
   }
 
   (ready, blocked_by.values().join([]))
-}
-
-pub fn Piece.children(self) -> List<Piece> {
-  @entry.children.map(entry => Piece { path: @inner_path(), entry })
-}
-
-pub fn Piece.inner_path(self) -> List<Frozen<Line>> { @path + [@entry.line] }
-
-// The entry's first line and each that's below it, from the top down, without the entries that
-// begin at the lines in `except`.
-pub fn Piece.lines(self, except: Set<LineNumber> = Set()) -> List<Piece> {
-  children = @children().filter(child => not except.has(child.entry.number))
-  [Piece { ..self, is_whole: false }] + children.flat_map(child => child.lines(except))
 }
 
 // Groups the pieces that depend on each other, and puts each group after those that it uses.

@@ -1,7 +1,7 @@
 import random
 import ./config { Config }
 import ./generate
-import ./rules { Rules }
+import ./rules { Line, Rules }
 import ./samples
 
 // The line that each piece begins at. One that isn't whole has a star.

@@ -1,20 +1,23 @@
 // A configuration that a router could hold.
-import ./build_order { Piece }
+import ./build_order
 import ./conflict
 import ./invisible
 import ./outline { LineNumber, Node, Problem }
 import ./pattern { Object }
+import ./piece { Piece }
 import ./rules { Line, Rules, Slot }
 
 pub type Entry {
   pub readonly number: LineNumber,
   pub readonly line: Frozen<Line>,
-  pub readonly children: List<Frozen<Entry>>,
+  pub readonly children: Entries,
 }
   claim sets_nothing_twice(@children)
   claim has_no_rivals(@children)
 
-pub type Config { pub readonly entries: List<Frozen<Entry>>, pub readonly objects: Set<Object> }
+pub type Entries = List<Frozen<Entry>>
+
+pub type Config { pub readonly entries: Entries, pub readonly objects: Set<Object> }
   claim sets_nothing_twice(@entries)
   claim has_no_rivals(@entries)
 
@@ -139,11 +142,7 @@ pub fn Entry.needs(self) -> List<Object> {
   found
 }
 
-fn read_entries(
-  nodes: [Node],
-  dialect: Rules,
-  edit problems: List<Problem>,
-) -> List<Frozen<Entry>> {
+fn read_entries(nodes: [Node], dialect: Rules, edit problems: List<Problem>) -> Entries {
   claim sets_nothing_twice(result)
   claim has_no_rivals(result)
 

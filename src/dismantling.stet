@@ -1,10 +1,10 @@
 // Keeps the ordered lines of the objects that a script removes, for as long as those are in force.
-import ./build_order { Piece }
 import ./config { Config }
 import ./edits { Edit }
 import ./effect { Effect, Use, mentions_in }
 import ./outline { LineNumber }
 import ./pattern { Object }
+import ./piece { Piece }
 import ./precedence { Precedence }
 import ./rules { Slot }
 import ./usage { Usage }

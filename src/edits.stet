@@ -1,7 +1,7 @@
 // Finds what differs between two configurations.
 import diff
-import ./build_order { Piece }
 import ./config { Config, Entry, lines_in, same_settings }
+import ./piece { Piece }
 import ./positions { Positions }
 import ./rules { Line, Slot }
 

@@ -1,8 +1,8 @@
 // What each command does to named objects.
-import ./build_order { Piece }
 import ./edits { Edit }
 import ./outline { LineNumber }
 import ./pattern { Object }
+import ./piece { Piece }
 import ./rules { Line }
 
 // A line's use of an object. `users` are the objects that the line defines or is inside.

@@ -1,9 +1,8 @@
 // A configuration together with its text: where each entry stands, and what's between them. Rows
 // count from 0, so an entry's line number is also the row after its first.
-import ./config { Config, Entry }
+import ./config { Config, Entries, Entry }
 import ./outline { LineNumber, indent_width, indentation, is_comment }
 import ./rules { Rules }
-import ./stretches { Entries }
 
 pub type Layout {
   pub readonly text: Text,

@@ -1,10 +1,10 @@
 // Decides what becomes of each setting, when the router and I have both changed a configuration.
 import diff
-import ./config { Entry, same_settings }
+import ./config { Entries, Entry, same_settings }
 import ./conflict { Side }
 import ./edits { are_same }
 import ./rules { Slot }
-import ./stretches { Entries, Versions }
+import ./stretches { Versions }
 
 // Something that the merged section holds, with the entries that stand for it in the router's
 // version and in mine. Only a conflict has more than one on a side. A shared section's `old_header`

@@ -1,8 +1,9 @@
 // Puts edits in an order that the router will accept. New objects are created first and old ones
 // are removed last, so the edits in between can use any name from either configuration.
-import ./build_order { Piece }
+import ./build_order
 import ./config { Config }
 import ./edits { Edit }
+import ./piece { Piece }
 
 pub fn order(take found: List<Edit>, before: Config, after: Config) -> List<Edit> {
   claim if (old found).is_empty() { result.is_empty() }

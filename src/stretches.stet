@@ -1,10 +1,8 @@
 // Cuts an ordered list into stretches, so that changes to different parts of it can be merged.
-import ./config { Entry }
+import ./config { Entries }
 
 // `base` is the old original, which the other two started from.
 pub data Versions<T> { base: T, router: T, mine: T }
-
-pub type Entries = List<Frozen<Entry>>
 
 // Returns the list's parts in order. Each is a stretch, which may be empty, or a line that stands
 // once in each version. If those lines differ in order, or another is in two stretches, the whole

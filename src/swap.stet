@@ -1,8 +1,8 @@
 // Finds where a script replaces one section with another.
-import ./build_order { Piece }
 import ./config { Entry }
 import ./edits { Edit }
 import ./pattern { Object }
+import ./piece { Piece }
 
 // The steps that remove the old section, and create the new one.
 pub data Swap { removal: Int, creation: Int }
