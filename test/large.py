@@ -1,6 +1,10 @@
 #!/usr/bin/env python3
-"""Edits a 90,000-line configuration in the built program, $PROGRAM, and replays what it saves on a
-second simulated router, which shares no code with the program's."""
+"""Runs the largest inputs through the built program, $PROGRAM: rewrites of 90,000 lines, tangles of
+names, each rule of a script's order, and merges. Some of the scripts are replayed on a second
+simulated router, which shares no code with the program's.
+
+Each check prints its name as it starts, and runs in a folder of its own. To run just a few, give
+their names as arguments."""
 import collections
 import contextlib
 import fcntl
@@ -12,8 +16,14 @@ import re
 import select
 import struct
 import subprocess
+import sys
+import tempfile
 import termios
 import time
+
+SIZE = 10_000
+LINKS = 30_000
+CTRL_G, CTRL_S, F3 = b"\x07", b"\x13", b"\x1bOR"
 
 RULES = """
 replace hostname = <name>
@@ -25,16 +35,41 @@ section interface <name>
   replace filter = @acl
   accumulate tag <tag>
 """
-SIZE = 10_000
-
-
-def configuration(prefix, mtu, ports):
-    """A ring of ACLs that call each other, an interface for each, and one very long ACL."""
-    lines = []
-    for n in range(SIZE):
-        lines += [f"interface e{n}", f" mtu {mtu}", f" filter {prefix}{n}", f" tag {prefix}", " tag x"]
-        lines += [f"acl {prefix}{n}", f" call {prefix}{(n + 1) % SIZE}", f" permit {n}"]
-    return "\n".join(lines + ["acl LONG"] + [f" permit {port}" for port in ports])
+CLASH_RULES = RULES + "replace alias +alias = host\nreplace alias +alias = to @alias\n"
+ZONE_RULES = """
+replace hostname = <name>
+accumulate zone +zone
+section zone +zone within @zone
+  accumulate peer @zone
+accumulate zone +zone beside @zone
+section site @zone
+  accumulate zone +zone
+  accumulate peer @zone
+"""
+RIVAL_RULES = """
+replace hostname = <name>
+section bgp <vrf> = +process
+  accumulate group +group
+  accumulate peer @group
+replace export <vrf> = @process
+accumulate watch @group
+"""
+BOX_RULES = """
+replace hostname = <name>
+section box <n>
+  accumulate group +group
+  replace peer = @group
+"""
+PEER_RULES = """
+replace hostname = <name>
+section acl +acl
+  ordered from @group
+section bgp
+  section peers
+    accumulate group +group
+    section neighbor <n>
+      replace filter = @acl
+"""
 
 
 class Router:
@@ -102,15 +137,15 @@ def press(keyboard, keys, expected):
     while expected not in output:
         assert select.select([keyboard], [], [], 50)[0], f"it didn't show {expected}"
         output += os.read(keyboard, 65536)
-    print(f"{expected.decode()} after {time.monotonic() - started:.2f} s")
+    print(f"  {expected.decode()} after {time.monotonic() - started:.2f} s", flush=True)
 
 
 @contextlib.contextmanager
-def editor(name, *flags):
+def editor(*flags):
     """Runs the program on a terminal of its own, and gives that terminal's keyboard."""
     keyboard, terminal = pty.openpty()
     fcntl.ioctl(terminal, termios.TIOCSWINSZ, struct.pack("4H", 24, 80, 0, 0))
-    command = [os.environ["PROGRAM"], name, "rules", *flags, "--out", "saved"]
+    command = [os.environ["PROGRAM"], "config", "rules", *flags, "--out", "saved"]
     program = subprocess.Popen(command, stdin=terminal, stdout=terminal, umask=0)
     os.close(terminal)
     try:
@@ -120,17 +155,17 @@ def editor(name, *flags):
         program.wait()
 
 
-def save(name, original, edited, rules=RULES):
+def save(original, edited, rules=RULES):
     """Has the program save a change, with a hostname typed in, and returns its two scripts."""
-    for file, text in [("rules", rules), (name, original), ("edited", edited)]:
+    for file, text in [("rules", rules), ("config", original), ("edited", edited)]:
         pathlib.Path(file).write_text(text)
 
-    with editor(name, "--resume", "edited") as keyboard:
+    with editor("--resume", "edited") as keyboard:
         press(keyboard, b"", b"commands")
-        press(keyboard, b"hostname core-router-one\r\x13", b"Saved")
+        press(keyboard, b"hostname core-router-one\r" + CTRL_S, b"Saved")
 
     # Even with no umask, only the owner can read a save.
-    saved = pathlib.Path(f"saved/{name}-1")
+    saved = pathlib.Path("saved/config-1")
     assert saved.stat().st_mode & 0o777 == 0o700
     modes = {path.name: path.stat().st_mode & 0o777 for path in saved.iterdir()}
     assert modes == dict.fromkeys(["apply.txt", "revert.txt", "edited.conf", "original.conf"], 0o600)
@@ -138,160 +173,39 @@ def save(name, original, edited, rules=RULES):
     return (saved / "apply.txt").read_text(), (saved / "revert.txt").read_text()
 
 
-original = configuration("OLD", 1500, range(SIZE))
-edited = configuration("NEW", 9000, reversed(range(SIZE)))
-apply, revert = save("core", original, edited)
-router = Router(original)
-router.run(apply)
-assert router.sections == Router("hostname core-router-one\n" + edited).sections
-router.run(revert)
-assert router.sections == Router(original).sections
-
-# With every section moved, one line dropped from the long ACL still takes just one command.
-sections = re.split(r"\n(?! )", original.replace("\n permit 5000\n permit 5001", "\n permit 5001"))
-apply, revert = save("edge", original, "\n".join(reversed(sections)))
-assert apply == "hostname core-router-one\nacl LONG\n  delete 5001 permit 5000\nexit\n"
-assert revert == "acl LONG\n  insert 5001 permit 5000\nexit\nno hostname core-router-one\n"
-
-# Long chains, in which each zone needs the one before it, and something in it uses the one after.
-ZONE_RULES = """
-replace hostname = <name>
-accumulate zone +zone
-section zone +zone within @zone
-  accumulate peer @zone
-accumulate zone +zone beside @zone
-section site @zone
-  accumulate zone +zone
-  accumulate peer @zone
-"""
-LINKS = 30_000
-
-
-def check_chain(name, links):
-    edited = "\n".join(["zone 0", f"zone {LINKS + 1}", *links])
-    apply, _ = save(name, "", edited, ZONE_RULES)
-    assert set(map(str.strip, edited.splitlines())) <= set(map(str.strip, apply.splitlines()))
-
-
-for shape, link in [
-    ("headers", "zone {1} within {0}\n peer {2}"),
-    ("lines", "zone {1} beside {0}\nzone {0} beside {1}"),
-    ("nested", "site {0}\n zone {1}\n peer {2}"),
-]:
-    links = [link.format(n, n + 1, n + 2) for n in range(LINKS)]
-    check_chain(shape, links)
-    check_chain(f"{shape}-shuffled", random.Random(0).sample(links, LINKS))
-
-# One clash that takes in a whole long script.
-CLASH_RULES = RULES + "replace alias +alias = host\nreplace alias +alias = to @alias\n"
-
-
-def rotated(turn):
-    return "\n".join(
-        f"interface e{n}\n filter A{(n + turn) % SIZE}\nacl A{n}\n permit {n}.{turn}"
-        for n in range(SIZE)
-    )
-
-
-# Each interface takes the next one's ACL, so just one of those has to be edited while in use.
-for turn, script in zip([1, 0], save("ring", rotated(0), rotated(1), CLASH_RULES)):
-    at = {command.strip(): index for index, command in enumerate(script.splitlines())}
-    in_use = 0
-    for n in range(SIZE):
-        first, last = at[f"permit {n}.{turn}"], at[f"delete 1 permit {n}.{1 - turn}"]
-        assert first < last < at[f"filter A{n}"]
-        in_use += first < at[f"filter A{(n + (1 if turn else -1)) % SIZE}"]
-    assert in_use == 1
-
-# A chain of aliases is turned round, starting from its new end.
-up = ["alias 0 host"] + [f"alias {n + 1} to {n}" for n in range(LINKS)]
-down = [f"alias {LINKS} host"] + [f"alias {n} to {n + 1}" for n in reversed(range(LINKS))]
-scripts = save("aliases", "\n".join(up), "\n".join(sorted(down)), CLASH_RULES)
-for wanted, script in zip([down, up], scripts):
-    assert [command for command in script.splitlines() if "hostname" not in command] == wanted
-
-# Many sections are replaced at once. A use outside one is absent, edited or kept.
-SWAP_RULES = """
-replace hostname = <name>
-section bgp <vrf> = +process
-  accumulate group +group
-  accumulate peer @group
-replace export <vrf> = @process
-accumulate watch @group
-"""
-
-
-def processes(count, number, outside):
-    section = "bgp {0} {0}.{1}\n group G{0}\n peer G{0}\n" + outside
-    return "".join(section.format(n, number) for n in range(count))
-
-
-for name, count, outside in [
-    ("swaps", SIZE, ""),
-    ("exports", 2_000, "export {0} {0}.{1}\n"),
-    ("kept", 2_000, "watch G{0}\n"),
-]:
-    scripts = save(name, processes(count, 1, outside), processes(count, 2, outside), SWAP_RULES)
-    for (was, now), script in zip([(1, 2), (2, 1)], scripts):
-        at = {command: index for index, command in reversed(list(enumerate(script.splitlines())))}
-        for n in range(count):
-            assert (at[f"no bgp {n} {n}.{was}"] < at[f"bgp {n} {n}.{now}"]) == (name != "kept")
-
-
-def renamed(turn):
-    return "".join(
-        f"interface e{n}.{turn}\n filter A{n}\n mtu 1\nacl A{n}\n permit {turn}\n" for n in range(SIZE)
-    )
-
-
-# Each interface is renamed while its filter is edited, and is still created whole.
-for turn, script in zip([1, 0], save("renamed", renamed(0), renamed(1))):
-    assert len(re.findall(rf"interface e(\d+)\.{turn}\n  filter A\1\n  mtu 1\n", script)) == SIZE
-
-# Each box needs a name from the one before it, in a ring, so just one can't be created whole.
-BOX_RULES = """
-replace hostname = <name>
-section box <n>
-  accumulate group +group
-  replace peer = @group
-"""
-boxes = "".join(f"box {n}\n group {(n + 1) % SIZE}\n peer {n}\n" for n in range(SIZE))
-apply, _ = save("boxes", "", boxes, BOX_RULES)
-assert apply.count("box ") == SIZE + 1
-
-# Many ACLs are removed with a section that they use, whose neighbors have to let go of them first.
-PEER_RULES = """
-replace hostname = <name>
-section acl +acl
-  ordered from @group
-section bgp
-  section peers
-    accumulate group +group
-    section neighbor <n>
-      replace filter = @acl
-"""
-peers = "bgp\n peers\n  group G\n" + "".join(f"  neighbor {n}\n   filter {n}\n" for n in range(SIZE))
-apply, _ = save("peers", peers + "".join(f"acl {n}\n from G\n" for n in range(SIZE)), "", PEER_RULES)
-at = {command.strip(): index for index, command in enumerate(apply.splitlines())}
-assert all(at[f"no neighbor {n}"] < at[f"acl {n}"] for n in range(SIZE))
-
-
-def carry(name, base, router, mine, shown=b"commands", keys=b""):
+def carry(base, router, mine, shown=b"commands", keys=b""):
     """Has the program carry my edits over, and returns the script that it saves after those keys."""
-    folder = pathlib.Path(f"{name}-earlier")
+    folder = pathlib.Path("earlier")
     folder.mkdir()
     (folder / "original.conf").write_text(base)
     (folder / "edited.conf").write_text(mine)
-    pathlib.Path(name).write_text(router)
+    pathlib.Path("config").write_text(router)
     pathlib.Path("rules").write_text(RULES)
     started = time.monotonic()
-    with editor(name, "--carry", str(folder)) as keyboard:
+    with editor("--carry", str(folder)) as keyboard:
         press(keyboard, b"", shown)
         assert time.monotonic() - started < 10
-        press(keyboard, keys + b"\x13", b"Saved")
+        press(keyboard, keys + CTRL_S, b"Saved")
 
     assert sorted(path.name for path in folder.iterdir()) == ["edited.conf", "original.conf"]
-    return pathlib.Path(f"saved/{name}-1/apply.txt").read_text()
+    return pathlib.Path("saved/config-1/apply.txt").read_text()
+
+
+def first_positions(script):
+    """Where each command first stands in the script."""
+    at = {}
+    for index, command in enumerate(script.splitlines()):
+        at.setdefault(command.strip(), index)
+    return at
+
+
+def configuration(prefix, mtu, ports):
+    """A ring of ACLs that call each other, an interface for each, and one very long ACL."""
+    lines = []
+    for n in range(SIZE):
+        lines += [f"interface e{n}", f" mtu {mtu}", f" filter {prefix}{n}", f" tag {prefix}", " tag x"]
+        lines += [f"acl {prefix}{n}", f" call {prefix}{(n + 1) % SIZE}", f" permit {n}"]
+    return "\n".join(lines + ["acl LONG"] + [f" permit {port}" for port in ports])
 
 
 def acls(count, ports):
@@ -300,16 +214,173 @@ def acls(count, ports):
     )
 
 
-# I add a line at the top of each ACL, and the router has one more at the bottom.
-for count, size in [(20_000, 4), (1, 90_000)]:
+def rewrite_everything():
+    """Every ACL is renamed, every interface is edited, and the long ACL is reversed."""
+    original = configuration("OLD", 1500, range(SIZE))
+    edited = configuration("NEW", 9000, reversed(range(SIZE)))
+    apply, revert = save(original, edited)
+    router = Router(original)
+    router.run(apply)
+    assert router.sections == Router("hostname core-router-one\n" + edited).sections
+    router.run(revert)
+    assert router.sections == Router(original).sections
+
+
+def drop_one_line():
+    """With every section moved, one line dropped from the long ACL still takes just one command."""
+    original = configuration("OLD", 1500, range(SIZE))
+    edited = original.replace("\n permit 5000\n permit 5001", "\n permit 5001")
+    apply, revert = save(original, "\n".join(reversed(re.split(r"\n(?! )", edited))))
+    assert apply == "hostname core-router-one\nacl LONG\n  delete 5001 permit 5000\nexit\n"
+    assert revert == "acl LONG\n  insert 5001 permit 5000\nexit\nno hostname core-router-one\n"
+
+
+def create_chain(shape, order):
+    """Each zone needs the one before it, and something in it uses the one after."""
+    link = {
+        "headers": "zone {1} within {0}\n peer {2}",
+        "lines": "zone {1} beside {0}\nzone {0} beside {1}",
+        "nested": "site {0}\n zone {1}\n peer {2}",
+    }[shape]
+    links = [link.format(n, n + 1, n + 2) for n in range(LINKS)]
+    if order == "shuffled":
+        links = random.Random(0).sample(links, LINKS)
+
+    edited = "\n".join(["zone 0", f"zone {LINKS + 1}", *links])
+    apply, _ = save("", edited, ZONE_RULES)
+    assert set(map(str.strip, edited.splitlines())) <= set(map(str.strip, apply.splitlines()))
+
+
+def rotate_filters():
+    """Each interface takes the next one's ACL. That's one clash, which takes in the whole script,
+    and just one of the ACLs has to be edited while in use."""
+
+    def version(turn):
+        return "\n".join(
+            f"interface e{n}\n filter A{(n + turn) % SIZE}\nacl A{n}\n permit {n}.{turn}"
+            for n in range(SIZE)
+        )
+
+    for turn, script in zip([1, 0], save(version(0), version(1), CLASH_RULES)):
+        at = first_positions(script)
+        in_use = 0
+        for n in range(SIZE):
+            first, last = at[f"permit {n}.{turn}"], at[f"delete 1 permit {n}.{1 - turn}"]
+            assert first < last < at[f"filter A{n}"]
+            in_use += first < at[f"filter A{(n + (1 if turn else -1)) % SIZE}"]
+        assert in_use == 1
+        assert script.count("permit ") == 2 * SIZE and script.count("filter ") == SIZE
+
+
+def reverse_aliases():
+    """A chain of aliases is turned round, starting from its new end."""
+    up = ["alias 0 host"] + [f"alias {n + 1} to {n}" for n in range(LINKS)]
+    down = [f"alias {LINKS} host"] + [f"alias {n} to {n + 1}" for n in reversed(range(LINKS))]
+    scripts = save("\n".join(up), "\n".join(sorted(down)), CLASH_RULES)
+    for wanted, script in zip([down, up], scripts):
+        assert [command for command in script.splitlines() if "hostname" not in command] == wanted
+
+
+def replace_sections(count, outside_use):
+    """Many sections are replaced at once. Each goes first, unless a use outside it is kept."""
+    outside = {"absent": "", "edited": "export {0} {0}.{1}\n", "kept": "watch G{0}\n"}[outside_use]
+
+    def version(number):
+        section = "bgp {0} {0}.{1}\n group G{0}\n peer G{0}\n" + outside
+        return "".join(section.format(n, number) for n in range(count))
+
+    for (was, now), script in zip([(1, 2), (2, 1)], save(version(1), version(2), RIVAL_RULES)):
+        at = first_positions(script)
+        for n in range(count):
+            goes_first = at[f"no bgp {n} {n}.{was}"] < at[f"bgp {n} {n}.{now}"]
+            assert goes_first == (outside_use != "kept")
+
+
+def rename_interfaces():
+    """Each interface is renamed while its filter is edited, and is still created whole."""
+
+    def version(turn):
+        return "".join(
+            f"interface e{n}.{turn}\n filter A{n}\n mtu 1\nacl A{n}\n permit {turn}\n"
+            for n in range(SIZE)
+        )
+
+    for turn, script in zip([1, 0], save(version(0), version(1))):
+        whole = re.findall(rf"interface e(\d+)\.{turn}\n  filter A\1\n  mtu 1\n", script)
+        assert len(whole) == SIZE
+
+
+def create_ring_of_boxes():
+    """Each box needs a name from the one before it, so just one can't be created whole."""
+    boxes = "".join(f"box {n}\n group {(n + 1) % SIZE}\n peer {n}\n" for n in range(SIZE))
+    apply, _ = save("", boxes, BOX_RULES)
+    assert apply.count("box ") == SIZE + 1
+
+
+def remove_lists_in_force():
+    """Many ACLs are removed with a section that they use, whose neighbors have to go first."""
+    neighbors = "".join(f"  neighbor {n}\n   filter {n}\n" for n in range(SIZE))
+    lists = "".join(f"acl {n}\n from G\n" for n in range(SIZE))
+    apply, _ = save("bgp\n peers\n  group G\n" + neighbors + lists, "", PEER_RULES)
+    at = first_positions(apply)
+    assert all(at[f"no neighbor {n}"] < at[f"acl {n}"] for n in range(SIZE))
+    assert apply.count("no neighbor ") == SIZE
+
+
+def carry_over_lists(count, size):
+    """I add a line at the top of each ACL, and the router has one more at the bottom."""
     versions = [range(size), [*range(size), "last"], ["first", *range(size)]]
-    script = carry(f"acls{count}", *(acls(count, ports) for ports in versions))
+    script = carry(*(acls(count, ports) for ports in versions))
     assert script == "".join(f"acl A{n}\n  insert 1 permit {n}.first\nexit\n" for n in range(count))
 
-# The router has shuffled that long ACL, so all of it is one conflict. F3 keeps my side.
-base, shuffled, mine = range(90_000), random.Random(0).sample(range(90_000), 90_000), range(1, 90_000)
-versions = [acls(1, ports) for ports in [base, shuffled, mine]]
-script = carry("shuffled", *versions, shown=b"F3", keys=b"\x07\x1bOR")
-router = Router(versions[1])
-router.run(script)
-assert router.sections == Router(versions[2]).sections
+
+def carry_over_shuffled_list(size):
+    """The router has shuffled a long ACL, so all of it is one conflict. F3 keeps my side."""
+    versions = [range(size), random.Random(0).sample(range(size), size), range(1, size)]
+    base, shuffled, mine = (acls(1, ports) for ports in versions)
+    router = Router(shuffled)
+    router.run(carry(base, shuffled, mine, shown=b"F3", keys=CTRL_G + F3))
+    assert router.sections == Router(mine).sections
+
+
+# Each check, and its arguments.
+CHECKS = [
+    [rewrite_everything],
+    [drop_one_line],
+    *(
+        [create_chain, shape, order]
+        for shape in ["headers", "lines", "nested"]
+        for order in ["in order", "shuffled"]
+    ),
+    [rotate_filters],
+    [reverse_aliases],
+    [replace_sections, SIZE, "absent"],
+    [replace_sections, 2_000, "edited"],
+    [replace_sections, 2_000, "kept"],
+    [rename_interfaces],
+    [create_ring_of_boxes],
+    [remove_lists_in_force],
+    [carry_over_lists, 20_000, 4],
+    [carry_over_lists, 1, 90_000],
+    [carry_over_shuffled_list, 90_000],
+]
+
+
+def main(names):
+    unknown = set(names) - {check.__name__ for check, *_ in CHECKS}
+    assert not unknown, f"there's no check called {unknown}"
+
+    top = os.getcwd()
+    for check, *arguments in CHECKS:
+        if names and check.__name__ not in names:
+            continue
+
+        print(f"{check.__name__}({', '.join(map(repr, arguments))})", flush=True)
+        with tempfile.TemporaryDirectory(dir=top) as folder:
+            os.chdir(folder)
+            check(*arguments)
+            os.chdir(top)
+
+
+if __name__ == "__main__":
+    main(sys.argv[1:])
