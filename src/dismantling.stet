@@ -1,7 +1,7 @@
 // Keeps the ordered lines of the objects that a script removes, for as long as those are in force.
 import ./config { Config }
 import ./edits { Edit }
-import ./effect { Effect, Use, mentions_in }
+import ./effect { Effect, Use, footprint_of }
 import ./outline { LineNumber }
 import ./pattern { Object }
 import ./piece { Piece }
@@ -40,7 +40,7 @@ pub fn Dismantling.split_removals(self, steps: [Edit], late: Set<Int>) -> List<E
   var split = List<Edit>()
   for at, step in steps {
     if late.has(at) {
-      uses = mentions_in(step.piece.lines(except: removals)).references
+      uses = footprint_of(step.piece.lines(except: removals)).references
       needed = Set.of(uses.map(use => copy use.object))
       for piece in reverse @parts_to_go_first(step.piece, removals, needed) {
         split.push(Edit { action: :remove, piece })
@@ -63,14 +63,14 @@ fn Dismantling.parts_to_go_first(
 ) -> List<Piece> {
   var parts = List<Piece>(), cut = Set<Slot>()
   for part in section.children().filter(child => not except.has(child.entry.number)) {
-    found = mentions_in(part.lines(except))
+    found = footprint_of(part.lines(except))
 
     // An ordered line takes those below it too, so that its list keeps its first match.
     slot = part.entry.line.slot
     if not cut.has(slot) and not found.references.any(use => @is_from_outside(use)) { continue }
 
     // A part that defines a name may have to wait too, so it's left if its header can be.
-    is_user = mentions_in([part]).references.any(use => @is_from_outside(use))
+    is_user = footprint_of([part]).references.any(use => @is_from_outside(use))
     if found.definitions.any(
       object => @leaving.has(object) and (needed.has(object) or not is_user)
     ) {

@@ -8,14 +8,15 @@ import ./rules { Line }
 // A line's use of an object. `users` are the objects that the line defines or is inside.
 pub data Use { object: Object, users: List<Object> }
 
-pub data Mentions { definitions: List<Object> = [], references: List<Use> = [] }
+// The objects that some lines define, and their uses of objects.
+pub data Footprint { definitions: List<Object> = [], references: List<Use> = [] }
 
 // A name that's in both a replaced line and its replacement is neither added nor removed.
 pub data Effect {
   edited: List<Object>,
   shortened: List<Object> = [],  // Those that lose an ordered line.
-  added: Mentions = Mentions {},
-  removed: Mentions = Mentions {},
+  added: Footprint = Footprint {},
+  removed: Footprint = Footprint {},
 }
 
 // Takes a whole script's edits, with one for each command.
@@ -40,15 +41,15 @@ fn effect_of(step: Edit, removals: Set<LineNumber>) -> Effect {
   edited = owners(piece)
   if step.replaced?.line is some(was) {
     now = piece.entry.line
-    added = Mentions { references: uses_by(piece, needs_of(now, but_not: was)) }
-    removed = Mentions { references: uses_by(piece, needs_of(was, but_not: now)) }
+    added = Footprint { references: uses_by(piece, needs_of(now, but_not: was)) }
+    removed = Footprint { references: uses_by(piece, needs_of(was, but_not: now)) }
     return Effect { edited, added, removed }
   }
 
-  if step.action is :add { return Effect { edited, added: mentions_in([piece]) } }
+  if step.action is :add { return Effect { edited, added: footprint_of([piece]) } }
 
   lines = piece.lines(except: removals)
-  removed = mentions_in(lines)
+  removed = footprint_of(lines)
   shortened =
     lines.flat_map(inner => if inner.entry.line.slot is :list(_) { owners(inner) } else { [] })
   Effect { edited: edited + removed.definitions, shortened, removed }
@@ -58,8 +59,8 @@ fn needs_of(line: Line, but_not: Line) -> List<Object> {
   line.needs.filter(object => not but_not.needs.has(object))
 }
 
-pub fn mentions_in(lines: [Piece]) -> Mentions {
-  Mentions {
+pub fn footprint_of(lines: [Piece]) -> Footprint {
+  Footprint {
     definitions: lines.filter_map(piece => piece.entry.line.defines),
     references: lines.flat_map(piece => uses_by(piece, piece.entry.line.needs)),
   }

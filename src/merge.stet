@@ -37,8 +37,8 @@ fn by_slot(entries: Versions<Entries>) -> Map<Slot, Versions<Entries>> {
   absent = Versions<Entries> { base: [], router: [], mine: [] }
   agreed = agreed_sections(entries)
   for entry in base_as_now_read(entries) {
-    successor = if entry.line.section_key is some(key) { agreed.get(key) } else { none }
-    slots.get_or_insert(successor else entry.line.slot, absent).base.push(entry)
+    agreed_slot = if entry.line.section_key is some(key) { agreed.get(key) } else { none }
+    slots.get_or_insert(agreed_slot else entry.line.slot, absent).base.push(entry)
   }
 
   for entry in entries.router {

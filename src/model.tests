@@ -104,19 +104,19 @@ pub fn Router.obey(edit self, command: Str) -> Bool {
   }
 
   setting = @read(@path, line.join(" ")) else return false
-  var rivals = List<Int>()
+  var in_place = List<Int>()
   for at, other in @held {
-    if other.place == setting.place { rivals.push(at) }
+    if other.place == setting.place { in_place.push(at) }
   }
 
   match (verb, setting.rule.kind is :ordered) {
     ("", true) => @add(setting, @held.size, @held.size)
-    ("", false) if rivals is [at] => @add(setting, at, at + 1)
+    ("", false) if in_place is [at] => @add(setting, at, at + 1)
     ("", false) => @add(setting, @held.size, @held.size)
-    ("no", false) => rivals is [at] and @remove(setting, at)
+    ("no", false) => in_place is [at] and @remove(setting, at)
     ("insert", true) =>
-      (rivals + [@held.size]).get(position - 1) is some(at) and @add(setting, at, at)
-    ("delete", true) => rivals.get(position - 1) is some(at) and @remove(setting, at)
+      (in_place + [@held.size]).get(position - 1) is some(at) and @add(setting, at, at)
+    ("delete", true) => in_place.get(position - 1) is some(at) and @remove(setting, at)
     else => false
   }
 }

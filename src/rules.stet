@@ -20,8 +20,8 @@ pub type Slot =
 pub data Line {
   text: Text,
   slot: Slot,
-  // A header's words before the `=`, if its rule has one. Sections that share them replace each
-  // other, though each has a slot of its own.
+  // A header's words before the `=`, if its rule has one. Sections that share them are rivals:
+  // they replace each other, though each has a slot of its own.
   section_key: Text?,
   defines: Object?,
   needs: List<Object>,

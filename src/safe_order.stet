@@ -5,8 +5,8 @@ import ./edits { Edit }
 import ./effect { Effect }
 import ./lifetimes { Lifetimes }
 import ./precedence { Bundle, Precedence, interrupted, positions_in }
+import ./rivals { RivalPair }
 import ./rules { Line }
-import ./swap { Swap }
 import ./usage { Usage }
 
 // A working order of the steps, and the links of the rules that it has been improved by.
@@ -21,13 +21,13 @@ pub fn arrange(steps: [Edit], before: Config, after: Config) -> List<Edit> {
   arranged = follow_rules(steps, before, after)
 
   // A replacement is split only for the overlaps that this gets rid of.
-  var to_part = swap.overlaps(arranged)
+  var to_part = rivals.overlaps(arranged)
   while not to_part.is_empty() {
-    split = swap.split_replacements(steps, to_part)
+    split = rivals.split_replacements(steps, to_part)
     if split.size == steps.size { break }
 
     retried = follow_rules(split, before, after)
-    remaining = Set.of(swap.overlaps(retried).map(overlap => overlap.now.number))
+    remaining = Set.of(rivals.overlaps(retried).map(overlap => overlap.now.number))
     parted = to_part.filter(overlap => not remaining.has(overlap.now.number))
     if parted.size == to_part.size { return retried }
     to_part = parted
@@ -75,8 +75,8 @@ fn Plan.complete(
 
   // Finish before use.
   @follow(now.edits_before_uses(edited, given))
-  swaps = swap.find_all(steps)
-  @remove_before_replacing(steps, swaps)
+  pairs = rivals.pairs_in(steps)
+  @remove_before_replacing(steps, pairs)
 
   // Release before editing, and above all before an object is taken apart to be removed.
   releases = [
@@ -85,23 +85,23 @@ fn Plan.complete(
   ]
 
   // New sections are created whole. Here too, a script that would gain nothing stays as it is.
-  order = (copy self).follow_weaker_rules(steps, swaps, releases)
+  order = (copy self).follow_weaker_rules(steps, pairs, releases)
   levels = new_sections(steps)
   half_made = interrupted(levels.join([]), order)
   if half_made.is_empty() { return order }
 
-  @create_whole(steps, swaps, levels)
+  @create_whole(steps, pairs, levels)
   if interrupted(half_made, @order) == half_made { return order }
-  @follow_weaker_rules(steps, swaps, releases)
+  @follow_weaker_rules(steps, pairs, releases)
 }
 
 fn Plan.follow_weaker_rules(
   take self,
   steps: [Edit],
-  swaps: [Swap],
+  pairs: [RivalPair],
   releases: [Precedence],
 ) -> List<Int> {
-  @add_before_removing(steps, swaps)
+  @add_before_removing(steps, pairs)
   for rule in releases { @follow(rule) }
   @tidy(steps)
   @order
@@ -120,21 +120,21 @@ fn Plan.tidy(edit self, steps: [Edit]) {
   @order = restore_visits(steps, links, regroup(steps, links, @order))
 }
 
-fn Plan.remove_before_replacing(edit self, steps: [Edit], swaps: [Swap]) {
-  if swaps.is_empty() { return }
+fn Plan.remove_before_replacing(edit self, steps: [Edit], pairs: [RivalPair]) {
+  if pairs.is_empty() { return }
 
-  // A swap moves definitions, so others may now be the best to keep a name alive.
-  @links = @links.plus(old_before_new(steps, swaps))
+  // Replacing a section moves definitions, so others may now be the best to keep a name alive.
+  @links = @links.plus(old_before_new(steps, pairs))
   @order = @names.improve(copy @links, @order, may_choose_again: true)
 }
 
-fn Plan.create_whole(edit self, steps: [Edit], swaps: [Swap], levels: [List<Bundle>]) {
+fn Plan.create_whole(edit self, steps: [Edit], pairs: [RivalPair], levels: [List<Bundle>]) {
   // A section's lines can't be moved once it's whole.
   @tidy(steps)
 
   // Sections that have to overlap are held so, and then any new definition can keep a name alive.
   positions = positions_in(@order)
-  overlaps = swaps.filter(pair => positions[pair.creation] < positions[pair.removal])
+  overlaps = pairs.filter(pair => positions[pair.creation] < positions[pair.removal])
   new_before_old = old_before_new(steps, overlaps).reversed()
   for sections in levels {
     @links.add_bundles(sections)
@@ -142,13 +142,14 @@ fn Plan.create_whole(edit self, steps: [Edit], swaps: [Swap], levels: [List<Bund
   }
 }
 
-fn Plan.add_before_removing(edit self, steps: [Edit], swaps: [Swap]) {
-  if swaps.is_empty() { return @follow(adding_before_removing(steps)) }
+fn Plan.add_before_removing(edit self, steps: [Edit], pairs: [RivalPair]) {
+  if pairs.is_empty() { return @follow(adding_before_removing(steps)) }
 
   wanted = @links.plus(adding_before_removing(steps))
   @order = @names.improve(wanted, @order, may_choose_again: true)
 
-  // The links that swaps break would make one circle of them all, parting headers from their lines.
+  // The links that rivals break would make one circle of them all, parting headers from their
+  // lines.
   @links = @links.plus(additions_kept_first(steps, @order))
 }
 
@@ -173,7 +174,7 @@ fn nesting(steps: [Edit]) -> Precedence {
 fn split_halves(steps: [Edit]) -> Precedence {
   var links = Precedence.new(steps.size)
   for at in 1..steps.size {
-    if swap.is_split(steps[at - 1], steps[at]) { links.link(at - 1, at) }
+    if rivals.is_split(steps[at - 1], steps[at]) { links.link(at - 1, at) }
   }
 
   links
@@ -231,9 +232,9 @@ fn adding_before_removing(steps: [Edit]) -> Precedence {
   links
 }
 
-fn old_before_new(steps: [Edit], swaps: [Swap]) -> Precedence {
+fn old_before_new(steps: [Edit], pairs: [RivalPair]) -> Precedence {
   var links = Precedence.new(steps.size)
-  for pair in swaps { links.link(pair.removal, pair.creation) }
+  for pair in pairs { links.link(pair.removal, pair.creation) }
   links
 }
 

@@ -4,10 +4,10 @@ import ./config { Config, Entry, same_settings }
 import ./edits { Action, Edit }
 import ./outline { LineNumber }
 import ./positions { Positions }
+import ./rivals { Overlap }
 import ./rules { Line }
 import ./safe_order
 import ./schedule
-import ./swap { Overlap }
 
 // `action` is none if the command only enters or leaves a section. `source` is the line of the new
 // configuration that it adds.
@@ -28,7 +28,7 @@ pub fn Script.between(before: Config, after: Config) -> Script {
   for step in steps { writer.write(step) }
 
   writer.move_to([])
-  Script { rows: writer.rows, overlaps: swap.overlaps(steps) }
+  Script { rows: writer.rows, overlaps: rivals.overlaps(steps) }
 }
 
 pub fn Row.text(self) -> Text { "  ".repeat(@depth) + @command.text() }

@@ -1,30 +1,30 @@
-// Finds where a script replaces one section with another.
+// Finds where a script replaces a section with its rival, as it might `bgp 1` with `bgp 2`.
 import ./config { Entry }
 import ./edits { Edit }
 import ./pattern { Object }
 import ./piece { Piece }
 
 // The steps that remove the old section, and create the new one.
-pub data Swap { removal: Int, creation: Int }
+pub data RivalPair { removal: Int, creation: Int }
 
 // Two sections that replace each other, and that the router holds at once partway through a script.
 pub data Overlap { was: Frozen<Entry>, now: Frozen<Entry> }
 
 // Takes an edit for each command.
-pub fn find_all(steps: [Edit]) -> List<Swap> {
-  var unpaired = Map<List<Text>, Int>(), found = List<Swap>()
+pub fn pairs_in(steps: [Edit]) -> List<RivalPair> {
+  var unpaired = Map<List<Text>, Int>(), found = List<RivalPair>()
   for at, step in steps {
     key = step.piece.entry.line.section_key else continue
     other = unpaired.put(step.piece.path.map(header => copy header.text) + [key], at) else continue
     (removal, creation) = if step.action is :remove { (at, other) } else { (other, at) }
-    found.push(Swap { removal, creation })
+    found.push(RivalPair { removal, creation })
   }
 
   found
 }
 
 pub fn overlaps(steps: [Edit]) -> List<Overlap> {
-  find_all(steps).filter(pair => pair.creation < pair.removal).map(pair => Overlap {
+  pairs_in(steps).filter(pair => pair.creation < pair.removal).map(pair => Overlap {
     was: steps[pair.removal].piece.entry,
     now: steps[pair.creation].piece.entry,
   })
