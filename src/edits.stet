@@ -1,6 +1,7 @@
 // Finds what differs between two configurations.
 import diff
 import ./config { Config, Entry, lines_in, same_settings }
+import ./outline { LineNumber }
 import ./piece { Piece }
 import ./positions { Positions }
 import ./rules { Line, Slot }
@@ -73,7 +74,7 @@ fn compare(
     invariant if same_settings(before, after) { found.is_empty() }
 
     partner = partners.old_by_new.get(index) else {
-      entry.walk(inner => _ = find_partners([], inner.children, edit lists))
+      entry.walk(inner => track_lists([], inner.children, edit lists))
       found.push(Edit { action: :add, piece: Piece { path, entry } })
       continue
     }
@@ -92,7 +93,7 @@ fn compare(
     invariant if same_settings(before, after) { found.is_empty() and deletions.is_empty() }
 
     if partners.kept.has(index) { continue }
-    entry.walk(inner => _ = find_partners(inner.children, [], edit lists))
+    entry.walk(inner => track_lists(inner.children, [], edit lists))
     removal = Edit { action: :remove, piece: Piece { path, entry } }
     if entry.line.slot is :list(_) { deletions.push(removal) } else { found.push(removal) }
   }
@@ -100,6 +101,17 @@ fn compare(
   // Ordered lines are added from the top down, and deleted from the bottom up. So the first to
   // match a packet is always the one that does in the old list, or in the new.
   found + deletions.reversed()
+}
+
+// `compare` doesn't look inside a section that only one version has. But its ordered lines may get
+// commands of their own, which need positions, so its lists are tracked too.
+fn track_lists(before: [Frozen<Entry>], after: [Frozen<Entry>], edit lists: Positions) {
+  for slot, (was, now) in by_slot(before, after) {
+    if slot is not :list(_) { continue }
+
+    changes = diff.items(texts(before, was), texts(after, now))
+    lists.track(numbers(before, was), numbers(after, now), changes)
+  }
 }
 
 // Pairs each entry in `after` that isn't new with one in `before`, and tracks the ordered lists
@@ -156,7 +168,7 @@ fn find_partners(
     prove not is_reordered
     if slot is :list(_) {
       changes = diff.items(texts(before, was), texts(after, now))
-      lists.track(was.map(at => before[at].number), now.map(at => after[at].number), changes)
+      lists.track(numbers(before, was), numbers(after, now), changes)
       for change in changes {
         if change is :same(old_at, new_at) { partners.pair(was[old_at], now[new_at]) }
       }
@@ -248,4 +260,8 @@ spec fn lists_indexes(
 
 fn texts(entries: [Frozen<Entry>], indexes: [Int]) -> List<Str> {
   indexes.map(index => entries[index].line.text[..])
+}
+
+fn numbers(entries: [Frozen<Entry>], indexes: [Int]) -> List<LineNumber> {
+  indexes.map(index => entries[index].number)
 }
