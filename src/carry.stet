@@ -37,20 +37,19 @@ fn old_headers(items: [Item]) -> List<(LineNumber, Text)> {
   })
 }
 
-// Rewrites the rows that hold the router's entries `theirs`. If there are none, `indent` is for
-// mine.
+// Rewrites the rows that hold the router's entries. If there are none, `indent` is for mine.
 fn Writer.section(
   edit self,
   items: [Item],
-  theirs: [Frozen<Entry>],
-  ours: [Frozen<Entry>],
+  router: [Frozen<Entry>],
+  mine: [Frozen<Entry>],
   from: Int,
   to: Int,
   indent: Str,
 ) {
   // The comments and blank lines above each entry.
   var leads = Map<LineNumber, List<Text>>(), next = from
-  for entry in theirs {
+  for entry in router {
     leads[entry.number] = copy @router.rows[next..entry.number - 1]
     next = @router.end(entry)
   }
@@ -61,10 +60,10 @@ fn Writer.section(
   }
 
   // A section's lines may be indented less and less, so a new one matches its neighbor above.
-  placed = placing.place(items, ours)
-  var margin = if theirs.first() is some(entry) { copy @router.indent(entry) } else { copy indent }
+  placed = placing.place(items, mine)
+  var margin = if router.first() is some(entry) { copy @router.indent(entry) } else { copy indent }
   for index in placed.get(placing.first) else [] { @item(items[index], leads, margin) }
-  for entry in theirs {
+  for entry in router {
     for index in placed.get(placing.above(entry)) else [] { @item(items[index], leads, margin) }
 
     margin = @router.indent(entry)
@@ -88,10 +87,10 @@ fn Writer.item(edit self, item: Item, leads: Map<LineNumber, List<Text>>, indent
     :carried if item.router.is_empty() => @add(item.mine[0], indent)
     :carried => @rows.push("{indent}{@mine.line(item.mine[0])}")
     :shared(inside) => {
-      (theirs, ours) = (item.router[0], item.mine[0])
-      @rows.push(@router.rows[theirs.number - 1])
-      end = @router.end(theirs)
-      @section(inside, theirs.children, ours.children, theirs.number, end, "{indent}{@step}")
+      (router, mine) = (item.router[0], item.mine[0])
+      @rows.push(@router.rows[router.number - 1])
+      end = @router.end(router)
+      @section(inside, router.children, mine.children, router.number, end, "{indent}{@step}")
     }
     :conflict => @conflict(item, leads, indent)
   }
@@ -111,12 +110,12 @@ fn Writer.conflict(edit self, item: Item, leads: Map<LineNumber, List<Text>>, in
   @rows.push(Marker.closing.text)
 }
 
-fn Writer.keep(edit self, theirs: Entry) {
-  @rows.extend(@router.rows[theirs.number - 1..@router.end(theirs)])
+fn Writer.keep(edit self, entry: Entry) {
+  @rows.extend(@router.rows[entry.number - 1..@router.end(entry)])
 }
 
-fn Writer.add(edit self, ours: Entry, indent: Str) {
-  for comment in @new_comments.get(ours.number) else [] { @rows.push("{indent}{comment}") }
-  @rows.push("{indent}{@mine.line(ours)}")
-  for child in ours.children { @add(child, "{indent}{@step}") }
+fn Writer.add(edit self, entry: Entry, indent: Str) {
+  for comment in @new_comments.get(entry.number) else [] { @rows.push("{indent}{comment}") }
+  @rows.push("{indent}{@mine.line(entry)}")
+  for child in entry.children { @add(child, "{indent}{@step}") }
 }

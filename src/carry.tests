@@ -14,11 +14,8 @@ fn carried(base: Str, router: Str, mine: Str) -> Text {
 
 // A `/` parts the lines, and the markers are cut short.
 fn carried_under(dialect: Rules, base: Str, router: Str, mine: Str) -> Text {
-  [old_layout, theirs, ours] = [base, router, mine].map(
-    lines => Layout.parse(lines.replace("/", "\n"), dialect)
-  ) else panic("there are three")
-
-  merged_text(old_layout, theirs, ours)
+  layouts = [base, router, mine].map(lines => Layout.parse(lines.replace("/", "\n"), dialect))
+  merged_text(base: layouts[0], router: layouts[1], mine: layouts[2])
     .replace("<<<<<<< router", "<")
     .replace("=======", "=")
     .replace(">>>>>>> mine", ">")

@@ -55,14 +55,14 @@ fn by_slot(entries: Versions<Entries>) -> Map<Slot, Versions<Entries>> {
 // The slots of the sections that both sides have, by their words before the `=`. The old original's
 // section with those words is their old version, even if both have replaced its header.
 fn agreed_sections(entries: Versions<Entries>) -> Map<Text, Slot> {
-  var routers = Map<Text, Slot>(), agreed = Map<Text, Slot>()
+  var router = Map<Text, Slot>(), agreed = Map<Text, Slot>()
   for entry in entries.router {
-    if entry.line.section_key is some(key) { routers[key] = entry.line.slot }
+    if entry.line.section_key is some(key) { router[key] = entry.line.slot }
   }
 
   for entry in entries.mine {
     key = entry.line.section_key else continue
-    if routers.get(key) == entry.line.slot { agreed[key] = entry.line.slot }
+    if router.get(key) == entry.line.slot { agreed[key] = entry.line.slot }
   }
 
   agreed
@@ -111,9 +111,9 @@ fn merge_setting(slot: Slot, setting: Versions<Entries>) -> Item? {
   }
 
   (router, mine) = (setting.router, setting.mine)
-  if slot is :section(_) and router is [theirs] and mine is [ours] {
+  if slot is :section(_) and router is [_] and mine is [_] {
     base = setting.base.flat_map(entry => entry.children)
-    inside = section(Versions { base, router: theirs.children, mine: ours.children })
+    inside = section(Versions { base, router: router[0].children, mine: mine[0].children })
     old_header = setting.base.first()?.line.text
     return Item { outcome: :shared(inside), router, mine, old_header }
   }
@@ -155,8 +155,12 @@ fn keep_routers(router: Entries, mine: Entries) -> List<Item> {
 fn carry_mine(router: Entries, mine: Entries) -> List<Item> {
   changes = diff.items(texts(router), texts(mine))
   changes.filter_map(change => match change {
-    :same(theirs, ours) => Item { outcome: :kept, router: [router[theirs]], mine: [mine[ours]] }
-    :added(ours) => Item { outcome: :carried, router: [], mine: [mine[ours]] }
+    :same(router_at, mine_at) => Item {
+      outcome: :kept,
+      router: [router[router_at]],
+      mine: [mine[mine_at]],
+    }
+    :added(mine_at) => Item { outcome: :carried, router: [], mine: [mine[mine_at]] }
     :removed(_) => none
   })
 }

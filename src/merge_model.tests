@@ -13,14 +13,14 @@ pub fn Merge.section(edit self, path: [Text], base: [Setting], router: [Setting]
   for setting in base + router + mine {
     if setting.place.path == path and places.add(setting.place) {
       was = lines_at(base, setting)
-      (theirs, ours) = (lines_at(router, setting), lines_at(mine, setting))
+      (in_router, in_mine) = (lines_at(router, setting), lines_at(mine, setting))
       match setting.rule.kind {
-        :section if not theirs.is_empty() and not ours.is_empty() => {
+        :section if not in_router.is_empty() and not in_mine.is_empty() => {
           @held.push(setting)
           @section(setting.inner_path(), under_header(base, setting), router, mine)
         }
-        :ordered => @list(was, theirs, ours)
-        else => @setting(was, theirs, ours)
+        :ordered => @list(was, in_router, in_mine)
+        else => @setting(was, in_router, in_mine)
       }
     }
   }

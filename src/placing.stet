@@ -26,8 +26,8 @@ pub fn place(items: [Item], mine: [Frozen<Entry>]) -> Map<Spot, List<Int>> {
   var spot = first
   for entry in mine {
     index = item_at.get(entry.number) else continue
-    if items[index].router.first() is some(theirs) {
-      spot = below(theirs)
+    if items[index].router.first() is some(router) {
+      spot = below(router)
     } else if spots.get(index) is some(taken) {
       spot = taken  // This is a later line of a conflict.
     } else {
@@ -47,8 +47,8 @@ pub fn place(items: [Item], mine: [Frozen<Entry>]) -> Map<Spot, List<Int>> {
 fn last_spots(items: [Item]) -> Map<Int, Spot> {
   var found = Map<Int, Spot>(), next_in = Map<Slot, Spot>()
   for index, item in reverse items {
-    if item.router.first() is some(theirs) {
-      next_in[theirs.line.slot] = above(theirs)
+    if item.router.first() is some(router) {
+      next_in[router.line.slot] = above(router)
     } else if next_in.get(item.mine[0].line.slot) is some(spot) {
       found[index] = spot
     }
