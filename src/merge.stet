@@ -7,14 +7,14 @@ import ./rules { Slot }
 import ./stretches { Versions }
 
 // Something that the merged section holds, with the entries that stand for it in the router's
-// version and in mine. Only a conflict has more than one on a side. A shared section's `old_header`
-// is that of the old original's section that it was merged against.
-pub data Item { outcome: Outcome, router: Entries, mine: Entries, old_header: Text? = none }
+// version and in mine. Only a conflict has more than one on a side.
+pub data Item { outcome: Outcome, router: Entries, mine: Entries }
 
 pub type Outcome =
-  | kept                // The router's entry stays as it is.
-  | carried             // Mine is added, or replaces the router's.
-  | shared(List<Item>)  // Both have the section, and these are inside it.
+  | kept     // The router's entry stays as it is.
+  | carried  // Mine is added, or replaces the router's.
+  // Both have the section, so what's inside is merged against the old original's `old_header`.
+  | shared(old_header: Text, inside: List<Item>)
   | conflict
 
 // Merges the entries of one section, or of the top level. What's removed has no item. The items of
@@ -111,11 +111,11 @@ fn merge_setting(slot: Slot, setting: Versions<Entries>) -> Item? {
   }
 
   (router, mine) = (setting.router, setting.mine)
-  if slot is :section(_) and router is [_] and mine is [_] {
+  if slot is :section(header) and router is [_] and mine is [_] {
     base = setting.base.flat_map(entry => entry.children)
     inside = section(Versions { base, router: router[0].children, mine: mine[0].children })
-    old_header = setting.base.first()?.line.text
-    return Item { outcome: :shared(inside), router, mine, old_header }
+    old_header = setting.base.first()?.line.text else header
+    return Item { outcome: :shared(old_header, inside), router, mine }
   }
 
   outcome: Outcome = match winner(setting) {

@@ -13,7 +13,7 @@ fn sketch(items: [Item]) -> Text {
   shown = items.map(item => match item.outcome {
     :kept => lines_of(item.router)
     :carried => "+{lines_of(item.mine)}"
-    :shared(inside) => "{item.router[0].line.text} [{sketch(inside)}]"
+    :shared(_, inside) => "{item.router[0].line.text} [{sketch(inside)}]"
     :conflict => "<{lines_of(item.router)}={lines_of(item.mine)}>"
   })
 
