@@ -1,5 +1,6 @@
 // Decides what becomes of each setting, when the router and I have both changed a configuration.
 import diff
+import ./alignment
 import ./config { Entries, Entry, same_settings }
 import ./conflict { Side }
 import ./edits { are_same }
@@ -21,7 +22,7 @@ pub type Outcome =
 // an ordered list are in its order.
 pub fn section(entries: Versions<Entries>) -> List<Item> {
   var items = List<Item>()
-  for slot, setting in by_slot(entries) {
+  for slot, setting in by_slot(alignment.aligned_base(entries), entries.router, entries.mine) {
     if slot is :list(_) {
       for stretch in stretches.cut(setting) { items.append(merge_stretch(stretch)) }
     } else if merge_setting(slot, setting) is some(item) {
@@ -32,46 +33,22 @@ pub fn section(entries: Versions<Entries>) -> List<Item> {
   items
 }
 
-fn by_slot(entries: Versions<Entries>) -> Map<Slot, Versions<Entries>> {
+fn by_slot(base: Entries, router: Entries, mine: Entries) -> Map<Slot, Versions<Entries>> {
   var slots = Map<Slot, Versions<Entries>>()
   absent = Versions<Entries> { base: [], router: [], mine: [] }
-  agreed = agreed_sections(entries)
-  for entry in base_as_now_read(entries) {
-    agreed_slot = if entry.line.section_key is some(key) { agreed.get(key) } else { none }
-    slots.get_or_insert(agreed_slot else entry.line.slot, absent).base.push(entry)
+  for entry in base {
+    slots.get_or_insert(entry.line.slot, absent).base.push(entry)
   }
 
-  for entry in entries.router {
+  for entry in router {
     slots.get_or_insert(entry.line.slot, absent).router.push(entry)
   }
 
-  for entry in entries.mine {
+  for entry in mine {
     slots.get_or_insert(entry.line.slot, absent).mine.push(entry)
   }
 
   slots
-}
-
-// The slots of the sections that both sides have, by their words before the `=`. The old original's
-// section with those words is their old version, even if both have replaced its header.
-fn agreed_sections(entries: Versions<Entries>) -> Map<Text, Slot> {
-  var router = Map<Text, Slot>(), agreed = Map<Text, Slot>()
-  for entry in entries.router {
-    if entry.line.section_key is some(key) { router[key] = entry.line.slot }
-  }
-
-  for entry in entries.mine {
-    key = entry.line.section_key else continue
-    if router.get(key) == entry.line.slot { agreed[key] = entry.line.slot }
-  }
-
-  agreed
-}
-
-// A new header may have other rules below it, under which a line that was kept would seem new.
-fn base_as_now_read(entries: Versions<Entries>) -> Entries {
-  lines = Map.of(entries.router + entries.mine, entry => (copy entry.line.text, entry.line))
-  entries.base.map(entry => Frozen.of(entry.with_line(lines.get(entry.line.text) else entry.line)))
 }
 
 // The side whose state a setting takes, or none if they conflict.
