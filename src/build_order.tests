@@ -1,7 +1,8 @@
 import random
 import ./config { Config }
 import ./generate
-import ./rules { Line, Rules }
+import ./piece { SectionPath }
+import ./rules { Rules }
 import ./samples
 
 // The line that each piece begins at. One that isn't whole has a star.
@@ -39,7 +40,7 @@ test "after any number of rounds, each line comes once, after its header and nam
   settings = Config.parse(generate.document(edit rng, plain.held), dialect)
   pieces = settings.entries.map(entry => Piece { path: [], entry })
 
-  var objects = Set<Object>(), sections = Set<List<Frozen<Line>>>(), numbers = Set<Int>()
+  var objects = Set<Object>(), sections = Set<SectionPath>(), numbers = Set<Int>()
   for piece in arrange(pieces, Set(), max_rounds: each(0, 1, 8)) {
     expect piece.path.is_empty() or sections.has(piece.path)
     _ = sections.add(piece.inner_path())

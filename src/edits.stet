@@ -2,9 +2,9 @@
 import diff
 import ./config { Config, Entry, lines_in, same_settings }
 import ./outline { LineNumber }
-import ./piece { Piece }
+import ./piece { Piece, SectionPath }
 import ./positions { Positions }
-import ./rules { Line, Slot }
+import ./rules { Slot }
 
 pub type Action = add | replace | remove
 
@@ -61,7 +61,7 @@ pub fn are_same(before: [Frozen<Entry>], after: [Frozen<Entry>]) -> Bool {
 }
 
 fn compare(
-  path: [Frozen<Line>],
+  path: SectionPath,
   before: [Frozen<Entry>],
   after: [Frozen<Entry>],
   edit lists: Positions,
@@ -75,7 +75,7 @@ fn compare(
 
     partner = partners.old_by_new.get(index) else {
       entry.walk(inner => track_lists([], inner.children, edit lists))
-      found.push(Edit { action: :add, piece: Piece { path, entry } })
+      found.push(Edit { action: :add, piece: Piece { path: copy path, entry } })
       continue
     }
 
@@ -84,7 +84,7 @@ fn compare(
       found.append(compare(inside, before[partner].children, entry.children, edit lists))
     } else if entry.line.text != before[partner].line.text {
       replaced = before[partner]
-      found.push(Edit { action: :replace, piece: Piece { path, entry }, replaced })
+      found.push(Edit { action: :replace, piece: Piece { path: copy path, entry }, replaced })
     }
   }
 
@@ -94,7 +94,7 @@ fn compare(
 
     if partners.kept.has(index) { continue }
     entry.walk(inner => track_lists(inner.children, [], edit lists))
-    removal = Edit { action: :remove, piece: Piece { path, entry } }
+    removal = Edit { action: :remove, piece: Piece { path: copy path, entry } }
     if entry.line.slot is :list(_) { deletions.push(removal) } else { found.push(removal) }
   }
 

@@ -3,15 +3,18 @@ import ./config { Entry }
 import ./outline { LineNumber }
 import ./rules { Line }
 
-// An entry, and the headers of the sections around it. If it isn't whole, the piece is just its
+// The headers that lead to a section, from the outermost. The top level's path is empty.
+pub type SectionPath = List<Frozen<Line>>
+
+// An entry, and the section that it's in. If it isn't whole, the piece is just its
 // first line, and its children are pieces of their own.
-pub data Piece { path: List<Frozen<Line>>, entry: Frozen<Entry>, is_whole: Bool = true }
+pub data Piece { path: SectionPath, entry: Frozen<Entry>, is_whole: Bool = true }
 
 pub fn Piece.children(self) -> List<Piece> {
   @entry.children.map(entry => Piece { path: @inner_path(), entry })
 }
 
-pub fn Piece.inner_path(self) -> List<Frozen<Line>> { @path + [@entry.line] }
+pub fn Piece.inner_path(self) -> SectionPath { @path + [@entry.line] }
 
 // The entry's first line and each that's below it, from the top down, without the entries that
 // begin at the lines in `except`.

@@ -2,7 +2,7 @@
 import ./config { Entry }
 import ./edits { Edit }
 import ./pattern { Object }
-import ./piece { Piece }
+import ./piece { Piece, SectionPath }
 
 // The steps that remove the old section, and create the new one.
 pub data RivalPair { removal: Int, creation: Int }
@@ -12,10 +12,10 @@ pub data Overlap { was: Frozen<Entry>, now: Frozen<Entry> }
 
 // Takes an edit for each command.
 pub fn pairs_in(steps: [Edit]) -> List<RivalPair> {
-  var unpaired = Map<List<Text>, Int>(), found = List<RivalPair>()
+  var unpaired = Map<(SectionPath, Text), Int>(), found = List<RivalPair>()
   for at, step in steps {
     key = step.piece.entry.line.section_key else continue
-    other = unpaired.put(step.piece.path.map(header => copy header.text) + [key], at) else continue
+    other = unpaired.put((step.piece.path, key), at) else continue
     (removal, creation) = if step.action is :remove { (at, other) } else { (other, at) }
     found.push(RivalPair { removal, creation })
   }

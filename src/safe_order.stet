@@ -4,9 +4,9 @@ import ./dismantling { Dismantling }
 import ./edits { Edit }
 import ./effect { Effect }
 import ./lifetimes { Lifetimes }
+import ./piece { SectionPath }
 import ./precedence { Bundle, Precedence, interrupted, positions_in }
 import ./rivals { RivalPair }
-import ./rules { Line }
 import ./usage { Usage }
 
 // A working order of the steps, and the links of the rules that it has been improved by.
@@ -155,14 +155,14 @@ fn Plan.add_before_removing(edit self, steps: [Edit], pairs: [RivalPair]) {
 
 // A section is created before its lines are added, and removed after any that go by themselves.
 fn nesting(steps: [Edit]) -> Precedence {
-  var links = Precedence.new(steps.size), headers = Map<Text, Int>()
+  var links = Precedence.new(steps.size), headers = Map<SectionPath, Int>()
   for at, step in steps {
-    if step.piece.entry.line.slot is :section(_) { headers[place(step.piece.inner_path())] = at }
+    if step.piece.entry.line.slot is :section(_) { headers[step.piece.inner_path()] = at }
   }
 
   for at, step in steps {
     for depth in 1..=step.piece.path.size {
-      header = headers.get(place(step.piece.path[..depth])) else continue
+      header = headers.get(step.piece.path[..depth]) else continue
       if step.action is :remove { links.link(at, header) } else { links.link(header, at) }
     }
   }
@@ -182,10 +182,10 @@ fn split_halves(steps: [Edit]) -> Precedence {
 
 // A list's lines are added from the top down, and then deleted from the bottom up.
 fn first_match(steps: [Edit]) -> Precedence {
-  var links = Precedence.new(steps.size), lists = Map<(Text, Text), List<Int>>()
+  var links = Precedence.new(steps.size), lists = Map<(SectionPath, Text), List<Int>>()
   for at, step in steps {
     :list(key) = step.piece.entry.line.slot else continue
-    lists.get_or_insert((place(step.piece.path), key), []).push(at)
+    lists.get_or_insert((step.piece.path, key), []).push(at)
   }
 
   for _, members in lists {
@@ -200,18 +200,18 @@ fn first_match(steps: [Edit]) -> Precedence {
 // The steps of each new section whose header defines no name. There's a list of those for each
 // depth, with the deepest first.
 fn new_sections(steps: [Edit]) -> List<List<Bundle>> {
-  var levels = List<Map<Text, Bundle>>()
+  var levels = List<Map<SectionPath, Bundle>>()
   for at, step in steps {
     if step.action is not :add { continue }
 
     (path, line) = (step.piece.path, step.piece.entry.line)
     levels.grow_to(path.size + 1, Map())
     for depth in 0..path.size {
-      if edit levels[depth].get(place(path[..depth + 1])) is some(section) { section.push(at) }
+      if edit levels[depth].get(path[..depth + 1]) is some(section) { section.push(at) }
     }
 
     if line.slot is :section(_) and line.defines is none {
-      levels[path.size][place(step.piece.inner_path())] = [at]
+      levels[path.size][step.piece.inner_path()] = [at]
     }
   }
 
@@ -219,9 +219,9 @@ fn new_sections(steps: [Edit]) -> List<List<Bundle>> {
 }
 
 fn adding_before_removing(steps: [Edit]) -> Precedence {
-  var links = Precedence.new(steps.size), milestones = Map<Text, Int>()
+  var links = Precedence.new(steps.size), milestones = Map<SectionPath, Int>()
   for at, step in steps {
-    all_added = milestones.get_or_insert_by(place(step.piece.path), () => links.add_milestone())
+    all_added = milestones.get_or_insert_by(step.piece.path, () => links.add_milestone())
     match step.action {
       :add => links.link(at, all_added)
       :replace => {}
@@ -240,9 +240,9 @@ fn old_before_new(steps: [Edit], pairs: [RivalPair]) -> Precedence {
 
 // As much of adding before removing as `order` keeps.
 fn additions_kept_first(steps: [Edit], order: [Int]) -> Precedence {
-  var links = Precedence.new(steps.size), added_so_far = Map<Text, Int>()
+  var links = Precedence.new(steps.size), added_so_far = Map<SectionPath, Int>()
   for at in order {
-    section = place(steps[at].piece.path)
+    section = steps[at].piece.path
     match steps[at].action {
       :add => {
         milestone = links.add_milestone()
@@ -280,9 +280,7 @@ fn restore_visits(steps: [Edit], take links: Precedence, order: [Int]) -> List<I
 }
 
 // The section that a command leaves the router in.
-fn section_after(step: Edit) -> Text {
+fn section_after(step: Edit) -> SectionPath {
   enters = step.action is :add and step.piece.entry.line.slot is :section(_)
-  if enters { place(step.piece.inner_path()) } else { place(step.piece.path) }
+  if enters { step.piece.inner_path() } else { step.piece.path }
 }
-
-fn place(path: [Frozen<Line>]) -> Text { path.map(header => header.text[..]).join("\n") }

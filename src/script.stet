@@ -3,9 +3,9 @@ import ./command { Command }
 import ./config { Config, Entry, same_settings }
 import ./edits { Action, Edit }
 import ./outline { LineNumber }
+import ./piece { SectionPath }
 import ./positions { Positions }
 import ./rivals { Overlap }
-import ./rules { Line }
 import ./safe_order
 import ./schedule
 
@@ -15,8 +15,8 @@ pub data Row { depth: Size, command: Command, action: Action? = none, source: Li
 
 pub type Script { pub readonly rows: List<Row>, pub readonly overlaps: List<Overlap> }
 
-// `open` is the headers of the sections that the router is in.
-type Writer { lists: Positions, open: List<Text> = [], rows: List<Row> = [] }
+// `open` is the section that the router is in.
+type Writer { lists: Positions, open: SectionPath = [], rows: List<Row> = [] }
 
 pub fn Script.between(before: Config, after: Config) -> Script {
   claim if same_settings(before.entries, after.entries) { result.rows.is_empty() }
@@ -45,16 +45,19 @@ fn Writer.write(edit self, step: Edit) {
 }
 
 // Leaves and enters as few sections as it can.
-fn Writer.move_to(edit self, path: [Frozen<Line>]) {
+fn Writer.move_to(edit self, path: SectionPath) {
   claim if path.is_empty() and (old @open).is_empty() { @rows.size == old @rows.size }
 
   var shared = 0
-  while shared < min(@open.size, path.size) and @open[shared] == path[shared].text { shared += 1 }
+  while shared < min(@open.size, path.size) and @open[shared].text == path[shared].text {
+    shared += 1
+  }
+
   @leave_to(shared)
 
   for header in path[shared..] {
     @rows.push(Row { depth: @open.size, command: :set(header.text) })
-    @open.push(header.text)
+    @open.push(header)
   }
 }
 
@@ -71,7 +74,7 @@ fn Writer.add_line(edit self, entry: Entry, action: Action) {
   position = if entry.line.slot is :list(_) { @lists.insert(entry.number) } else { none }
   given: Command = if position is some(at) { :insert(at, text) } else { :set(text) }
   @rows.push(Row { depth: @open.size, command: given, action, source: entry.number })
-  if entry.line.slot is :section(header) { @open.push(header) }
+  if entry.line.slot is :section(_) { @open.push(entry.line) }
 }
 
 fn Writer.remove(edit self, entry: Entry) {
