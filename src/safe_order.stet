@@ -8,6 +8,7 @@ import ./piece { SectionPath }
 import ./precedence { Bundle, Precedence, interrupted, positions_in }
 import ./rivals { RivalPair }
 import ./usage { Usage }
+import ./visits
 
 // A working order of the steps, and the links of the rules that it has been improved by.
 type Plan { names: Lifetimes, links: Precedence, order: List<Int> }
@@ -116,8 +117,7 @@ fn Plan.follow(edit self, rule: Precedence) {
 fn Plan.tidy(edit self, steps: [Edit]) {
   if @order == as_given(steps) { return }
 
-  links = @names.secure(copy @links, @order)
-  @order = restore_visits(steps, links, regroup(steps, links, @order))
+  @order = visits.tidy(steps, @names.secure(copy @links, @order), @order)
 }
 
 fn Plan.remove_before_replacing(edit self, steps: [Edit], pairs: [RivalPair]) {
@@ -255,32 +255,4 @@ fn additions_kept_first(steps: [Edit], order: [Int]) -> Precedence {
   }
 
   links
-}
-
-// Brings the commands that shared a visit to a section together again, where that loses no link.
-fn regroup(steps: [Edit], take links: Precedence, take order: List<Int>) -> List<Int> {
-  paths = steps.map(step => step.piece.inner_path())
-  for depth in reverse 1..(paths.map(path => path.size).max() else 0) {
-    for at in 1..steps.size {
-      if paths[at].size > depth and paths[at - 1].starts_with(paths[at][..depth]) {
-        links.chain([at - 1, at, at - 1])
-      }
-    }
-
-    order = links.gather_circles(order)
-  }
-
-  order
-}
-
-// Puts the lines of each visit back in their first order, where that loses no link.
-fn restore_visits(steps: [Edit], take links: Precedence, order: [Int]) -> List<Int> {
-  for visit in order.chunks_by(at => section_after(steps[at])) { links.chain(visit.sorted()) }
-  links.gather_circles(order)
-}
-
-// The section that a command leaves the router in.
-fn section_after(step: Edit) -> SectionPath {
-  enters = step.action is :add and step.piece.entry.line.slot is :section(_)
-  if enters { step.piece.inner_path() } else { step.piece.path }
 }
