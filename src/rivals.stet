@@ -3,6 +3,7 @@ import ./config { Entry }
 import ./edits { Edit }
 import ./pattern { Object }
 import ./piece { Piece, SectionPath }
+import ./precedence { Precedence }
 
 // The steps that remove the old section, and create the new one.
 pub data RivalPair { removal: Int, creation: Int }
@@ -21,6 +22,12 @@ pub fn pairs_in(steps: [Edit]) -> List<RivalPair> {
   }
 
   found
+}
+
+pub fn old_before_new(steps: [Edit], pairs: [RivalPair]) -> Precedence {
+  var links = Precedence.new(steps.size)
+  for pair in pairs { links.link(pair.removal, pair.creation) }
+  links
 }
 
 pub fn overlaps(steps: [Edit]) -> List<Overlap> {
@@ -53,8 +60,18 @@ pub fn split_replacements(steps: [Edit], sections: [Overlap]) -> List<Edit> {
   })
 }
 
+// Once a line has been replaced, its `no` would be refused.
+pub fn split_halves(steps: [Edit]) -> Precedence {
+  var links = Precedence.new(steps.size)
+  for at in 1..steps.size {
+    if is_split(steps[at - 1], steps[at]) { links.link(at - 1, at) }
+  }
+
+  links
+}
+
 // Whether these are the two halves of a replacement.
-pub fn is_split(first: Edit, then: Edit) -> Bool {
+fn is_split(first: Edit, then: Edit) -> Bool {
   slot = first.piece.entry.line.slot
   slot is :value(_) and slot == then.piece.entry.line.slot and first.piece.path == then.piece.path
 }

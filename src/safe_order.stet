@@ -4,9 +4,9 @@ import ./dismantling { Dismantling }
 import ./edits { Edit }
 import ./effect { Effect }
 import ./lifetimes { Lifetimes }
-import ./piece { SectionPath }
 import ./precedence { Bundle, Precedence, interrupted, positions_in }
 import ./rivals { RivalPair }
+import ./sections { Sections }
 import ./usage { Usage }
 import ./visits
 
@@ -39,9 +39,10 @@ pub fn arrange(steps: [Edit], before: Config, after: Config) -> List<Edit> {
 
 fn follow_rules(steps: [Edit], before: Config, after: Config) -> List<Edit> {
   effects = effect.of_each(steps)
-  required = nesting(steps).plus(split_halves(steps))
+  sections = Sections.of(steps)
+  required = sections.nesting().plus(rivals.split_halves(steps))
   var plan = Plan { names: Lifetimes.of(before, effects), links: required, order: as_given(steps) }
-  var order = (copy plan).complete(steps, effects, before, after)
+  var order = (copy plan).complete(steps, sections, effects, before, after)
 
   // A removed list stays intact while it's in force. That's the strongest rule, but the others
   // nearly always see to it, and a script that keeps it anyway has to stay as it is.
@@ -51,7 +52,7 @@ fn follow_rules(steps: [Edit], before: Config, after: Config) -> List<Edit> {
     plan.follow(intact)
     split = removal.split_removals(steps, late: Set.of(intact.late_steps(plan.order)))
     if split.size > steps.size { return follow_rules(split, before, after) }
-    order = plan.complete(steps, effects, before, after)
+    order = plan.complete(steps, sections, effects, before, after)
   }
 
   order.map(step => copy steps[step])
@@ -63,6 +64,7 @@ fn as_given(steps: [Edit]) -> List<Int> { List.filled_by(steps.size, step => ste
 fn Plan.complete(
   take self,
   steps: [Edit],
+  sections: Sections,
   effects: [Effect],
   before: Config,
   after: Config,
@@ -72,7 +74,7 @@ fn Plan.complete(
   taken = effects.map(found => found.removed.references[..])
   dismantled = edited.map(objects => objects.filter(object => not after.objects.has(object)))
   (was, now) = (Usage.of(before), Usage.of(after))
-  @follow(first_match(steps))
+  @follow(sections.first_match())
 
   // Finish before use.
   @follow(now.edits_before_uses(edited, given))
@@ -86,23 +88,24 @@ fn Plan.complete(
   ]
 
   // New sections are created whole. Here too, a script that would gain nothing stays as it is.
-  order = (copy self).follow_weaker_rules(steps, pairs, releases)
-  levels = new_sections(steps)
+  order = (copy self).follow_weaker_rules(steps, sections, pairs, releases)
+  levels = sections.to_create_whole()
   half_made = interrupted(levels.join([]), order)
   if half_made.is_empty() { return order }
 
   @create_whole(steps, pairs, levels)
   if interrupted(half_made, @order) == half_made { return order }
-  @follow_weaker_rules(steps, pairs, releases)
+  @follow_weaker_rules(steps, sections, pairs, releases)
 }
 
 fn Plan.follow_weaker_rules(
   take self,
   steps: [Edit],
+  sections: Sections,
   pairs: [RivalPair],
   releases: [Precedence],
 ) -> List<Int> {
-  @add_before_removing(steps, pairs)
+  @add_before_removing(sections, pairs)
   for rule in releases { @follow(rule) }
   @tidy(steps)
   @order
@@ -124,7 +127,7 @@ fn Plan.remove_before_replacing(edit self, steps: [Edit], pairs: [RivalPair]) {
   if pairs.is_empty() { return }
 
   // Replacing a section moves definitions, so others may now be the best to keep a name alive.
-  @links = @links.plus(old_before_new(steps, pairs))
+  @links = @links.plus(rivals.old_before_new(steps, pairs))
   @order = @names.improve(copy @links, @order, may_choose_again: true)
 }
 
@@ -135,124 +138,20 @@ fn Plan.create_whole(edit self, steps: [Edit], pairs: [RivalPair], levels: [List
   // Sections that have to overlap are held so, and then any new definition can keep a name alive.
   positions = positions_in(@order)
   overlaps = pairs.filter(pair => positions[pair.creation] < positions[pair.removal])
-  new_before_old = old_before_new(steps, overlaps).reversed()
+  new_before_old = rivals.old_before_new(steps, overlaps).reversed()
   for sections in levels {
     @links.add_bundles(sections)
     @order = @names.unite(@links.plus(new_before_old), sections, @order)
   }
 }
 
-fn Plan.add_before_removing(edit self, steps: [Edit], pairs: [RivalPair]) {
-  if pairs.is_empty() { return @follow(adding_before_removing(steps)) }
+fn Plan.add_before_removing(edit self, sections: Sections, pairs: [RivalPair]) {
+  if pairs.is_empty() { return @follow(sections.adding_before_removing()) }
 
-  wanted = @links.plus(adding_before_removing(steps))
+  wanted = @links.plus(sections.adding_before_removing())
   @order = @names.improve(wanted, @order, may_choose_again: true)
 
   // The links that rivals break would make one circle of them all, parting headers from their
   // lines.
-  @links = @links.plus(additions_kept_first(steps, @order))
-}
-
-// A section is created before its lines are added, and removed after any that go by themselves.
-fn nesting(steps: [Edit]) -> Precedence {
-  var links = Precedence.new(steps.size), headers = Map<SectionPath, Int>()
-  for at, step in steps {
-    if step.piece.entry.line.slot is :section(_) { headers[step.piece.inner_path()] = at }
-  }
-
-  for at, step in steps {
-    for depth in 1..=step.piece.path.size {
-      header = headers.get(step.piece.path[..depth]) else continue
-      if step.action is :remove { links.link(at, header) } else { links.link(header, at) }
-    }
-  }
-
-  links
-}
-
-// Once a line has been replaced, its `no` would be refused.
-fn split_halves(steps: [Edit]) -> Precedence {
-  var links = Precedence.new(steps.size)
-  for at in 1..steps.size {
-    if rivals.is_split(steps[at - 1], steps[at]) { links.link(at - 1, at) }
-  }
-
-  links
-}
-
-// A list's lines are added from the top down, and then deleted from the bottom up.
-fn first_match(steps: [Edit]) -> Precedence {
-  var links = Precedence.new(steps.size), lists = Map<(SectionPath, Text), List<Int>>()
-  for at, step in steps {
-    :list(key) = step.piece.entry.line.slot else continue
-    lists.get_or_insert((step.piece.path, key), []).push(at)
-  }
-
-  for _, members in lists {
-    top_down = members.sorted_by(at => steps[at].piece.entry.number)
-    deletions = top_down.filter(at => steps[at].action is :remove)
-    links.chain(top_down.filter(at => steps[at].action is :add) + deletions.reversed())
-  }
-
-  links
-}
-
-// The steps of each new section whose header defines no name. There's a list of those for each
-// depth, with the deepest first.
-fn new_sections(steps: [Edit]) -> List<List<Bundle>> {
-  var levels = List<Map<SectionPath, Bundle>>()
-  for at, step in steps {
-    if step.action is not :add { continue }
-
-    (path, line) = (step.piece.path, step.piece.entry.line)
-    levels.grow_to(path.size + 1, Map())
-    for depth in 0..path.size {
-      if edit levels[depth].get(path[..depth + 1]) is some(section) { section.push(at) }
-    }
-
-    if line.slot is :section(_) and line.defines is none {
-      levels[path.size][step.piece.inner_path()] = [at]
-    }
-  }
-
-  levels.map(sections => sections.values()).reversed()
-}
-
-fn adding_before_removing(steps: [Edit]) -> Precedence {
-  var links = Precedence.new(steps.size), milestones = Map<SectionPath, Int>()
-  for at, step in steps {
-    all_added = milestones.get_or_insert_by(step.piece.path, () => links.add_milestone())
-    match step.action {
-      :add => links.link(at, all_added)
-      :replace => {}
-      :remove => links.link(all_added, at)
-    }
-  }
-
-  links
-}
-
-fn old_before_new(steps: [Edit], pairs: [RivalPair]) -> Precedence {
-  var links = Precedence.new(steps.size)
-  for pair in pairs { links.link(pair.removal, pair.creation) }
-  links
-}
-
-// As much of adding before removing as `order` keeps.
-fn additions_kept_first(steps: [Edit], order: [Int]) -> Precedence {
-  var links = Precedence.new(steps.size), added_so_far = Map<SectionPath, Int>()
-  for at in order {
-    section = steps[at].piece.path
-    match steps[at].action {
-      :add => {
-        milestone = links.add_milestone()
-        links.link(at, milestone)
-        if added_so_far.put(section, milestone) is some(earlier) { links.link(earlier, milestone) }
-      }
-      :replace => {}
-      :remove => if added_so_far.get(section) is some(milestone) { links.link(milestone, at) }
-    }
-  }
-
-  links
+  @links = @links.plus(sections.additions_kept_first(@order))
 }
