@@ -23,7 +23,7 @@ pub fn Dismantling.of(before: Config, after: Config) -> Dismantling {
 pub fn Dismantling.releases_first(self, effects: [Effect]) -> Precedence {
   released = effects.map(found => found.removed.references.filter(use => @is_from_outside(use)))
   shortened = effects.map(found => found.shortened[..])
-  @among_leaving.edits_before_uses(shortened, released.map(uses => uses[..])).reversed()
+  @among_leaving.uses_before_edits(shortened, released.map(uses => uses[..]))
 }
 
 // A line of an object that's leaving is still in force if it also belongs to one that's staying.

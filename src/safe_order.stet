@@ -1,33 +1,143 @@
-// Reorders a working script, so that no object is in force while it's half edited.
+// Reorders a working script by the rules in README.md, so that no object is in force while it's
+// half edited. This module ranks the rules. `demands` says what each asks, and `plan` moves the
+// steps.
+//
+// Most scripts take one pass down the ranking. Planning is retried for two reasons:
+// - Two rules are followed only where a script would break them, since following one early also
+//   moves commands in scripts that are safe without it. So the plan is first finished without that
+//   rule, and then, if need be, again with it.
+// - One command may do two things that a rule needs at different times, which no order can mend. So
+//   once a plan shows that, the command is split, and planning starts again. That's left until then
+//   because it makes the script longer.
 import ./config { Config }
-import ./dismantling { Dismantling }
+import ./demands { Demands }
 import ./edits { Edit }
-import ./effect { Effect }
+import ./effect
 import ./lifetimes { Lifetimes }
-import ./precedence { Bundle, Precedence, interrupted, positions_in }
-import ./rivals { RivalPair }
-import ./sections { Sections }
-import ./usage { Usage }
-import ./visits
+import ./plan { Plan }
+import ./precedence { interrupted, positions_in }
+import ./rivals
 
-// A working order of the steps, and the links of the rules that it has been improved by.
-type Plan { names: Lifetimes, links: Precedence, order: List<Int> }
+// The strongest is first, and the numbers are README.md's. Every Plan keeps rule 1, for names.
+type Rank =
+  // 2. A list's first match.
+  | removed_lists_intact
+  | first_match
+  // 3. Finish before use.
+  | finish_before_use
+  // 4. Adding before removing.
+  | old_rival_first
+  | whole_sections
+  | adding_before_removing
+  // 5. Release before editing, and above all before an object is taken apart to be removed.
+  | release_before_dismantling
+  | release_before_editing
+
+type Planner { before: read Config, after: read Config, demands: Demands }
 
 // Takes an edit for each command, in an order that the router accepts.
-pub fn arrange(steps: [Edit], before: Config, after: Config) -> List<Edit> {
-  claim if steps.is_empty() { result.is_empty() }
+pub fn arrange(take steps: List<Edit>, before: Config, after: Config) -> List<Edit> {
+  claim if (old steps).is_empty() { result.is_empty() }
 
   if steps.size <= 1 { return steps }
+  part_rivals(plan_for(steps, before, after), before, after)
+}
 
-  arranged = follow_rules(steps, before, after)
+fn plan_for(take steps: List<Edit>, before: Config, after: Config) -> Plan {
+  given = Frozen.of(steps)
+  effects = effect.of_each(given.value)
+  planner = Planner { before, after, demands: Demands.of(given.value, effects, before, after) }
+  required = planner.demands.sections.nesting().plus(rivals.split_halves(given.value))
+  planner.finish(Plan.new(given, Lifetimes.of(before, effects), required), Rank.all)
+}
 
-  // A replacement is split only for the overlaps that this gets rid of.
+// Follows these rules in turn. One that may retry is given the weaker ones, and finishes the plan.
+fn Planner.finish(self, take plan: Plan, ranks: [Rank]) -> Plan {
+  for at, rank in ranks {
+    weaker = ranks[at + 1..]
+    match rank {
+      :removed_lists_intact => return @finish_with_lists_intact(plan, weaker)
+      :first_match => plan.follow(@demands.first_match)
+      :finish_before_use => plan.follow(@demands.finish_before_use)
+      :old_rival_first => @remove_old_rivals_first(edit plan)
+      :whole_sections => return @finish_with_whole_sections(plan, weaker)
+      :adding_before_removing => @add_before_removing(edit plan)
+      :release_before_dismantling => plan.follow(@demands.release_before_dismantling)
+      :release_before_editing => plan.follow(@demands.release_before_editing)
+    }
+  }
+
+  plan.tidy()
+  plan
+}
+
+// The weaker rules nearly always keep a removed list intact, so they're tried by themselves first.
+fn Planner.finish_with_lists_intact(self, take plan: Plan, weaker: [Rank]) -> Plan {
+  intact = @demands.removed_lists_intact
+  without = @finish(copy plan, weaker)
+  if intact.late_steps(without.order).is_empty() { return without }
+
+  // A section's `no` is still late if the list uses a name in it. Its uses of the list can go first
+  // only if they're split off.
+  plan.follow(intact)
+  late = Set.of(intact.late_steps(plan.order))
+  split = @demands.removal.split_removals(plan.steps.value, late)
+  if split.size > plan.steps.value.size { return plan_for(split, @before, @after) }
+  @finish(plan, weaker)
+}
+
+fn Planner.remove_old_rivals_first(self, edit plan: Plan) {
+  if @demands.rival_pairs.is_empty() { return }
+
+  // This moves definitions, so others may now be the best to keep a name alive.
+  old_first = rivals.old_before_new(plan.steps.value, @demands.rival_pairs)
+  plan.follow(old_first, may_choose_again: true)
+}
+
+// New sections usually come out whole anyway, so here too the weaker rules are tried first.
+fn Planner.finish_with_whole_sections(self, take plan: Plan, weaker: [Rank]) -> Plan {
+  without = @finish(copy plan, weaker)
+  half_made = interrupted(@demands.whole_sections.join([]), without.order)
+  if half_made.is_empty() { return without }
+
+  // If the stronger rules let none of those be whole, a second pass would take time and gain
+  // nothing.
+  @create_whole(edit plan)
+  if interrupted(half_made, plan.order) == half_made { return without }
+  @finish(plan, weaker)
+}
+
+fn Planner.create_whole(self, edit plan: Plan) {
+  // A section's lines can't be moved once it's whole.
+  plan.tidy()
+
+  // Rivals that have to overlap are held so, and then any new definition can keep a name alive.
+  positions = positions_in(plan.order)
+  overlaps = @demands.rival_pairs.filter(pair => positions[pair.creation] < positions[pair.removal])
+  new_first = rivals.old_before_new(plan.steps.value, overlaps).reversed()
+  for level in @demands.whole_sections { plan.unite(level, meanwhile: new_first) }
+}
+
+fn Planner.add_before_removing(self, edit plan: Plan) {
+  if @demands.rival_pairs.is_empty() { return plan.follow(@demands.adding_before_removing) }
+
+  // Rivals break some of this rule's links. Those aren't held, since they'd make one circle of them
+  // all, in which the weaker rules would part headers from their lines.
+  plan.follow_for_now(@demands.adding_before_removing)
+  plan.hold(@demands.sections.additions_kept_first(plan.order))
+}
+
+// Rivals overlap if one command takes a line from a name in the old one to a name in the new, so
+// this plans again with such commands split. A split leaves its line unset for a while, which is
+// worth it only if the rivals are then parted. So each round gives up on those that weren't.
+fn part_rivals(plan: Plan, before: Config, after: Config) -> List<Edit> {
+  arranged = plan.arranged()
   var to_part = rivals.overlaps(arranged)
   while not to_part.is_empty() {
-    split = rivals.split_replacements(steps, to_part)
-    if split.size == steps.size { break }
+    split = rivals.split_replacements(plan.steps.value, to_part)
+    if split.size == arranged.size { break }
 
-    retried = follow_rules(split, before, after)
+    retried = plan_for(split, before, after).arranged()
     remaining = Set.of(rivals.overlaps(retried).map(overlap => overlap.now.number))
     parted = to_part.filter(overlap => not remaining.has(overlap.now.number))
     if parted.size == to_part.size { return retried }
@@ -35,123 +145,4 @@ pub fn arrange(steps: [Edit], before: Config, after: Config) -> List<Edit> {
   }
 
   arranged
-}
-
-fn follow_rules(steps: [Edit], before: Config, after: Config) -> List<Edit> {
-  effects = effect.of_each(steps)
-  sections = Sections.of(steps)
-  required = sections.nesting().plus(rivals.split_halves(steps))
-  var plan = Plan { names: Lifetimes.of(before, effects), links: required, order: as_given(steps) }
-  var order = (copy plan).complete(steps, sections, effects, before, after)
-
-  // A removed list stays intact while it's in force. That's the strongest rule, but the others
-  // nearly always see to it, and a script that keeps it anyway has to stay as it is.
-  removal = Dismantling.of(before, after)
-  intact = removal.releases_first(effects)
-  if not intact.late_steps(order).is_empty() {
-    plan.follow(intact)
-    split = removal.split_removals(steps, late: Set.of(intact.late_steps(plan.order)))
-    if split.size > steps.size { return follow_rules(split, before, after) }
-    order = plan.complete(steps, sections, effects, before, after)
-  }
-
-  order.map(step => copy steps[step])
-}
-
-fn as_given(steps: [Edit]) -> List<Int> { List.filled_by(steps.size, step => step) }
-
-// Follows the rest of the rules, and returns the order that they give.
-fn Plan.complete(
-  take self,
-  steps: [Edit],
-  sections: Sections,
-  effects: [Effect],
-  before: Config,
-  after: Config,
-) -> List<Int> {
-  edited = effects.map(found => found.edited[..])
-  given = effects.map(found => found.added.references[..])
-  taken = effects.map(found => found.removed.references[..])
-  dismantled = edited.map(objects => objects.filter(object => not after.objects.has(object)))
-  (was, now) = (Usage.of(before), Usage.of(after))
-  @follow(sections.first_match())
-
-  // Finish before use.
-  @follow(now.edits_before_uses(edited, given))
-  pairs = rivals.pairs_in(steps)
-  @remove_before_replacing(steps, pairs)
-
-  // Release before editing, and above all before an object is taken apart to be removed.
-  releases = [
-    was.edits_before_uses(dismantled.map(objects => objects[..]), taken).reversed(),
-    was.edits_before_uses(edited, taken).reversed(),
-  ]
-
-  // New sections are created whole. Here too, a script that would gain nothing stays as it is.
-  order = (copy self).follow_weaker_rules(steps, sections, pairs, releases)
-  levels = sections.to_create_whole()
-  half_made = interrupted(levels.join([]), order)
-  if half_made.is_empty() { return order }
-
-  @create_whole(steps, pairs, levels)
-  if interrupted(half_made, @order) == half_made { return order }
-  @follow_weaker_rules(steps, sections, pairs, releases)
-}
-
-fn Plan.follow_weaker_rules(
-  take self,
-  steps: [Edit],
-  sections: Sections,
-  pairs: [RivalPair],
-  releases: [Precedence],
-) -> List<Int> {
-  @add_before_removing(sections, pairs)
-  for rule in releases { @follow(rule) }
-  @tidy(steps)
-  @order
-}
-
-// Each rule is weaker than those before it.
-fn Plan.follow(edit self, rule: Precedence) {
-  @links = @links.plus(rule)
-  @order = @names.improve(copy @links, @order)
-}
-
-fn Plan.tidy(edit self, steps: [Edit]) {
-  if @order == as_given(steps) { return }
-
-  @order = visits.tidy(steps, @names.secure(copy @links, @order), @order)
-}
-
-fn Plan.remove_before_replacing(edit self, steps: [Edit], pairs: [RivalPair]) {
-  if pairs.is_empty() { return }
-
-  // Replacing a section moves definitions, so others may now be the best to keep a name alive.
-  @links = @links.plus(rivals.old_before_new(steps, pairs))
-  @order = @names.improve(copy @links, @order, may_choose_again: true)
-}
-
-fn Plan.create_whole(edit self, steps: [Edit], pairs: [RivalPair], levels: [List<Bundle>]) {
-  // A section's lines can't be moved once it's whole.
-  @tidy(steps)
-
-  // Sections that have to overlap are held so, and then any new definition can keep a name alive.
-  positions = positions_in(@order)
-  overlaps = pairs.filter(pair => positions[pair.creation] < positions[pair.removal])
-  new_before_old = rivals.old_before_new(steps, overlaps).reversed()
-  for sections in levels {
-    @links.add_bundles(sections)
-    @order = @names.unite(@links.plus(new_before_old), sections, @order)
-  }
-}
-
-fn Plan.add_before_removing(edit self, sections: Sections, pairs: [RivalPair]) {
-  if pairs.is_empty() { return @follow(sections.adding_before_removing()) }
-
-  wanted = @links.plus(sections.adding_before_removing())
-  @order = @names.improve(wanted, @order, may_choose_again: true)
-
-  // The links that rivals break would make one circle of them all, parting headers from their
-  // lines.
-  @links = @links.plus(sections.additions_kept_first(@order))
 }

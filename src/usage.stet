@@ -73,3 +73,8 @@ pub fn Usage.edits_before_uses(self, edited: [[Object]], references: [[Use]]) ->
 
   links
 }
+
+// The other way round, for uses that are being taken away.
+pub fn Usage.uses_before_edits(self, edited: [[Object]], references: [[Use]]) -> Precedence {
+  @edits_before_uses(edited, references).reversed()
+}
