@@ -75,16 +75,16 @@ fn compare(
 
     partner = partners.old_by_new.get(index) else {
       entry.walk(inner => track_lists([], inner.children, edit lists))
-      found.push(Edit { action: :add, piece: Piece { path: copy path, entry } })
+      found.push(Edit { action: :add, piece: Piece { path, entry } })
       continue
     }
 
     if entry.line.slot is :section(_) {
-      inside = path + [entry.line]
+      inside = (copy path) + [entry.line]
       found.append(compare(inside, before[partner].children, entry.children, edit lists))
     } else if entry.line.text != before[partner].line.text {
       replaced = before[partner]
-      found.push(Edit { action: :replace, piece: Piece { path: copy path, entry }, replaced })
+      found.push(Edit { action: :replace, piece: Piece { path, entry }, replaced })
     }
   }
 
@@ -94,7 +94,7 @@ fn compare(
 
     if partners.kept.has(index) { continue }
     entry.walk(inner => track_lists(inner.children, [], edit lists))
-    removal = Edit { action: :remove, piece: Piece { path: copy path, entry } }
+    removal = Edit { action: :remove, piece: Piece { path, entry } }
     if entry.line.slot is :list(_) { deletions.push(removal) } else { found.push(removal) }
   }
 
