@@ -63,14 +63,15 @@ pub fn Sections.first_match(self) -> Precedence {
 }
 
 // The steps of each new section whose header defines no name. There's a list of those for each
-// depth, with the deepest first.
+// depth that has a new line, with the deepest first. Even an empty list counts, since each pass
+// that unites bundles can also move up a definition whose name is in doubt.
 pub fn Sections.to_create_whole(self) -> List<List<Bundle>> {
-  var levels = List<List<Bundle>>()
+  depths = @steps.map(step => if step.action is :add { step.piece.path.size + 1 } else { 0 })
+  var levels = List.filled(depths.max() else 0, List<Bundle>())
   for at, inside in @contents {
     header = @steps[at]
     if header.action is not :add or header.piece.entry.line.defines is not none { continue }
 
-    levels.grow_to(header.piece.path.size + 1, [])
     levels[header.piece.path.size].push([at] + inside.sorted())
   }
 

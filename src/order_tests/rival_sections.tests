@@ -132,3 +132,22 @@ test "another definition keeps a name alive, so that a replaced section needn't 
   expect comes_before(script, "no zone A", "zone B")
   expect comes_before(script, "zone B", each("no use A", "no peer C"))
 }
+
+test "a line that uses the name that it defines follows the new section's other definition" {
+  dialect = Rules.parse("""
+    section zone = <n>
+      section pool +x
+        accumulate use @x
+      ordered alias +x = @x
+    replace alias +x = @x
+    section spare
+      accumulate pool +x
+    accumulate watch @x
+    """)
+
+  before = "alias A B\nwatch A\nzone 1\n pool B\nwatch B\nalias B A"
+  after = "watch B\nspare\n pool A\nzone 2\n alias B B\n pool B\n  use B"
+  expect commands_under(dialect, before, after)
+    == "spare; pool A; exit; no zone 1; zone 2; pool B; exit; alias B B; pool B; use B; exit; "
+      + "exit; no watch A; no alias A B; no alias B A"
+}
