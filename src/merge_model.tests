@@ -1,4 +1,4 @@
-// A slow, plain merge, written from the rules in README.md. Like `model`, it imports none of the
+// A slow, plain merge, written from the rules in NOTES.md. Like `model`, it imports none of the
 // program. Keep it that way.
 import ./model { Place, Setting }
 

@@ -1,6 +1,6 @@
-// A slow, plain judge of a script's order, written from README.md. Like `model`, it imports none of
-// the program. It lists each pair of commands that a rule wants in order, and where the script has
-// one the other way round, it searches for an order that does better.
+// A slow, plain judge of a script's order, written from README.md and NOTES.md. Like `model`, it
+// imports none of the program. It lists each pair of commands that a rule wants in order, and where
+// the script has one the other way round, it searches for an order that does better.
 import graph
 import ./model { Router, Setting }
 

@@ -3,12 +3,29 @@ import tasks
 import unix
 import server/scenarios { main_host, read_file, write_file }
 import /src/keys { ctrl }
-import ./user { press, start_editor, with_files }
+import /src/samples
+import ./user { first_save, press, start_editor, with_files }
 
 // What's in the first save, or else the first draft.
 fn kept_text() -> Text? {
   read_file("changes/edge.conf-1/edited.conf")
     else read_file("changes/edge.conf-draft-1/edited.conf")
+}
+
+test "README.md's first change runs as shown" with scenarios {
+  to_30 = keys.end + keys.backspace.repeat(2) + "30"
+  with_files(samples.edge, () => {
+    editor = start_editor()
+    press(editor, keys.down.repeat(11) + to_30, "line 33: vlan 20 isn't defined")
+    press(editor, keys.down.repeat(21) + to_30, "Apply: 8 commands")
+    editor.type_text(ctrl('s') + ctrl('q'))
+    expect editor.wait_for_exit(5s) == 0
+    for (file, from, to) in [("apply.txt", 20, 30), ("revert.txt", 30, 20)] {
+      expect read_file("{first_save}/{file}")
+        == "vlan {to}\n  name guests\nexit\n"
+          + "interface eth1\n  vlan {to}\n  no vlan {from}\nexit\nno vlan {from}\n"
+    }
+  })
 }
 
 test "each save is a new folder, with scripts that start from the original" with scenarios {
