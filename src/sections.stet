@@ -13,9 +13,14 @@ pub type Sections {
 
 pub fn Sections.of(steps: [Edit]) -> Sections {
   var siblings = Map<SectionPath, List<Int>>(), headers = Map<SectionPath, Int>()
-  var contents = Map<Int, List<Int>>()
+  var contents = Map<Int, List<Int>>(), section = 0
   for at, step in steps {
-    siblings.get_or_insert(step.piece.path, []).push(at)
+    // A path is slow to look up if its headers use many names, and most steps share the last one's.
+    if at == 0 or step.piece.path != steps[at - 1].piece.path {
+      section = siblings.position_or_insert(step.piece.path, [])
+    }
+
+    siblings.value_at(section).push(at)
     if step.piece.entry.line.slot is :section(_) {
       headers.put(step.piece.inner_path(), at)
       contents[at] = []
