@@ -113,7 +113,7 @@ test "a stray carriage return can't hide a setting in a description or a comment
   expect messages_for(text) == ["2: this line has a carriage return or a form feed inside it"]
 }
 
-// Unicode's blanks, apart from the space, the tab and the line break, and then README.md's list.
+// Unicode's blanks, apart from the space, the tab and the line break, and then NOTES.md's list.
 const invisible_ranges = [
   (0xb, 0xd),
   (0x85, 0x85),

@@ -1,5 +1,5 @@
-// A slow, plain router, written from README.md. It imports none of the program, so that a slip in
-// what the planner and the simulated router share is seen here. Keep it that way.
+// A slow, plain router, written from README.md and NOTES.md. It imports none of the program, so
+// that a slip in what the planner and the simulated router share is seen here. Keep it that way.
 
 pub type Kind = section | accumulate | replace | ordered
 
